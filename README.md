@@ -1,0 +1,3 @@
+# Calibration Certificate Issuer
+
+An HTTP service for a calibration lab. SPEC.md says what it's for, and NOTES.md has its rules.

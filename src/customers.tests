@@ -1,0 +1,28 @@
+import server/scenarios { anonymous, becomes_true, checkpoint }
+import ./scenes { add_customer, log_in, with_server }
+
+with scenarios
+
+test "the lab adds a customer, and adding them again makes no second one" {
+  with_server(() => {
+    lab = log_in("manager")
+    since = checkpoint()
+    added = add_customer(lab, "ann")
+    expect becomes_true(20s, () => since.outgoing_calls("MAIL ann@example.com").size == 1)
+    expect added.status() == 201 and added.text_at("email") == "ann@example.com"
+    expect add_customer(lab, "ann").text_at("id") == added.text_at("id")
+    expect add_customer(anonymous(), "bo").status() == 401
+  })
+}
+
+test "a customer needs a name on one line, and an address" {
+  body = each(
+    `{"name":" ","email":"ann@example.com"}`,
+    `{"name":"Ann\nLtd","email":"ann@example.com"}`,
+    `{"name":"Ann Ltd","email":"ann"}`,
+  )
+
+  with_server(() => {
+    expect log_in("manager").post("/api/customers", body).status() == 400
+  })
+}

@@ -1,0 +1,53 @@
+// A calibration lab's service, which fits uploaded runs and issues certificates for them.
+// NOTES.md lists the rules that must always hold, and README.md says how each is checked.
+import cores
+import settings
+import system
+import server/auth
+import server/config
+import server/http
+import server/mail
+import server/members
+import server/saved_state
+import ./accounts
+import ./customers
+import ./lab
+import ./state { database, manager_role, technician_role }
+
+fn add_routes(edit router: http.Router<Text>) {
+  accounts.add_routes(edit router)
+  customers.add_routes(edit router)
+  router.health("/healthz", () => true)
+}
+
+fn sign_in(request: http.SignInRequest) -> auth.SignIn<Text> {
+  members.identify_caller(request, database.members())
+}
+
+fn main() {
+  system.private_file_modes()  // so that this machine's other users can't read what it saves
+  this_lab = lab.read_settings()
+  host = settings.host("HOST") else "127.0.0.1"
+  port = settings.port("PORT") else 8080
+  http_config = http.Config { max_body: 65_536, staff_role: technician_role, logged_params: ["id"] }
+  accounts_options = members.Options { names: :confirmed_emails, token_transport: :cookie }
+
+  // Check the settings first, since opening the data may upgrade it, and that can't be undone.
+  http_config.validate(host)
+  with saved_state.Store = database.open(saved_state.Options { members: accounts_options }) {
+    members.add_admin_from_env("MANAGER_EMAIL", "MANAGER_PASSWORD", database, manager_role)
+    cores.each(config.core_count(port), _ => {
+      with mail.Transport = mail.relay("SMTP"), settings.Given = settings.give(copy this_lab) {
+        http.serve(
+          host,
+          port,
+          http_config,
+          sign_in,
+          http.coded_errors,
+          add_routes,
+          store: database.upkeep(),
+        )
+      }
+    })
+  }
+}

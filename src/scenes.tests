@@ -1,0 +1,27 @@
+// Helpers for the tests that run the real server on a simulated network, disk and clock.
+import json
+import server/scenarios { Reply, TestClient, anonymous, as_user, mail_relay_address }
+import ./main
+
+// The scene begins on Monday 2027-03-01, just after 09:00 UTC.
+pub fn with_server(scene: fn()) {
+  settings = [
+    "MANAGER_EMAIL=manager@example.com",
+    "MANAGER_PASSWORD=manager password",
+    "LAB_NAME=True Measure",
+    "MAIL_FROM=lab@example.com",
+    "SITE_URL=https://lab.example.com",
+    "SMTP={mail_relay_address("smtp")}",
+  ]
+  scenarios.run(main.main, settings: settings, scene)
+}
+
+pub fn log_in(name: Str) -> TestClient {
+  form = "email={name}@example.com&password={name}+password"
+  as_user(name).with_login(anonymous().post("/login", form, :form))
+}
+
+pub fn add_customer(lab: TestClient, name: Str) -> Reply {
+  body = json.object().put("name", "{name} Ltd").put("email", "{name}@example.com").finish()
+  lab.post("/api/customers", body)
+}

@@ -1,0 +1,39 @@
+// The stored data, and the rules that every change to it has to follow.
+import server/private_rows { Private }
+import server/saved_state { Tx }
+import server/store
+
+// A member's role. Each includes the ones below it, and a customer's is 0.
+pub const technician_role = 1
+pub const manager_role = 2
+
+// A name, a serial number or the like, which goes on a certificate and in a mail's subject.
+pub type Label = Text
+  where not it.is_blank() and it.size <= 200 and it.bytes.all(byte => byte >= ' ' and byte != 127),
+    "must be one line of 1 to 200 bytes"
+
+// A customer's mail address is the name of their account.
+pub data Customer { name: Label }
+
+// Each `Private` row is owned by the customer that it's about.
+pub type State {
+  pub customers: store.Table<Text, Private<Customer>> = store.Table(),  // by the member's id
+}
+
+pub State is store.Tables
+
+pub const database = saved_state.Database<State>.new()
+
+pub State is saved_state.Stored {
+  keeps_members = true
+  keeps_jobs = true
+
+  fn rules(before: State, after: State, edit tx: Tx) {
+    // A new table won't compile until it's listed here.
+    State { customers } = after
+
+    is_by_lab = tx.role >= technician_role
+    only_lab_edits = customers.all_changes(before.customers, (_, _, _) => is_by_lab)
+    tx.guard_rule("only the lab changes its records", only_lab_edits)
+  }
+}
