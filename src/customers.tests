@@ -1,11 +1,11 @@
 import server/scenarios { anonymous, becomes_true, checkpoint }
-import ./scenes { add_customer, log_in, with_server }
+import ./scenes { add_customer, signed_in, with_server }
 
 with scenarios
 
 test "the lab adds a customer, and adding them again makes no second one" {
   with_server(() => {
-    lab = log_in("manager")
+    lab = signed_in("manager")
     since = checkpoint()
     added = add_customer(lab, "ann")
     expect becomes_true(20s, () => since.outgoing_calls("MAIL ann@example.com").size == 1)
@@ -23,6 +23,6 @@ test "a customer needs a name on one line, and an address" {
   )
 
   with_server(() => {
-    expect log_in("manager").post("/api/customers", body).status() == 400
+    expect signed_in("manager").post("/api/customers", body).status() == 400
   })
 }

@@ -12,6 +12,7 @@ import server/saved_state
 import ./accounts
 import ./customers
 import ./lab
+import ./pages
 import ./state { database, manager_role, technician_role }
 
 fn add_routes(edit router: http.Router<Text>) {
@@ -43,7 +44,7 @@ fn main() {
           port,
           http_config,
           sign_in,
-          http.coded_errors,
+          pages.errors,
           add_routes,
           store: database.upkeep(),
         )

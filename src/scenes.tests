@@ -1,6 +1,8 @@
 // Helpers for the tests that run the real server on a simulated network, disk and clock.
 import json
-import server/scenarios { Reply, TestClient, anonymous, as_user, mail_relay_address }
+import server/scenarios {
+  Reply, TestClient, anonymous, as_user, becomes_true, last_as_reply, mail_relay_address,
+}
 import ./main
 
 // The scene begins on Monday 2027-03-01, just after 09:00 UTC.
@@ -16,7 +18,7 @@ pub fn with_server(scene: fn()) {
   scenarios.run(main.main, settings: settings, scene)
 }
 
-pub fn log_in(name: Str) -> TestClient {
+pub fn signed_in(name: Str) -> TestClient {
   form = "email={name}@example.com&password={name}+password"
   as_user(name).with_login(anonymous().post("/login", form, :form))
 }
@@ -24,4 +26,12 @@ pub fn log_in(name: Str) -> TestClient {
 pub fn add_customer(lab: TestClient, name: Str) -> Reply {
   body = json.object().put("name", "{name} Ltd").put("email", "{name}@example.com").finish()
   lab.post("/api/customers", body)
+}
+
+// Waits for the mail that lets this person choose a password, and returns its link's code.
+pub fn mailed_code(name: Str, since: scenarios.Checkpoint) -> Text {
+  expect becomes_true(20s, () => not since.outgoing_calls("MAIL {name}@example.com").is_empty())
+  mail = last_as_reply(since.outgoing_calls("MAIL {name}@example.com"))
+  (_, code) = mail.body.cut_text("https://lab.example.com/password?code=")
+  (code else panic("the mail has no link")).trim()
 }
