@@ -1,0 +1,66 @@
+// Reads an uploaded run: a CSV file with the columns `reference` and `reading`.
+import big { Integer }
+import csv
+import decimal
+import error
+
+pub const max_points = 2000
+
+// A value may have this many digits before its point, and as many after it.
+pub const max_digits = 30
+
+// A number as the technician wrote it, and exactly what it's worth in units of 10^-max_digits.
+pub data Value { text: Text, units: Integer }
+
+pub data Point { line: Int, reference: Value, reading: Value }
+
+pub fn units_in_one() -> Integer { Integer.from_int(10).pow(max_digits) }
+
+pub fn read_value(text: Str) -> Value? {
+  if text.size > 3 * max_digits { return none }
+  number = try decimal.split(text)
+  (digits, exponent) = number.significant()
+  if digits.is_empty() { return Value { text, units: Integer.from_int(0) } }
+  if exponent < -max_digits or digits.size + exponent > max_digits { return none }
+
+  whole = Integer.parse_decimal(digits) else panic("these are digits")
+  size = whole.mul(Integer.from_int(10).pow(max_digits + exponent))
+  Value { text, units: if number.is_negative { size.neg() } else { size } }
+}
+
+pub fn refusal(take reason: error.Sentence) -> error.Error {
+  error.new(422, reason, code: "bad_run")
+}
+
+// Fails with 422 and the line at fault. It never skips a row that has anything in it.
+pub fn read_points(file: [u8]) -> List<Point> {
+  text = file.utf8() else fail refusal("The run has to be a CSV file in UTF-8.")
+  read_rows(text) catch csv.ParseError(e) {
+    fail refusal("Line {e.line} isn't valid CSV: {e.kind}.")
+  }
+}
+
+fn read_rows(text: Str) -> List<Point> {
+  var rows = csv.named_reader(text, ',', max_cells: 1000), points = List<Point>()
+  rows.rename_columns(name => name.trim().lower_ascii())
+  if not rows.names.has("reference") or not rows.names.has("reading") {
+    fail refusal("The first line has to name the columns reference and reading, between commas.")
+  }
+
+  while rows.next() {
+    // A spreadsheet saves a blank row as a row of commas.
+    if rows.row.all(cell => cell.is_blank()) { continue }
+    if points.size == max_points { fail refusal("A run may have at most {max_points} points.") }
+    reference = value_in(rows, "reference")
+    points.push(Point { line: rows.line, reference, reading: value_in(rows, "reading") })
+  }
+
+  points
+}
+
+fn value_in(rows: csv.Reader, column: Literal) -> Value {
+  cell = rows.get(column) else panic("the header has this column")
+  read_value(cell.trim()) else fail refusal(
+    "The {column} on line {rows.line} isn't a number with up to {max_digits} digits on each side of its point."
+  )
+}

@@ -1,0 +1,51 @@
+fn units(text: Str) -> Text { read_value(text)?.units.decimal() else "none" }
+
+fn complaint(file: [u8]) -> Text {
+  _ = read_points(file) catch e { return "{e.status} {e.public_message()}" }
+  "none"
+}
+
+test "a value is read exactly" {
+  expect units("0.000") == "0" and units("-0") == "0"
+  expect units("1e-30") == "1"
+  expect units("-12.50") == "-125" + "0".repeat(29)
+  expect units("+1.2E+03") == "12" + "0".repeat(32)
+  expect units("9".repeat(30) + "." + "9".repeat(30)) == "9".repeat(60)
+}
+
+type Shift = Int where 0 <= it <= 50
+
+test "a whole number keeps its worth under any exponent" (digits: i32, shift: Shift) {
+  expected = Integer.from_int(digits).mul(Integer.from_int(10).pow(shift))
+  expect units("{digits}e{shift - 30}") == expected.decimal()
+}
+
+test "what isn't a number in range is refused, and not rounded" {
+  text = each("", "OL", "NaN", "inf", "1,5", "1 V", "1e30", "1e-31", "1e99999999999999999999")
+  expect units(text) == "none"
+}
+
+test "a spreadsheet's file is read, with each point's line and spelling" {
+  points = read_points("\u{feff}Note, Reading ,REFERENCE\r\nup,0.10,0\r\n,,\r\n\r\n, 9.9 ,10.0\r\n")
+  expect points.map(point => "{point.line}: {point.reference.text} {point.reading.text}")
+    == ["2: 0 0.10", "5: 10.0 9.9"]
+}
+
+test "a bad file is refused with its reason" {
+  expect complaint("").starts_with("422 The first line")
+  expect complaint("1,2\n3,4").starts_with("422 The first line")
+  expect complaint("reference,reading\n1,2\n3,").starts_with("422 The reading on line 3")
+  expect complaint("reference,reading\nx,2").starts_with("422 The reference on line 2")
+  expect complaint("reference,reading\n1,2,5").starts_with("422 Line 2 isn't valid CSV")
+  expect complaint([255]).contains("UTF-8")
+}
+
+test "a run has at most 2000 points" {
+  expect read_points("reference,reading\n" + "1,2\n".repeat(2000)).size == 2000
+  expect complaint("reference,reading\n" + "1,2\n".repeat(2001)).contains("at most 2000")
+}
+
+test "any rows are read or refused" (rows: Text) {
+  result = complaint("reference,reading\n{rows}")
+  expect result == "none" or result.starts_with("422 ")
+}
