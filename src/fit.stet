@@ -1,0 +1,79 @@
+// The least-squares line, reading = offset + slope × reference.
+//
+// It's worked out in whole numbers, and only the answers are rounded. With floats, points that lie
+// exactly on a line would have residuals of rounding noise, in which Grubbs' test finds outliers.
+import big { Integer }
+import ./run_file { Point, units_in_one }
+
+// A value and its standard uncertainty.
+pub data Estimate { value: F64, uncertainty: F64 }
+
+// `scatter` is the standard deviation of the readings about the line.
+pub data Fit { slope: Estimate, offset: Estimate, scatter: F64 }
+
+// Below, x is a reference and y is a reading, both in `Value.units`.
+pub type Line {
+  count: Int,
+  sum_xx: Integer,
+  spread: Integer,   // nΣx² − (Σx)², which is above zero
+  slope: Integer,    // times `spread`
+  offset: Integer,   // times `spread`
+  squares: Integer,  // the sum of the squared residuals, times `count` and `spread`
+}
+
+// Returns none unless there are three points and two different references, which is the least that
+// gives a line an uncertainty.
+pub fn line_through(points: [Point]) -> Line? {
+  count = points.size
+  if count < 3 { return none }
+
+  zero = Integer.from_int(0)
+  var sum_x = copy zero, sum_y = copy zero
+  var sum_xx = copy zero, sum_xy = copy zero, sum_yy = copy zero
+  for point in points {
+    (x, y) = (point.reference.units, point.reading.units)
+    sum_x = sum_x.add(x)
+    sum_y = sum_y.add(y)
+    sum_xx = sum_xx.add(x.mul(x))
+    sum_xy = sum_xy.add(x.mul(y))
+    sum_yy = sum_yy.add(y.mul(y))
+  }
+
+  spread = sum_xx.mul_int(count).sub(sum_x.pow(2))
+  if spread.is_zero() { return none }
+
+  slope = sum_xy.mul_int(count).sub(sum_x.mul(sum_y))
+  offset = sum_y.mul(sum_xx).sub(sum_x.mul(sum_xy))
+  squares = sum_yy.mul_int(count).sub(sum_y.pow(2)).mul(spread).sub(slope.pow(2))
+  Line { count, sum_xx, spread, slope, offset, squares }
+}
+
+fn ratio(top: Integer, bottom: Integer) -> F64 {
+  top.divide_to_float(bottom)
+    else panic("values of 30 digits keep each ratio within a float's range")
+}
+
+pub fn Line.fit(self) -> Fit {
+  unit = units_in_one()
+
+  // The readings' variance is `squares` over this, with n − 2 degrees of freedom.
+  divisor = @spread.mul_int(@count).mul_int(@count - 2)
+  slope_variance = ratio(@squares.mul_int(@count), divisor.mul(@spread))
+  offset_variance = ratio(@squares.mul(@sum_xx), divisor.mul(@spread).mul(unit.pow(2)))
+  Fit {
+    slope: Estimate { value: ratio(@slope, @spread), uncertainty: slope_variance.sqrt() },
+    offset: Estimate {
+      value: ratio(@offset, @spread.mul(unit)),
+      uncertainty: offset_variance.sqrt(),
+    },
+    scatter: ratio(@squares, divisor.mul(unit.pow(2))).sqrt(),
+  }
+}
+
+// The point's residual, times `spread`.
+fn Line.gap(self, point: Point) -> Integer {
+  point.reading.units.mul(@spread).sub(point.reference.units.mul(@slope)).sub(@offset)
+}
+
+// How far the reading is above the line.
+pub fn Line.residual(self, point: Point) -> F64 { ratio(@gap(point), @spread.mul(units_in_one())) }
