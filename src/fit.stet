@@ -77,3 +77,24 @@ fn Line.gap(self, point: Point) -> Integer {
 
 // How far the reading is above the line.
 pub fn Line.residual(self, point: Point) -> F64 { ratio(@gap(point), @spread.mul(units_in_one())) }
+
+// The position of the point with the largest residual, up or down. In a tie, it's the first.
+pub fn Line.furthest(self, points: [Point]) -> Size {
+  var furthest: Size = 0, largest = Integer.from_int(0)
+  for at, point in points {
+    gap = @gap(point).abs()
+    if gap.compare(largest) > 0 {
+      furthest = at
+      largest = gap
+    }
+  }
+
+  furthest
+}
+
+// The size of the point's residual, in sample standard deviations of all the residuals, whose mean
+// is zero. It's 0 if the line has no scatter.
+pub fn Line.deviations(self, point: Point) -> F64 {
+  if @squares.is_zero() { return 0.0 }
+  ratio(@gap(point).pow(2).mul_int(@count).mul_int(@count - 1), @squares.mul(@spread)).sqrt()
+}
