@@ -5,9 +5,14 @@ import server/members
 import server/password_reset
 import server/private_rows { Private }
 import server/verbs { Verbs }
+import ./access
+import ./paging { Listing, Wanted }
 import ./state { Customer, Label, database }
 
-pub fn add_routes(edit router: http.Router<Text>) { router.write("POST /api/customers", add) }
+pub fn add_routes(edit router: http.Router<Text>) {
+  router.write("POST /api/customers", add)
+  router.read("GET /api/customers", list)
+}
 
 data NewCustomer is Json { name: Label, email: Text }
 data CustomerView is Json { id: Text, name: Text, email: Text }
@@ -19,4 +24,14 @@ fn add(caller: Staff<Text>, request: Request, new: NewCustomer) -> Response {
     state.customers.put(member.id, Private(member.id, Customer { name: new.name }))
     Created(CustomerView { id: member.id, name: new.name, email: member.name }).respond()
   })
+}
+
+fn list(caller: Staff<Text>, wanted: Wanted) -> Listing<CustomerView> {
+  // Accounts are read second, and never removed, so they include every customer's.
+  (state, accounts) = (database.state(), database.members())
+  viewer = access.staff_viewer(caller)
+  paging.listing(state.customers.all().page(wanted.from, wanted.limit, (id, row) => {
+    account = accounts.get(id) else panic("each customer has an account")
+    CustomerView { id, name: (try viewer.open(row)).name, email: account.name }
+  }))
 }

@@ -26,3 +26,14 @@ test "a customer needs a name on one line, and an address" {
     expect signed_in("manager").post("/api/customers", body).status() == 400
   })
 }
+
+test "customers are listed a page at a time" {
+  with_server(() => {
+    lab = signed_in("manager")
+    for name in ["ann", "bo", "cy"] { _ = add_customer(lab, name) }
+    first = lab.get("/api/customers?limit=2")
+    last = lab.get("/api/customers?limit=2&from={first.text_at("next")}")
+    expect first.int_at("items.size") == 2 and last.int_at("items.size") == 1
+    expect last.text_at("items.0.email") == "cy@example.com" and last.json_at("next") == "null"
+  })
+}

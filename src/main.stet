@@ -8,16 +8,23 @@ import server/config
 import server/http
 import server/mail
 import server/members
+import server/private_rows
 import server/saved_state
+import ./access
 import ./accounts
 import ./customers
+import ./instruments
 import ./lab
 import ./pages
 import ./state { database, manager_role, technician_role }
 
+// A customer's rows can be read only through a Viewer.
+claim never uses private_rows.read_as except [access.Viewer.open]
+
 fn add_routes(edit router: http.Router<Text>) {
   accounts.add_routes(edit router)
   customers.add_routes(edit router)
+  instruments.add_routes(edit router)
   router.health("/healthz", () => true)
 }
 

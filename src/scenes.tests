@@ -35,3 +35,14 @@ pub fn mailed_code(name: Str, since: scenarios.Checkpoint) -> Text {
   (_, code) = mail.body.cut_text("https://lab.example.com/password?code=")
   (code else panic("the mail has no link")).trim()
 }
+
+// Adds an instrument that's due every 12 months, and returns its id.
+pub fn add_instrument(lab: TestClient, customer_id: Str, name: Str) -> Text {
+  body = json.object()
+    .put("name", name)
+    .put("serial", "S-{name}")
+    .put("unit", "bar")
+    .put("interval_months", 12)
+    .finish()
+  lab.post("/api/customers/{customer_id}/instruments", body).text_at("id")
+}

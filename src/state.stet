@@ -1,7 +1,10 @@
 // The stored data, and the rules that every change to it has to follow.
+import json { Json }
 import server/private_rows { Private }
 import server/saved_state { Tx }
 import server/store
+import ./due { Months }
+import ./grubbs { MinPoints }
 
 // A member's role. Each includes the ones below it, and a customer's is 0.
 pub const technician_role = 1
@@ -15,9 +18,28 @@ pub type Label = Text
 // A customer's mail address is the name of their account.
 pub data Customer { name: Label }
 
+// `unit` is that of both the references and the readings.
+pub data Instrument {
+  name: Label,
+  serial: Label,
+  unit: Label,
+  interval_months: Months,
+  min_points: MinPoints = 5,
+}
+
+pub Instrument is Json
+
+pub data InstrumentIndexes { customer: store.Index<Text> }
+
+pub InstrumentIndexes is store.Indexes<Text, Private<Instrument>> {
+  fn add_keys(edit self, _id: Text, row: Private<Instrument>) { @customer.add(row.owner) }
+}
+
 // Each `Private` row is owned by the customer that it's about.
 pub type State {
   pub customers: store.Table<Text, Private<Customer>> = store.Table(),  // by the member's id
+  pub instruments: store.Table<Text, Private<Instrument>, store.InMemory, InstrumentIndexes> =
+    store.Table(),
 }
 
 pub State is store.Tables
@@ -30,10 +52,17 @@ pub State is saved_state.Stored {
 
   fn rules(before: State, after: State, edit tx: Tx) {
     // A new table won't compile until it's listed here.
-    State { customers } = after
+    State { customers, instruments } = after
 
     is_by_lab = tx.role >= technician_role
     only_lab_edits = customers.all_changes(before.customers, (_, _, _) => is_by_lab)
+      and instruments.all_changes(before.instruments, (_, _, _) => is_by_lab)
     tx.guard_rule("only the lab changes its records", only_lab_edits)
+
+    same_owners = instruments.all_changes(before.instruments, (_, was, now) => {
+      was is none or was?.owner == now?.owner
+    })
+
+    tx.guard_rule("an instrument stays with its customer", same_owners)
   }
 }

@@ -1,0 +1,27 @@
+// Who may see what: the lab's staff see everything, and a customer sees their own rows.
+import error
+import server/http { MaybeStaff, Staff }
+import server/private_rows { Private }
+
+// Who is asking. The fields are private, so that only this module can make one.
+pub check Viewer { id: Text, is_staff: Bool }
+
+pub fn viewer_for(member: MaybeStaff<Text>) -> Viewer {
+  claim result.id == member.caller.id and result.is_staff == (member.staff is not none)
+
+  Viewer { id: member.caller.id, is_staff: member.staff is not none }
+}
+
+pub fn staff_viewer(caller: Staff<Text>) -> Viewer { Viewer { id: caller.id, is_staff: true } }
+
+// This is the only way to look inside a row. main.stet has the claim that says so.
+pub fn Viewer.open<T: Copy + Owned>(self, stored: Private<T>) -> T? {
+  claim (result is not none) == (@is_staff or stored.owner == @id)
+
+  stored.read(private_rows.read_as(if @is_staff { stored.owner } else { @id }))
+}
+
+// Someone else's row gets 404, as if it didn't exist.
+pub fn Viewer.found<T: Copy + Owned>(self, stored: Private<T>?) -> T {
+  error.found(@open(stored else fail error.not_found()))
+}

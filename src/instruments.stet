@@ -1,0 +1,60 @@
+// The lab's routes for its customers' instruments.
+import error
+import format
+import json { Json }
+import server/http { Created, Reply, Request, Response, Staff }
+import server/private_rows { Private }
+import server/verbs { Verbs }
+import ./access
+import ./paging { Listing, Wanted }
+import ./state { Instrument, database }
+
+pub fn add_routes(edit router: http.Router<Text>) {
+  // allow(mass-assignment): staff set every field of an Instrument, and its owner isn't one.
+  router.write("POST /api/customers/:id/instruments", add)
+  router.read("GET /api/customers/:id/instruments", list)
+  router.write("PATCH /api/instruments/:id", change)
+}
+
+data InstrumentView is Json { id: Text, details: format.Flat<Instrument> }
+
+fn view(id: Str, instrument: Instrument) -> InstrumentView {
+  InstrumentView { id, details: format.Flat(instrument) }
+}
+
+fn add(caller: Staff<Text>, request: Request, id: Str, instrument: Instrument) -> Response {
+  database.write(request, caller, (state, tx) => {
+    if not state.customers.has(id) { fail error.not_found() }
+    instrument_id = tx.new_id()
+    state.instruments.insert(instrument_id, Private(id, instrument))
+    Created(view(instrument_id, instrument)).respond()
+  })
+}
+
+fn list(caller: Staff<Text>, request: Request, id: Str, wanted: Wanted) -> Listing<InstrumentView> {
+  database.read(request, state => {
+    if not state.customers.has(id) { fail error.not_found() }
+    viewer = access.staff_viewer(caller)
+    rows = state.instruments.all_with_key(it => it.customer, id)
+    paging.listing(
+      rows.page(wanted.from, wanted.limit, (key, row) => view(key, try viewer.open(row)))
+    )
+  })
+}
+
+// This affects only the certificates that are issued afterward.
+fn change(
+  caller: Staff<Text>,
+  request: Request,
+  id: Str,
+  patch: http.Patch<Instrument>,
+) -> Response {
+  database.write(request, caller, (state, _) => {
+    stored = error.found(state.instruments.get(id))
+
+    // allow(mass-assignment): staff set every field of an Instrument, and its owner isn't one.
+    instrument = patch.applied_to(access.staff_viewer(caller).found(stored))
+    state.instruments.put(id, Private(stored.owner, instrument))
+    http.json_of(200, view(id, instrument))
+  })
+}
