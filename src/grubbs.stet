@@ -44,7 +44,7 @@ pub type Stop = none_significant | minimum_reached
 pub data Screening { kept: List<Point>, removals: List<Removal>, stop: Stop }
 
 // A point that's alone at one of two references is exactly on the line, so it's never removed.
-fn line_of(points: [Point]) -> Line {
+pub fn line_of(points: [Point]) -> Line {
   fit.line_through(points) else panic("a run that has a line keeps one as its outliers go")
 }
 
