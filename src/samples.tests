@@ -1,5 +1,8 @@
-// Runs for the tests of the arithmetic.
+// Sample runs, and a certificate for one.
+import time { Date }
+import ./analysis
 import ./run_file { Point }
+import ./state { Certificate, Instrument }
 
 // Reads pairs such as "0,0.1 10,10.2". The first is on line 2.
 pub fn points_of(pairs: Str) -> List<Point> {
@@ -14,3 +17,17 @@ pub const norris = """
   0.3,0.6 556.8,557.6 339.1,339.3 887.2,888.0 999.0,998.5 779.0,778.9 11.1,10.2 118.3,117.6
   229.2,228.9 669.1,668.4 448.9,449.2 0.5,0.2
   """
+
+pub fn certificate_for(pairs: Str) -> Certificate {
+  Certificate {
+    lab: "True Measure",
+    technician: "tess@example.com",
+    customer: "Ann & <Co>",
+    instrument: Instrument { name: "Ozone monitor", serial: "7", unit: "ppb", interval_months: 12 },
+    run: "job-1",
+    run_sha256: "",
+    issued: Date { year: 2027, month: 3, day: 1 },
+    due: Date { year: 2028, month: 3, day: 1 },
+    analysis: analysis.analyze(points_of(pairs), 5),
+  }
+}

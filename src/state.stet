@@ -3,6 +3,8 @@ import json { Json }
 import server/private_rows { Private }
 import server/saved_state { Tx }
 import server/store
+import time
+import ./analysis { Analysis }
 import ./due { Months }
 import ./grubbs { MinPoints }
 
@@ -34,6 +36,21 @@ pub data InstrumentIndexes { customer: store.Index<Text> }
 pub InstrumentIndexes is store.Indexes<Text, Private<Instrument>> {
   fn add_keys(edit self, _id: Text, row: Private<Instrument>) { @customer.add(row.owner) }
 }
+
+// All that a certificate says, as it was on the day of issue.
+pub data Certificate {
+  lab: Text,
+  technician: Text,
+  customer: Text,
+  instrument: Instrument,
+  run: Text,
+  run_sha256: Text,
+  issued: time.Date,
+  due: time.Date,
+  analysis: Analysis,
+}
+
+pub Certificate is Json
 
 // Each `Private` row is owned by the customer that it's about.
 pub type State {

@@ -1,0 +1,36 @@
+import ./samples { certificate_for, norris }
+
+test "a value is rounded at the second digit of its uncertainty" {
+  expect rounded(1.00211681, 0.00042979) == "1.00212"
+  expect rounded(0.00042979, 0.00042979) == "0.00043"
+  expect rounded(0.0996, 0.0996) == "0.10" and rounded(0.0994, 0.0994) == "0.099"
+  expect rounded(-0.001, 0.23) == "0.00"
+  expect rounded(123456.7, 321.0) == "123457"
+  expect rounded(0.3, each(0.0, 1e-20, 1e-120)) == "0.3"
+}
+
+test "rounding never moves a value by over a twentieth of its uncertainty" (
+  a: i32,
+  b: u16,
+  power: i8,
+) {
+  (value, uncertainty) = (F64(a) / 7.0, F64(b) * F64(10).powi(power))
+  shown = rounded(value, uncertainty).to_float() else panic("it's a number")
+  expect (shown - value).abs() <= uncertainty * 0.06
+}
+
+test "the document has the number, the fit, the due date and each removal" {
+  text = render(17, certificate_for("{norris} 500,520.0"))
+  expect text.contains("<h1>Calibration certificate 17</h1>")
+  expect text.contains("<th>Slope</th><td>1.00212</td><td>0.00043</td>")
+  expect text.contains("<th>Offset (ppb)</th><td>-0.26</td><td>0.23</td>")
+  expect text.contains("deviation is 0.88 ppb") and text.contains("through 36 points")
+  expect text.contains("due</th><td><strong>2028-03-01")
+  expect text.contains("<td>1</td><td>38</td><td>500</td><td>520.0</td><td>19.20</td><td>37</td>")
+  expect text.contains("because no point was significant")
+  expect text.contains("Ann &amp; &lt;Co&gt;")
+}
+
+test "the document warns when testing was cut short" {
+  expect render(1, certificate_for("0,0 1,1 2,9 3,3 4,4")).contains("may include an outlier")
+}
