@@ -1,6 +1,7 @@
 // A calibration lab's service, which fits uploaded runs and issues certificates for them.
 // NOTES.md lists the rules that must always hold, and README.md says how each is checked.
 import cores
+import semaphore
 import settings
 import system
 import server/auth
@@ -12,8 +13,10 @@ import server/private_rows
 import server/saved_state
 import ./access
 import ./accounts
+import ./certificates
 import ./customers
 import ./instruments
+import ./issuing
 import ./lab
 import ./pages
 import ./state { database, manager_role, technician_role }
@@ -25,6 +28,8 @@ fn add_routes(edit router: http.Router<Text>) {
   accounts.add_routes(edit router)
   customers.add_routes(edit router)
   instruments.add_routes(edit router)
+  issuing.add_routes(edit router)
+  certificates.add_routes(edit router)
   router.health("/healthz", () => true)
 }
 
@@ -37,12 +42,18 @@ fn main() {
   this_lab = lab.read_settings()
   host = settings.host("HOST") else "127.0.0.1"
   port = settings.port("PORT") else 8080
-  http_config = http.Config { max_body: 65_536, staff_role: technician_role, logged_params: ["id"] }
+  http_config = http.Config {
+    max_body: 65_536,
+    staff_role: technician_role,
+    logged_params: ["id", "number"],
+  }
+
   accounts_options = members.Options { names: :confirmed_emails, token_transport: :cookie }
 
   // Check the settings first, since opening the data may upgrade it, and that can't be undone.
   http_config.validate(host)
-  with saved_state.Store = database.open(saved_state.Options { members: accounts_options }) {
+  with saved_state.Store = database.open(saved_state.Options { members: accounts_options }),
+      issuing.Turn = semaphore.Semaphore.new(1) {
     members.add_admin_from_env("MANAGER_EMAIL", "MANAGER_PASSWORD", database, manager_role)
     cores.each(config.core_count(port), _ => {
       with mail.Transport = mail.relay("SMTP"), settings.Given = settings.give(copy this_lab) {

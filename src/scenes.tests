@@ -46,3 +46,11 @@ pub fn add_instrument(lab: TestClient, customer_id: Str, name: Str) -> Text {
     .finish()
   lab.post("/api/customers/{customer_id}/instruments", body).text_at("id")
 }
+
+// Eight points whose line is reading = reference.
+pub const good_run =
+  "reference,reading\n0,0.01\n0,-0.01\n1,1.01\n1,0.99\n2,2.01\n2,1.99\n3,3.01\n3,2.99\n"
+
+pub fn send_run(lab: TestClient, instrument_id: Str, run: Str, file: Str) -> Reply {
+  lab.put("/api/instruments/{instrument_id}/runs/{run}", file, :text)
+}

@@ -1,9 +1,10 @@
 // The stored data, and the rules that every change to it has to follow.
 import json { Json }
+import time
+import server/attachments
 import server/private_rows { Private }
 import server/saved_state { Tx }
 import server/store
-import time
 import ./analysis { Analysis }
 import ./due { Months }
 import ./grubbs { MinPoints }
@@ -52,28 +53,60 @@ pub data Certificate {
 
 pub Certificate is Json
 
+pub data Issued {
+  instrument_id: Text,
+  certificate: Certificate,
+  run_file: attachments.File,
+  document: attachments.File,
+}
+
+// `run` is an instrument's id and a run's name.
+pub data CertificateIndexes { run: store.Index<(Text, Text)> }
+
+pub CertificateIndexes is store.Indexes<Int, Private<Issued>> {
+  fn add_keys(edit self, _number: Int, row: Private<Issued>) {
+    issued = row.read_for_index(@run)
+    @run.add_unique((issued.instrument_id, issued.certificate.run))
+  }
+}
+
 // Each `Private` row is owned by the customer that it's about.
 pub type State {
   pub customers: store.Table<Text, Private<Customer>> = store.Table(),  // by the member's id
   pub instruments: store.Table<Text, Private<Instrument>, store.InMemory, InstrumentIndexes> =
     store.Table(),
+  // by number
+  pub certificates: store.Table<Int, Private<Issued>, store.InMemory, CertificateIndexes> =
+    store.Table(),
+  last_number: Int = 0,
 }
 
 pub State is store.Tables
+
+pub fn State.next_number(self) -> Int { @last_number + 1 }
+
+// Saves a certificate under the next number, and returns that.
+pub fn State.issue(edit self, take row: Private<Issued>) -> Int {
+  @last_number += 1
+  @certificates.insert(@last_number, row)
+  @last_number
+}
 
 pub const database = saved_state.Database<State>.new()
 
 pub State is saved_state.Stored {
   keeps_members = true
   keeps_jobs = true
+  keeps_files = true
 
   fn rules(before: State, after: State, edit tx: Tx) {
     // A new table won't compile until it's listed here.
-    State { customers, instruments } = after
+    State { customers, instruments, certificates, last_number } = after
 
     is_by_lab = tx.role >= technician_role
     only_lab_edits = customers.all_changes(before.customers, (_, _, _) => is_by_lab)
       and instruments.all_changes(before.instruments, (_, _, _) => is_by_lab)
+      and certificates.all_changes(before.certificates, (_, _, _) => is_by_lab)
     tx.guard_rule("only the lab changes its records", only_lab_edits)
 
     same_owners = instruments.all_changes(before.instruments, (_, was, now) => {
@@ -81,5 +114,18 @@ pub State is saved_state.Stored {
     })
 
     tx.guard_rule("an instrument stays with its customer", same_owners)
+
+    are_fixed = certificates.all_old_rows(before.certificates, _ => false)
+    kept_fixed = tx.keeps_rule("a certificate is never changed or removed", are_fixed)
+    proved require kept_fixed
+
+    numbers_rise = last_number >= before.last_number
+      and certificates.all_changes(before.certificates, (number, _, _) => {
+        before.last_number < number <= last_number
+      })
+
+    kept_rising =
+      tx.keeps_rule("a new certificate's number is above all earlier ones", numbers_rise)
+    proved require kept_rising
   }
 }

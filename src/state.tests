@@ -1,11 +1,13 @@
 // These tests break each rule in `State.rules` on purpose. The routes never do, so nothing else
 // would notice if a rule were weakened or removed.
+import ./samples { certificate_for }
 
 // Returns whether the rules let someone with this role make the edit, starting from a State in
-// which Ann has a gauge.
+// which Ann has a gauge, with certificate 1.
 fn is_allowed(role: Int, make_edit: fn(edit State)) -> Bool {
   var before = State {}
   before.instruments.insert("gauge", gauge_of("ann"))
+  _ = before.issue(issued_for("job-1"))
   var after = copy before, tx = saved_state.fake_tx("someone", Moment.epoch(), role)
   make_edit(edit after)
   saved_state.run_rules(before, after, edit tx)
@@ -16,14 +18,35 @@ fn gauge_of(owner: Str) -> Private<Instrument> {
   Private(owner, Instrument { name: "Gauge", serial: "1", unit: "bar", interval_months: 12 })
 }
 
-test "only the lab adds a customer or an instrument" {
+fn issued_for(run: Str) -> Private<Issued> {
+  certificate = Certificate { ..certificate_for("0,0 1,1 2,2 3,3 4,4"), run }
+  (run_file, document) = (attachments.fake_file(), attachments.fake_file())
+  Private("ann", Issued { instrument_id: "gauge", certificate, run_file, document })
+}
+
+test "only the lab adds a customer, an instrument or a certificate" {
   role = each(0, technician_role, manager_role)
   row = Private("bo", Customer { name: "Bo's Boilers" })
   expect is_allowed(role, state => state.customers.insert("bo", row)) == (role != 0)
   expect is_allowed(role, state => state.instruments.insert("new", gauge_of("ann"))) == (role != 0)
+  expect is_allowed(role, state => { _ = state.issue(issued_for("job-2")) }) == (role != 0)
 }
 
 test "an instrument stays with its customer" {
   expect not is_allowed(manager_role, state => state.instruments.put("gauge", gauge_of("bo")))
   expect not is_allowed(manager_role, state => state.instruments.remove("gauge"))
+}
+
+test "a certificate is never changed or removed" {
+  expect not is_allowed(manager_role, state => state.certificates.put(1, issued_for("job-2")))
+  expect not is_allowed(manager_role, state => state.certificates.remove(1))
+}
+
+test "a number is never below an earlier one, or ahead of the counter" {
+  number = each(0, 2)
+  expect not is_allowed(
+    manager_role,
+    state => state.certificates.insert(number, issued_for("job-2")),
+  )
+  expect not is_allowed(manager_role, state => { state.last_number = 0 })
 }

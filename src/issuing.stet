@@ -1,0 +1,109 @@
+// Uploading a run, which issues its certificate.
+import codec
+import error
+import semaphore
+import settings
+import sha256
+import tasks
+import server/attachments
+import server/http { Request, Response, Staff }
+import server/private_rows { Private }
+import server/verbs { Verbs }
+import ./access { Viewer }
+import ./analysis
+import ./certificates
+import ./document
+import ./due
+import ./lab { Lab }
+import ./run_file
+import ./state { Certificate, Issued, Label, State, database }
+
+// A document has its number in it, and is on disk before the change that takes that number. So
+// uploads take turns from choosing a number until it's saved.
+pub locked port Turn = semaphore.Semaphore
+
+pub fn add_routes(edit router: http.Router<Text>) {
+  router.with(http.Options { max_body: 2_000_000, time_limit: 60s }, group => {
+    group.write("PUT /api/instruments/:id/runs/:run", upload)
+  })
+}
+
+// The technician names the run, so that a retry can't get a second certificate.
+fn upload(caller: Staff<Text>, request: Request, id: Str, run: Label, file: http.Body) -> Response {
+  viewer = access.staff_viewer(caller)
+  stored = error.found(database.state().instruments.get(id))
+  instrument = viewer.found(stored)
+  customer = viewer.found(database.state().customers.get(stored.owner))
+  technician = error.found(database.members().get(caller.id))
+  run_sha256 = codec.hex(sha256.sha256(file.bytes))
+  if earlier_reply(viewer, id, run, run_sha256) is some(reply) { return reply }
+
+  results = request.compute(() => {
+    analysis.analyze(run_file.read_points(file.bytes), instrument.min_points)
+  })
+
+  semaphore.with_permit(Turn, () => {
+    // A twin of this request may have had its turn meanwhile.
+    if earlier_reply(viewer, id, run, run_sha256) is some(reply) { return reply }
+
+    lab = settings.Given<Lab>.get()
+    issued = lab.zone.to_local(Clock.now()).date
+    certificate = Certificate {
+      lab: lab.name,
+      technician: technician.name,
+      customer: customer.name,
+      instrument,
+      run,
+      run_sha256,
+      issued,
+      due: due.due_date(issued, instrument.interval_months)
+        else panic("it isn't near the year 9999"),
+      analysis: results,
+    }
+
+    number = save(caller, stored.owner, id, certificate, file.bytes)
+    http.json_of(201, certificates.view(number, id, certificate))
+  }) catch tasks.CancelReason(_) {
+    fail error.unavailable("too many runs are waiting")
+  }
+}
+
+// The reply for a run that has a certificate already, or none if it hasn't.
+fn earlier_reply(viewer: Viewer, instrument_id: Str, run: Str, run_sha256: Str) -> Response? {
+  (number, row) = try database.state().certificates.find(it => it.run, (instrument_id, run))
+  certificate = viewer.found(row).certificate
+  if certificate.run_sha256 != run_sha256 {
+    fail error.conflict(
+      "Certificate {number} is for another run with this name.",
+      code: "run_exists",
+    )
+  }
+
+  http.json_of(200, certificates.view(number, instrument_id, certificate))
+}
+
+// Saves the certificate, its document and its run's file in one change, and returns its number.
+fn save(
+  caller: Staff<Text>,
+  customer_id: Str,
+  instrument_id: Str,
+  certificate: Certificate,
+  run: [u8],
+) -> Int {
+  number = database.state().next_number()
+  text = document.render(number, certificate)
+  folder = database.upload_folder()
+  attachments.create_many(
+    caller,
+    instrument_id,
+    folder,
+    [run, text.bytes],
+    database,
+    (state, _, files) => {
+      // An upload that was stopped as it saved can take this number after losing its turn.
+      if state.next_number() != number { fail error.unavailable("another run took this number") }
+      issued = Issued { instrument_id, certificate, run_file: files[0], document: files[1] }
+      state.issue(Private(customer_id, issued))
+    },
+  )
+}

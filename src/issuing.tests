@@ -1,0 +1,74 @@
+import tasks
+import server/scenarios { kill, move_clock, start }
+import ./scenes { add_customer, add_instrument, good_run, send_run, signed_in, with_server }
+
+with scenarios
+
+fn lab_with_gauge() -> (scenarios.TestClient, Text) {
+  lab = signed_in("manager")
+  (lab, add_instrument(lab, add_customer(lab, "ann").text_at("id"), "gauge"))
+}
+
+test "a run gets a certificate with its fit, its removals and its due date" {
+  with_server(() => {
+    (lab, gauge) = lab_with_gauge()
+    reply = send_run(lab, gauge, "job-1", good_run + "2,7.0\n")
+    expect reply.status() == 201 and reply.int_at("number") == 1
+    expect reply.text_at("issued") == "2027-03-01" and reply.text_at("due") == "2028-03-01"
+    expect reply.json_at("analysis.fit.slope.value") == "1"
+    expect reply.int_at("analysis.kept.size") == 8 and reply.int_at("analysis.removed.size") == 1
+    expect reply.text_at("analysis.removed.0.point.reading") == "7.0"
+
+    // A change to the instrument shows only on later certificates.
+    _ = lab.patch("/api/instruments/{gauge}", `{"interval_months":2,"min_points":9}`)
+    kill()
+    start([])
+    expect lab.get("/api/certificates/1").body == reply.body
+    later = send_run(lab, gauge, "job-2", good_run + "2,7.0\n")
+    expect later.int_at("number") == 2 and later.text_at("due") == "2027-05-03"
+    expect later.int_at("analysis.removed.size") == 0
+  })
+}
+
+test "a repeat gets the same certificate, and a refusal uses up no number" {
+  with_server(() => {
+    (lab, gauge) = lab_with_gauge()
+    first = send_run(lab, gauge, "job-1", good_run)
+    again = send_run(lab, gauge, "job-1", good_run)
+    expect again.status() == 200 and again.body == first.body
+    expect send_run(lab, gauge, "job-1", good_run + "4,4\n").status() == 409
+    expect send_run(lab, "nothing", "job-2", good_run).status() == 404
+    expect send_run(lab, gauge, "job-2", good_run + "4,OL\n").contains("reading on line 10")
+    expect send_run(lab, gauge, "job-2", "reference,reading\n1,1\n").status() == 422
+    expect send_run(lab, gauge, "job-2", good_run).int_at("number") == 2
+  })
+}
+
+test "the date of issue is the lab's own" {
+  with_server(() => {
+    (lab, gauge) = lab_with_gauge()
+    kill()
+    start(["TZ=HST10"])
+    expect send_run(lab, gauge, "job-1", good_run).text_at("issued") == "2027-02-28"
+  })
+}
+
+test "numbers go on rising when the clock is set back" {
+  with_server(() => {
+    (lab, gauge) = lab_with_gauge()
+    _ = send_run(lab, gauge, "job-1", good_run)
+    move_clock(-48h)
+    expect send_run(lab, gauge, "job-2", good_run).int_at("number") == 2
+  })
+}
+
+test "runs that arrive together get one number each, and twins share theirs" {
+  with_server(() => {
+    (lab, gauge) = lab_with_gauge()
+    numbers = simulate(only: [], () => {
+      tasks.map_index(4, i => send_run(lab, gauge, "job-{i % 3}", good_run).int_at("number"))
+    })
+
+    expect numbers[..3].sorted() == [1, 2, 3] and numbers[3] == numbers[0]
+  })
+}
