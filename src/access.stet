@@ -14,8 +14,13 @@ pub fn viewer_for(member: MaybeStaff<Text>) -> Viewer {
 
 pub fn staff_viewer(caller: Staff<Text>) -> Viewer { Viewer { id: caller.id, is_staff: true } }
 
+// The customer whose rows to list, or none for everyone's.
+pub fn Viewer.customer_id(self) -> Str? {
+  if @is_staff { none } else { @id }
+}
+
 // This is the only way to look inside a row. main.stet has the claim that says so.
-pub fn Viewer.open<T: Copy + Owned>(self, stored: Private<T>) -> T? {
+pub fn Viewer.open<T: Copy + Owned>(self, stored: Private<T>) -> read T? {
   claim (result is not none) == (@is_staff or stored.owner == @id)
 
   stored.read(private_rows.read_as(if @is_staff { stored.owner } else { @id }))
@@ -23,5 +28,6 @@ pub fn Viewer.open<T: Copy + Owned>(self, stored: Private<T>) -> T? {
 
 // Someone else's row gets 404, as if it didn't exist.
 pub fn Viewer.found<T: Copy + Owned>(self, stored: Private<T>?) -> T {
-  error.found(@open(stored else fail error.not_found()))
+  row = stored else fail error.not_found()
+  @open(row) else fail error.not_found()
 }

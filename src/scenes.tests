@@ -54,3 +54,17 @@ pub const good_run =
 pub fn send_run(lab: TestClient, instrument_id: Str, run: Str, file: Str) -> Reply {
   lab.put("/api/instruments/{instrument_id}/runs/{run}", file, :text)
 }
+
+// Follows an invitation that was sent after `since`, and signs in.
+pub fn accept_invitation(name: Str, since: scenarios.Checkpoint) -> TestClient {
+  form = "code={mailed_code(name, since)}&password={name}+password"
+  expect anonymous().post("/password", form, :form).status() == 303
+  signed_in(name)
+}
+
+// Adds a customer, and returns their signed-in client and their id.
+pub fn joined(lab: TestClient, name: Str) -> (TestClient, Text) {
+  since = scenarios.checkpoint()
+  id = add_customer(lab, name).text_at("id")
+  (accept_invitation(name, since), id)
+}

@@ -61,11 +61,17 @@ pub data Issued {
 }
 
 // `run` is an instrument's id and a run's name.
-pub data CertificateIndexes { run: store.Index<(Text, Text)> }
+pub data CertificateIndexes {
+  customer: store.Index<Text>,
+  instrument: store.Index<Text>,
+  run: store.Index<(Text, Text)>,
+}
 
 pub CertificateIndexes is store.Indexes<Int, Private<Issued>> {
   fn add_keys(edit self, _number: Int, row: Private<Issued>) {
     issued = row.read_for_index(@run)
+    @customer.add(row.owner)
+    @instrument.add(issued.instrument_id)
     @run.add_unique((issued.instrument_id, issued.certificate.run))
   }
 }
@@ -84,6 +90,10 @@ pub type State {
 pub State is store.Tables
 
 pub fn State.next_number(self) -> Int { @last_number + 1 }
+
+pub fn State.is_latest(self, instrument_id: Str, number: Int) -> Bool {
+  @certificates.all_with_key(it => it.instrument, instrument_id).after(number).count() == 0
+}
 
 // Saves a certificate under the next number, and returns that.
 pub fn State.issue(edit self, take row: Private<Issued>) -> Int {

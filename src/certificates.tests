@@ -1,0 +1,59 @@
+import server/scenarios { anonymous }
+import ./scenes { add_instrument, good_run, joined, send_run, signed_in, with_server }
+
+with scenarios
+
+test "a customer views and downloads their certificates, and nobody else's" {
+  with_server(() => {
+    lab = signed_in("manager")
+    ((ann, ann_id), (bo, bo_id)) = (joined(lab, "ann"), joined(lab, "bo"))
+    gauge = add_instrument(lab, ann_id, "gauge")
+    expect bo.get("/").contains("no certificates yet")
+    _ = send_run(lab, gauge, "job-1", good_run)
+    _ = send_run(lab, add_instrument(lab, bo_id, "meter"), "job-2", good_run)
+    _ = send_run(lab, gauge, "job-3", good_run + "2,7\n")
+
+    home = ann.get("/")
+    expect home.contains("/certificates/3")
+      and home.contains("superseded")
+      and not home.contains("meter")
+    expect ann.get("/certificates/1").contains("has a later certificate")
+    page = ann.get("/certificates/3")
+    expect page.contains("<th>Slope</th><td>1.0000</td><td>0.0037</td>")
+    expect page.contains("2028-03-01") and not page.contains("has a later certificate")
+    expect ann.get("/certificates/3/run").body == good_run + "2,7\n"
+    expect ann.get("/certificates/3/document").contains("<h1>Calibration certificate 3</h1>")
+
+    theirs = [
+      "/certificates/3",
+      "/certificates/3/run",
+      "/certificates/3/document",
+      "/api/certificates/3",
+      "/api/instruments/{gauge}/certificates",
+    ]
+    for path in theirs {
+      expect lab.get(path).status() == 200 and ann.get(path).status() == 200
+      expect bo.get(path).status() == 404 and anonymous().get(path).status() == 401
+    }
+
+    expect send_run(ann, gauge, "job-4", good_run).status() == 403
+  })
+}
+
+test "certificates are listed newest first, a page at a time" {
+  with_server(() => {
+    lab = signed_in("manager")
+    (ann, ann_id) = joined(lab, "ann")
+    (gauge, meter) = (add_instrument(lab, ann_id, "gauge"), add_instrument(lab, ann_id, "meter"))
+    for i, id in [gauge, meter, gauge] { _ = send_run(lab, id, "job-{i}", good_run) }
+    for client in [lab, ann] {
+      first = client.get("/api/certificates?limit=2")
+      expect first.int_at("items.0.number") == 3 and first.json_at("items.1.is_latest") == "true"
+      last = client.get("/api/certificates?from={first.text_at("next")}")
+      expect last.int_at("items.size") == 1 and last.json_at("items.0.is_latest") == "false"
+    }
+
+    expect ann.get("/api/instruments/{gauge}/certificates").int_at("items.size") == 2
+    expect ann.get("/?limit=2").contains("Older") and not ann.get("/").contains("Older")
+  })
+}
