@@ -14,6 +14,13 @@ pub fn viewer_for(member: MaybeStaff<Text>) -> Viewer {
 
 pub fn staff_viewer(caller: Staff<Text>) -> Viewer { Viewer { id: caller.id, is_staff: true } }
 
+// The customer that a mail is being written for. package.stet lets only the reminders use this.
+pub fn recipient_viewer(customer_id: Str) -> Viewer {
+  claim result.id == customer_id and not result.is_staff
+
+  Viewer { id: customer_id, is_staff: false }
+}
+
 // The customer whose rows to list, or none for everyone's.
 pub fn Viewer.customer_id(self) -> Str? {
   if @is_staff { none } else { @id }

@@ -15,6 +15,7 @@ import ./certificates
 import ./document
 import ./due
 import ./lab { Lab }
+import ./reminders
 import ./run_file
 import ./state { Certificate, Issued, Label, State, database }
 
@@ -82,7 +83,8 @@ fn earlier_reply(viewer: Viewer, instrument_id: Str, run: Str, run_sha256: Str) 
   http.json_of(200, certificates.view(number, instrument_id, certificate))
 }
 
-// Saves the certificate, its document and its run's file in one change, and returns its number.
+// Saves the certificate, its document, its run's file and its reminder in one change, and returns
+// its number.
 fn save(
   caller: Staff<Text>,
   customer_id: Str,
@@ -92,6 +94,7 @@ fn save(
 ) -> Int {
   number = database.state().next_number()
   text = document.render(number, certificate)
+  remind_at = reminders.time_for(certificate.due, settings.Given<Lab>.get().zone)
   folder = database.upload_folder()
   attachments.create_many(
     caller,
@@ -103,7 +106,7 @@ fn save(
       // An upload that was stopped as it saved can take this number after losing its turn.
       if state.next_number() != number { fail error.unavailable("another run took this number") }
       issued = Issued { instrument_id, certificate, run_file: files[0], document: files[1] }
-      state.issue(Private(customer_id, issued))
+      state.issue(Private(customer_id, issued), remind_at)
     },
   )
 }

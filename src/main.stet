@@ -19,6 +19,7 @@ import ./instruments
 import ./issuing
 import ./lab
 import ./pages
+import ./reminders
 import ./state { database, manager_role, technician_role }
 
 // A customer's rows can be read only through a Viewer.
@@ -30,6 +31,7 @@ fn add_routes(edit router: http.Router<Text>) {
   instruments.add_routes(edit router)
   issuing.add_routes(edit router)
   certificates.add_routes(edit router)
+  reminders.add_jobs(edit router)
   router.health("/healthz", () => true)
 }
 

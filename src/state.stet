@@ -76,6 +76,12 @@ pub CertificateIndexes is store.Indexes<Int, Private<Issued>> {
   }
 }
 
+pub data ReminderIndexes { send_at: store.Due }
+
+pub ReminderIndexes is store.Indexes<Int, Moment> {
+  fn add_keys(edit self, _number: Int, at: Moment) { @send_at.add(at) }
+}
+
 // Each `Private` row is owned by the customer that it's about.
 pub type State {
   pub customers: store.Table<Text, Private<Customer>> = store.Table(),  // by the member's id
@@ -84,6 +90,8 @@ pub type State {
   // by number
   pub certificates: store.Table<Int, Private<Issued>, store.InMemory, CertificateIndexes> =
     store.Table(),
+  // When to send each reminder that isn't queued yet, by its certificate's number.
+  pub reminders: store.Table<Int, Moment, store.InMemory, ReminderIndexes> = store.Table(),
   last_number: Int = 0,
 }
 
@@ -96,9 +104,10 @@ pub fn State.is_latest(self, instrument_id: Str, number: Int) -> Bool {
 }
 
 // Saves a certificate under the next number, and returns that.
-pub fn State.issue(edit self, take row: Private<Issued>) -> Int {
+pub fn State.issue(edit self, take row: Private<Issued>, remind_at: Moment) -> Int {
   @last_number += 1
   @certificates.insert(@last_number, row)
+  @reminders.insert(@last_number, remind_at)
   @last_number
 }
 
@@ -111,7 +120,7 @@ pub State is saved_state.Stored {
 
   fn rules(before: State, after: State, edit tx: Tx) {
     // A new table won't compile until it's listed here.
-    State { customers, instruments, certificates, last_number } = after
+    State { customers, instruments, certificates, reminders, last_number } = after
 
     is_by_lab = tx.role >= technician_role
     only_lab_edits = customers.all_changes(before.customers, (_, _, _) => is_by_lab)
@@ -137,5 +146,13 @@ pub State is saved_state.Stored {
     kept_rising =
       tx.keeps_rule("a new certificate's number is above all earlier ones", numbers_rise)
     proved require kept_rising
+
+    are_scheduled =
+      certificates.all_changes(before.certificates, (number, _, _) => reminders.has(number))
+    kept_scheduled = tx.keeps_rule("a new certificate has a reminder", are_scheduled)
+    proved require kept_scheduled
+
+    none_dropped = reminders.all_old_rows(before.reminders, at => at <= tx.now)
+    tx.guard_rule("a reminder stays until its time has come", none_dropped)
   }
 }

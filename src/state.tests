@@ -2,12 +2,14 @@
 // would notice if a rule were weakened or removed.
 import ./samples { certificate_for }
 
+const tomorrow = Moment.epoch() + 24h
+
 // Returns whether the rules let someone with this role make the edit, starting from a State in
 // which Ann has a gauge, with certificate 1.
 fn is_allowed(role: Int, make_edit: fn(edit State)) -> Bool {
   var before = State {}
   before.instruments.insert("gauge", gauge_of("ann"))
-  _ = before.issue(issued_for("job-1"))
+  _ = before.issue(issued_for("job-1"), tomorrow)
   var after = copy before, tx = saved_state.fake_tx("someone", Moment.epoch(), role)
   make_edit(edit after)
   saved_state.run_rules(before, after, edit tx)
@@ -29,7 +31,8 @@ test "only the lab adds a customer, an instrument or a certificate" {
   row = Private("bo", Customer { name: "Bo's Boilers" })
   expect is_allowed(role, state => state.customers.insert("bo", row)) == (role != 0)
   expect is_allowed(role, state => state.instruments.insert("new", gauge_of("ann"))) == (role != 0)
-  expect is_allowed(role, state => { _ = state.issue(issued_for("job-2")) }) == (role != 0)
+  expect is_allowed(role, state => { _ = state.issue(issued_for("job-2"), tomorrow) })
+    == (role != 0)
 }
 
 test "an instrument stays with its customer" {
@@ -44,9 +47,18 @@ test "a certificate is never changed or removed" {
 
 test "a number is never below an earlier one, or ahead of the counter" {
   number = each(0, 2)
-  expect not is_allowed(
-    manager_role,
-    state => state.certificates.insert(number, issued_for("job-2")),
-  )
+  expect not is_allowed(manager_role, state => {
+    state.certificates.insert(number, issued_for("job-2"))
+    state.reminders.insert(number, tomorrow)
+  })
+
   expect not is_allowed(manager_role, state => { state.last_number = 0 })
+}
+
+test "a certificate has a reminder, which stays until its time" {
+  expect not is_allowed(manager_role, state => state.reminders.remove(1))
+  expect not is_allowed(manager_role, state => {
+    number = state.issue(issued_for("job-2"), tomorrow)
+    state.reminders.remove(number)
+  })
 }

@@ -1,0 +1,82 @@
+// Mails a customer before an instrument falls due.
+import error
+import json { Json }
+import settings
+import smtp
+import time
+import zone
+import server/http
+import server/jobs
+import server/mail
+import server/saved_state { Tx }
+import ./access
+import ./lab { Lab }
+import ./state { State, database }
+
+// Two whole weeks, so that a reminder arrives on a weekday too.
+const notice_days = 14
+
+// The morning on which to send the reminder for this due date.
+pub fn time_for(due: time.Date, lab_zone: zone.Zone) -> Moment {
+  lab_zone.start_of_day(due.plus_days(-notice_days) else panic("it isn't near the year 0")) + 9h
+}
+
+data Reminder { number: Int }
+Reminder is Json { is_saved = true }
+
+data Mails {}
+
+Mails is jobs.Queue {
+  name = "reminders"
+  Value = Reminder
+}
+
+pub fn add_jobs(edit router: http.Router<Text>) {
+  router.background(() => jobs.when_due(database, s => s.reminders.times(it => it.send_at), queue))
+
+  // A reminder is worth trying until the due date.
+  router.background(() => {
+    Mails {}.run_calls(database, :one_peer, send, jobs.Options {
+      give_up: :after(24h * notice_days),
+    })
+  })
+}
+
+fn queue(edit state: State, edit tx: Tx, number: Int) {
+  row = state.certificates.get(number) else panic("a reminder is for a certificate")
+  state.reminders.remove(number)
+  Mails {}.add(edit tx, row.owner, Reminder { number })
+}
+
+fn send(job: jobs.Job<Reminder>) {
+  if mail_for(job.value.number) is some(message) {
+    jobs.require_sent(mail.try_send(job.idempotency_key, message))
+  }
+}
+
+// Returns none if the instrument has been calibrated again since.
+fn mail_for(number: Int) -> smtp.Mail? {
+  (state, lab) = (database.state(), settings.Given<Lab>.get())
+  row = state.certificates.get(number) else panic("a reminder is for a certificate")
+  issued = access.recipient_viewer(row.owner).found(row)
+  if not state.is_latest(issued.instrument_id, number) { return none }
+
+  account = database.members().get(row.owner) else panic("each customer has an account")
+  address = smtp.Address.parse_international(account.name)
+    else fail jobs.give_up(error.other("the address for certificate {number} can't be mailed"))
+  (certificate, instrument) = (issued.certificate, issued.certificate.instrument)
+  smtp.Mail {
+    sender: smtp.Mailbox { name: lab.name, address: lab.address },
+    to: [smtp.Mailbox { name: "", address }],
+    subject: "Calibration due on {certificate.due}: {instrument.name}",
+    text: """
+      Dear {certificate.customer},
+
+      Your {instrument.name}, serial number {instrument.serial}, is due for calibration on {certificate.due}.
+
+      Its certificate is at {lab.site}/certificates/{number}
+
+      {lab.name}
+      """,
+  }
+}
