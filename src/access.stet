@@ -2,6 +2,7 @@
 import error
 import server/http { MaybeStaff, Staff }
 import server/private_rows { Private }
+import ./state { manager_role }
 
 // Who is asking. The fields are private, so that only this module can make one.
 pub check Viewer { id: Text, is_staff: Bool }
@@ -37,4 +38,8 @@ pub fn Viewer.open<T: Copy + Owned>(self, stored: Private<T>) -> read T? {
 pub fn Viewer.found<T: Copy + Owned>(self, stored: Private<T>?) -> T {
   row = stored else fail error.not_found()
   @open(row) else fail error.not_found()
+}
+
+pub fn require_manager(caller: Staff<Text>) {
+  if caller.role < manager_role { fail error.forbidden("Only the lab's manager may do that.") }
 }

@@ -1,4 +1,5 @@
 // The lab's routes for its customers.
+import error
 import json { Json }
 import server/http { Created, Reply, Request, Response, Staff }
 import server/members
@@ -21,13 +22,19 @@ data CustomerView is Json { id: Text, name: Text, email: Text }
 fn add(caller: Staff<Text>, request: Request, new: NewCustomer) -> Response {
   database.write(request, caller, (state, tx) => {
     member = password_reset.invite(edit tx, new.email, members.as_staff(caller), database)
+
+    // A technician who is only invited would keep their role, and see every customer.
+    if member.role != 0 {
+      fail error.conflict("That's a technician's address.", code: "taken")
+    }
+
     state.customers.put(member.id, Private(member.id, Customer { name: new.name }))
     Created(CustomerView { id: member.id, name: new.name, email: member.name }).respond()
   })
 }
 
 fn list(caller: Staff<Text>, wanted: Wanted) -> Listing<CustomerView> {
-  // Accounts are read second, and never removed, so they include every customer's.
+  // A customer's account is never removed, so reading the accounts second finds each one.
   (state, accounts) = (database.state(), database.members())
   viewer = access.staff_viewer(caller)
   paging.listing(state.customers.all().page(wanted.from, wanted.limit, (id, row) => {

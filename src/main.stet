@@ -21,12 +21,14 @@ import ./lab
 import ./pages
 import ./reminders
 import ./state { database, manager_role, technician_role }
+import ./technicians
 
 // A customer's rows can be read only through a Viewer.
 claim never uses private_rows.read_as except [access.Viewer.open]
 
 fn add_routes(edit router: http.Router<Text>) {
   accounts.add_routes(edit router)
+  technicians.add_routes(edit router)
   customers.add_routes(edit router)
   instruments.add_routes(edit router)
   issuing.add_routes(edit router)

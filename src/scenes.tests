@@ -68,3 +68,14 @@ pub fn joined(lab: TestClient, name: Str) -> (TestClient, Text) {
   id = add_customer(lab, name).text_at("id")
   (accept_invitation(name, since), id)
 }
+
+pub fn add_technician(manager: TestClient, name: Str) -> Reply {
+  manager.post("/api/technicians", json.object().put("email", "{name}@example.com").finish())
+}
+
+// Adds a technician, and returns their signed-in client and their id.
+pub fn hired(manager: TestClient, name: Str) -> (TestClient, Text) {
+  since = scenarios.checkpoint()
+  id = add_technician(manager, name).text_at("id")
+  (accept_invitation(name, since), id)
+}
