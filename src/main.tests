@@ -1,0 +1,68 @@
+// Tests of the whole server: faults, and searches that find each route by themselves.
+import tasks
+import server/access_test { Customer }
+import server/request_search
+import server/scenarios { checkpoint, anonymous }
+import ./scenes { add_instrument, good_run, hired, joined, send_run, signed_in, with_server }
+
+with scenarios
+
+// This runs many times, each with a different fault: a crash, a power loss, a full disk or a failed
+// sync, at each write and sync in turn.
+test "whatever fails, each run gets one number, and its certificate and files are kept" {
+  set_time_limit(5m)
+  with_server(() => {
+    lab = signed_in("manager")
+    gauge = add_instrument(lab, joined(lab, "ann").1, "gauge")
+    files = [good_run, good_run + "4,4\n"]
+    replies = simulate(() => tasks.map_index(2, i => send_run(lab, gauge, "job-{i}", files[i])))
+
+    // A technician who got no reply can't tell if the run was saved, so they send it again.
+    var numbers = List<Int>()
+    for i, file in files {
+      retry = send_run(lab, gauge, "job-{i}", file)
+      if replies[i].end is :status(201) {
+        expect retry.status() == 200 and retry.body == replies[i].body
+      }
+
+      number = retry.int_at("number")
+      numbers.push(number)
+      expect lab.get("/certificates/{number}/run").body == file
+      document = lab.get("/certificates/{number}/document")
+      expect document.contains("certificate {number}</h1>") and document.contains("job-{i}")
+    }
+
+    expect numbers.sorted() == [1, 2] and lab.get("/api/certificates").int_at("items.size") == 2
+  })
+}
+
+fn set_up_customer(name: Str) -> Customer {
+  manager = signed_in("manager")
+  ((technician, _), (customer, id)) = (hired(manager, "{name}-tech"), joined(manager, name))
+  gauge = add_instrument(technician, id, "{name} gauge")
+  _ = send_run(technician, gauge, "{name}-job", good_run.replace("\n", ",{name} note\n"))
+  spare = signed_in(name)
+  Customer {
+    people: [customer],
+    staff: [manager, technician],
+    staff_only: [
+      "/api/technicians/*",
+      "/api/customers/*",
+      "PATCH /api/instruments/:id",
+      "/api/instruments/:id/runs/*",
+    ],
+    refused: [(technician, "/api/technicians/*")],
+    leavers: [(spare, spare.new_request("POST", "/logout", ""))],
+  }
+}
+
+test "each route keeps customers apart" {
+  set_time_limit(5m)
+  access_test.run(with_server, set_up_customer)
+}
+
+// This fails if a generated request breaks a rule in state.stet, causes a panic or gets a 500.
+test "no sequence of requests breaks a rule" (seed: request_search.Seed) {
+  set_time_limit(5m)
+  request_search.run(with_server, seed, set_up_customer)
+}
