@@ -1,0 +1,155 @@
+#!/usr/bin/env python3
+"""Tries the built server on real sockets and files: its answers against a reference that shares
+nothing with it, its largest runs, many uploads at once, and a kill."""
+import calendar
+import datetime
+import http.client
+import json
+import math
+import os
+import random
+import subprocess
+import time
+from concurrent.futures import ThreadPoolExecutor
+from fractions import Fraction
+
+SETTINGS = {
+    "LAB_NAME": "True Measure",
+    "MAIL_FROM": "lab@example.com",
+    "SITE_URL": os.environ["URL"],
+    "SMTP": "log",
+    "MANAGER_EMAIL": "manager@example.com",
+    "MANAGER_PASSWORD": "a long password",
+}
+session = {}
+
+
+def start():
+    server = subprocess.Popen([os.environ["PROGRAM"]], env=os.environ | SETTINGS, stdout=subprocess.PIPE)
+    assert server.stdout.readline(), "the server didn't start"
+    return server
+
+
+def call(method, path, body, status):
+    connection = http.client.HTTPConnection("127.0.0.1", int(os.environ["PORT"]), timeout=100)
+    is_json = isinstance(body, dict)
+    headers = session | {"content-type": "application/json" if is_json else "text/csv"}
+    connection.request(method, path, json.dumps(body) if is_json else body, headers)
+    reply = connection.getresponse()
+    text = reply.read().decode()
+    connection.close()
+    assert reply.status == status, (method, path, reply.status, text)
+    if path == "/login":
+        session["cookie"] = reply.getheader("set-cookie").split(";")[0]
+    return json.loads(text) if path.startswith("/api/") else text
+
+
+def upload(instrument, name, points, status=201):
+    file = "reference,reading\n" + "".join(f"{x},{y}\n" for x, y in points)
+    return call("PUT", f"/api/instruments/{instrument}/runs/{name}", file, status)
+
+
+def chance_of(g, n):
+    """The two-sided p-value of Grubbs' G, by Simpson's rule on the density of Student's t."""
+    freedom, steps = n - 2, 2000
+    t = math.sqrt(n * freedom * g * g / max((n - 1) ** 2 - n * g * g, 1e-300))
+    scale = math.exp(math.lgamma((freedom + 1) / 2) - math.lgamma(freedom / 2)) / math.sqrt(math.pi)
+
+    # With t = sqrt(freedom) / tan(a), the tail is an integral of sin(a) ** (freedom - 1).
+    width = math.atan2(math.sqrt(freedom), t) / steps
+    weights = [1] + [4, 2] * (steps // 2 - 1) + [4, 1]
+    area = sum(w * math.sin(i * width) ** (freedom - 1) for i, w in enumerate(weights)) * width / 3
+    return 2 * n * scale * area
+
+
+def reference(points, minimum):
+    """Returns the removed lines, then the slope, the offset and their uncertainties."""
+    kept = {line: (Fraction(x), Fraction(y)) for line, (x, y) in enumerate(points, 2)}
+    removed = []
+    while True:
+        n = len(kept)
+        mean_x, mean_y = (sum(column) / n for column in zip(*kept.values()))
+        sxx = sum((x - mean_x) ** 2 for x, _ in kept.values())
+        slope = sum((x - mean_x) * (y - mean_y) for x, y in kept.values()) / sxx
+        offset = mean_y - slope * mean_x
+        squares = {line: (y - offset - slope * x) ** 2 for line, (x, y) in kept.items()}
+        total, worst = sum(squares.values()), max(squares, key=squares.get)
+        if n == minimum or total == 0 or chance_of(math.sqrt(squares[worst] * (n - 1) / total), n) >= 0.05:
+            variance = total / (n - 2)
+            offset_variance = variance * (Fraction(1, n) + mean_x**2 / sxx)
+            return removed, [slope, offset, math.sqrt(variance / sxx), math.sqrt(offset_variance)]
+        removed.append(worst)
+        del kept[worst]
+
+
+def due_date(issued, months):
+    year, month = divmod(issued.year * 12 + issued.month - 1 + months, 12)
+    date = datetime.date(year, month + 1, min(issued.day, calendar.monthrange(year, month + 1)[1]))
+    while date.weekday() > 4:
+        date += datetime.timedelta(days=1)
+    return date.isoformat()
+
+
+def compare_with_reference(instrument):
+    rng, removals = random.Random(1), 0
+    for run in range(100):
+        minimum, months = rng.randint(3, 8), rng.randint(1, 60)
+        call("PATCH", f"/api/instruments/{instrument}", {"min_points": minimum, "interval_months": months}, 200)
+        xs = [i % 5 * 25 for i in range(rng.randint(8, 40))]
+        points = [(x, f"{0.3 + 1.002 * x + rng.gauss(0, rng.choice([0.02] * 9 + [0.3])):.3f}") for x in xs]
+        got = upload(instrument, f"random-{run}", points)
+        removed, expected = reference(points, minimum)
+        assert [outlier["point"]["line"] for outlier in got["analysis"]["removed"]] == removed, points
+        fit = got["analysis"]["fit"]
+        found = [fit[name][part] for part in ("value", "uncertainty") for name in ("slope", "offset")]
+        assert all(math.isclose(a, b, rel_tol=1e-15) for a, b in zip(found, expected)), points
+        assert got["due"] == due_date(datetime.date.fromisoformat(got["issued"]), months)
+        removals += len(removed)
+    assert removals > 50
+
+
+def send_largest_run(instrument):
+    """The most points with the most digits, and readings that grow so that most rounds remove one."""
+    call("PATCH", f"/api/instruments/{instrument}", {"min_points": 3}, 200)
+    rng, points, size = random.Random(2), [], 1000.0
+    for i in range(2000):
+        size *= 1 + 24 / (i + 10)
+        digits = str(min(int(size), 10**60 - 1)).zfill(31)
+        x = f"{rng.randrange(10**30)}.{rng.randrange(10**30):030}"
+        points.append((x, f"{'-' * (i % 2)}{digits[:-30]}.{digits[-30:]}"))
+
+    began = time.monotonic()
+    got = upload(instrument, "largest", points)
+    rounds = len(got["analysis"]["removed"])
+    print(f"The largest run took {time.monotonic() - began:.1f} s, for {rounds} rounds.")
+    assert rounds > 1800
+    assert points[-1][0] in call("GET", f"/certificates/{got['number']}", None, 200)
+    upload(instrument, "too-large", points + [(1, 1)], 422)
+    return got
+
+
+server = start()
+try:
+    call("POST", "/login", {"email": "manager@example.com", "password": "a long password"}, 303)
+    customer = call("POST", "/api/customers", {"name": "Ann Ltd", "email": "ann@example.com"}, 201)["id"]
+    details = {"name": "Gauge", "serial": "1", "unit": "bar", "interval_months": 12}
+    gauge = call("POST", f"/api/customers/{customer}/instruments", details, 201)["id"]
+    compare_with_reference(gauge)
+
+    line = [(i, i) for i in range(8)]
+    with ThreadPoolExecutor(20) as pool:
+        numbers = list(pool.map(lambda i: upload(gauge, f"together-{i}", line)["number"], range(60)))
+    assert sorted(numbers) == list(range(101, 161))
+
+    largest = send_largest_run(gauge)
+    document = call("GET", "/certificates/161/document", None, 200)
+    server.kill()
+    server.wait()
+    server = start()
+    assert call("GET", "/api/certificates/161", None, 200) == largest
+    assert call("GET", "/certificates/161/document", None, 200) == document
+    assert upload(gauge, "after", line)["number"] == 162
+    server.terminate()
+    assert server.wait(30) == 0, "the server didn't stop cleanly"
+finally:
+    server.kill()
