@@ -23,6 +23,7 @@ fn reading_of(point: Point, line: Line) -> Reading {
 }
 
 pub fn analyze(points: [Point], minimum: MinPoints) -> Analysis {
+  claim succeeds == (points.size >= minimum and fit.line_through(points) is not none)
   claim if succeeds {
     result.kept.size >= minimum and result.kept.size + result.removed.size == points.size
   }
