@@ -26,3 +26,26 @@
    then forward to a weekday.
 6. A customer sees only their own certificates, and only the lab can issue one.
 7. A customer is reminded before each instrument falls due, even if the server restarts.
+
+## Other rules
+- Numbers count from 1, with no gaps. A restore from an old backup would give the later ones out again.
+- Sending the same file under the same run name gets the same certificate, with 200. A different file
+  under that name gets 409. Each instrument has its own run names.
+- A certificate can't be withdrawn. To correct one, upload another run. The earlier one is then shown
+  as superseded, and gets no reminder.
+- A run is CSV in UTF-8, with commas, and a header that names `reference` and `reading` in any order
+  or case. Other columns and blank rows are ignored. Any other bad row refuses the whole run, with 422.
+- A run needs two different reference values. It may have 2,000 points, 1,000 columns and 2 MB, and a
+  value may have 30 digits on each side of its point. An instrument's files may add up to 1 GiB.
+- An interval is 1 to 1,200 months. A name, a serial number or a unit is one line of up to 200 bytes.
+- Of two points that are equally far out, the earlier in the file is tested first.
+- Once only the minimum number of points remains, they aren't tested, and the certificate says that
+  they may include an outlier.
+- A certificate shows each value to the second significant digit of its uncertainty, or to whole
+  units if that's finer. The JSON isn't rounded in that way.
+- A reminder goes out nine hours into the lab's day, or as soon after as the server is running, even
+  if the due date has passed by then. A failing relay is tried for 14 days. A crash just as the relay
+  takes the mail can make it arrive twice.
+- Each customer has one account, whose address can't be changed, and an account is never both a
+  customer's and a technician's. An invitation lasts a week, and adding the address again sends a new
+  one until it's accepted.
