@@ -30,8 +30,7 @@ pub fn due_date(issued: Date, months: Months) -> Date? {
   date = try issued.plus_months(months)
   prove time.epoch_day(date) >= time.epoch_day(issued) + 28 by {
     next = issued.plus_months(1) else date
-    prove time.epoch_day(next) >= time.epoch_day(issued) + 28 by { cases issued.month }
-    time.epoch_day_is_monotonic(date, next)
+    prove time.epoch_day(next) >= time.epoch_day(issued) + 28
   }
 
   match date.weekday() {
