@@ -1,0 +1,103 @@
+// The algebra behind the claims in fit.stet.
+part of fit
+
+spec data Sums { n: Int, x: Int, y: Int, xx: Int, xy: Int, yy: Int }
+
+spec fn sums_of(points: [Point]) -> Sums {
+  Sums {
+    n: points.size,
+    x: points.sum(point => x_of(point)),
+    y: points.sum(point => y_of(point)),
+    xx: points.sum(point => x_of(point) * x_of(point)),
+    xy: points.sum(point => x_of(point) * y_of(point)),
+    yy: points.sum(point => y_of(point) * y_of(point)),
+  }
+}
+
+spec fn spread_of(points: [Point]) -> Int {
+  sums = sums_of(points)
+  sums.n * sums.xx - sums.x * sums.x
+}
+
+// Each sum over a line's residuals, multiplied out.
+proof fn expand(points: [Point], line: AnyLine) {
+  spec sums = sums_of(points)
+  spec (a, b, c) = (line.scale, line.slope, line.offset)
+  claim points.sum(point => line.miss(point)) == a * sums.y - b * sums.x - c * sums.n
+  claim points.sum(point => line.miss(point) * x_of(point))
+    == a * sums.xy - b * sums.xx - c * sums.x
+  claim line.squared_misses(points)
+    == a * a * sums.yy
+      + b * b * sums.xx
+      + c * c * sums.n
+      - 2 * a * b * sums.xy
+      - 2 * a * c * sums.y
+      + 2 * b * c * sums.x
+
+  if points.size > 0 { expand(points[..points.size - 1], line) }
+}
+
+proof fn squares_bound_each(points: [Point], line: AnyLine) {
+  claim line.squared_misses(points) >= 0
+  claim (line.squared_misses(points) == 0) == every point in points { line.miss(point) == 0 }
+
+  if points.size > 0 { squares_bound_each(points[..points.size - 1], line) }
+}
+
+// n × spread is the sum of (nx − Σx)², so it's zero only if every x is the mean.
+proof fn spread_is_positive(points: [Point]) {
+  require points.size >= 3
+
+  claim spread_of(points) >= 0
+  claim (spread_of(points) > 0) == has_line(points)
+
+  spec sums = sums_of(points)
+  spec from_mean = AnyLine { slope: -sums.n, offset: sums.x, scale: 0 }
+  expand(points, from_mean)
+  squares_bound_each(points, from_mean)
+  prove from_mean.squared_misses(points) == sums.n * spread_of(points)
+  if not has_line(points) {
+    sum_bounds(points, point => x_of(point), x_of(points[0]), x_of(points[0]))
+    prove every point in points { from_mean.miss(point) == 0 }
+  }
+}
+
+proof fn solves_normal_equations(points: [Point], line: AnyLine, squares: Int) {
+  spec sums = sums_of(points)
+
+  require line.scale == spread_of(points)
+  require line.slope == sums.n * sums.xy - sums.x * sums.y
+  require line.offset == sums.y * sums.xx - sums.x * sums.xy
+  require squares == (sums.n * sums.yy - sums.y * sums.y) * line.scale - line.slope * line.slope
+
+  claim points.sum(point => line.miss(point)) == 0
+  claim points.sum(point => line.miss(point) * x_of(point)) == 0
+  claim squares * line.scale == sums.n * line.squared_misses(points)
+
+  expand(points, line)
+}
+
+// The other line's squares are this one's, plus those of the distance between the two lines.
+proof fn compare_lines(points: [Point], line: AnyLine, other: AnyLine) {
+  require points.sum(point => line.miss(point)) == 0
+  require points.sum(point => line.miss(point) * x_of(point)) == 0
+
+  claim line.squared_misses(points) * other.scale * other.scale
+    <= other.squared_misses(points) * line.scale * line.scale
+
+  spec between = AnyLine {
+    slope: other.slope * line.scale - line.slope * other.scale,
+    offset: other.offset * line.scale - line.offset * other.scale,
+    scale: 0,
+  }
+
+  expand(points, line)
+  expand(points, other)
+  expand(points, between)
+  squares_bound_each(points, between)
+  prove other.squared_misses(points) * line.scale * line.scale
+    == line.squared_misses(points) * other.scale * other.scale
+      + between.squared_misses(points)
+      - 2 * other.scale * between.slope * points.sum(point => line.miss(point) * x_of(point))
+      - 2 * other.scale * between.offset * points.sum(point => line.miss(point))
+}
