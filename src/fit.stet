@@ -5,7 +5,7 @@
 import big { Integer }
 import ./run_file { Point, units_in_one }
 
-part proofs/fit
+part fit_meaning, proofs/fit
 
 // A value and its standard uncertainty.
 pub data Estimate { value: F64, uncertainty: F64 }
@@ -23,54 +23,7 @@ pub type Line {
   squares: Integer,  // the sum of the squared residuals, times `count` and `spread`
 }
 
-spec fn x_of(point: Point) -> Int { point.reference.units.value() }
-spec fn y_of(point: Point) -> Int { point.reading.units.value() }
-
-// Three points and two different references are the least that give a line an uncertainty.
-pub spec fn has_line(points: [Point]) -> Bool {
-  points.size >= 3 and any point in points { x_of(point) != x_of(points[0]) }
-}
-
-// Any line at all, as y = (offset + slope × x) / scale.
-pub spec data AnyLine { slope: Int, offset: Int, scale: Int }
-
-// The point's residual, times `scale`.
-spec fn AnyLine.miss(self, point: Point) -> Int {
-  y_of(point) * @scale - x_of(point) * @slope - @offset
-}
-
-// The sum of the squared residuals, times `scale` twice.
-spec fn AnyLine.squared_misses(self, points: [Point]) -> Int {
-  points.sum(point => @miss(point) * @miss(point))
-}
-
-spec fn Line.exact(self) -> AnyLine {
-  AnyLine { slope: @slope.value(), offset: @offset.value(), scale: @spread.value() }
-}
-
-// Whether the residuals meet the normal equations, and the other fields are what they should be.
-pub spec fn Line.fits(self, points: [Point]) -> Bool {
-  (line, sum_x) = (@exact(), points.sum(point => x_of(point)))
-  points.sum(point => line.miss(point)) == 0
-    and points.sum(point => line.miss(point) * x_of(point)) == 0
-    and @count == points.size
-    and @sum_xx.value() == points.sum(point => x_of(point) * x_of(point))
-    and line.scale == @count * @sum_xx.value() - sum_x * sum_x
-    and line.scale > 0
-    and @squares.value() * line.scale == @count * line.squared_misses(points)
-}
-
-// What least squares means: no other line has a smaller sum of squared residuals.
-pub proof fn no_line_is_closer(fitted: Line, points: [Point], other: AnyLine) {
-  require fitted.fits(points)
-
-  spec line = fitted.exact()
-  claim line.squared_misses(points) * other.scale * other.scale
-    <= other.squared_misses(points) * line.scale * line.scale
-
-  compare_lines(points, line, other)
-}
-
+// Returns none unless there are three points and two different references.
 pub fn line_through(points: [Point]) -> Line? {
   claim (result is not none) == has_line(points)
   claim if result is some(line) { line.fits(points) }
@@ -115,25 +68,55 @@ pub fn line_through(points: [Point]) -> Line? {
 }
 
 fn ratio(top: Integer, bottom: Integer) -> F64 {
+  claim every exact: Fraction {
+    if exact.equals(top.value(), bottom.value()) { exact.rounds_to(result) }
+  }
+
   top.divide_to_float(bottom)
     else panic("values of 30 digits keep each ratio within a float's range")
 }
 
+fn root_of_ratio(top: Integer, bottom: Integer) -> F64 {
+  claim every exact: Fraction {
+    if exact.equals(top.value(), bottom.value()) { exact.has_root(result) }
+  }
+
+  ratio(top, bottom).sqrt()
+}
+
 pub fn Line.fit(self) -> Fit {
+  claim every points: List<Point> {
+    if @fits(points) { @is_reported_by(points, result) }
+  }
+
   unit = units_in_one()
+  unit_squared = unit.mul(unit)
 
   // The readings' variance is `squares` over this, with n − 2 degrees of freedom.
   divisor = @spread.mul_int(@count).mul_int(@count - 2)
-  slope_variance = ratio(@squares.mul_int(@count), divisor.mul(@spread))
-  offset_variance = ratio(@squares.mul(@sum_xx), divisor.mul(@spread).mul(unit.pow(2)))
-  Fit {
-    slope: Estimate { value: ratio(@slope, @spread), uncertainty: slope_variance.sqrt() },
-    offset: Estimate {
-      value: ratio(@offset, @spread.mul(unit)),
-      uncertainty: offset_variance.sqrt(),
-    },
-    scatter: ratio(@squares, divisor.mul(unit.pow(2))).sqrt(),
+  slope = Estimate {
+    value: ratio(@slope, @spread),
+    uncertainty: root_of_ratio(@squares.mul_int(@count), divisor.mul(@spread)),
   }
+
+  offset = Estimate {
+    value: ratio(@offset, @spread.mul(unit)),
+    uncertainty: root_of_ratio(@squares.mul(@sum_xx), divisor.mul(@spread).mul(unit_squared)),
+  }
+
+  fit = Fit { slope, offset, scatter: root_of_ratio(@squares, divisor.mul(unit_squared)) }
+  prove unit.value() == one()
+  prove every points: List<Point> {
+    if @fits(points) { @is_reported_by(points, fit) }
+  } by {
+    variances_from_fields(self, points, divisor.value())
+    spec variances = @exact().variances(points)
+    prove variances.slope.has_root(slope.uncertainty)
+    prove variances.offset.has_root(offset.uncertainty)
+    prove variances.readings.has_root(fit.scatter)
+  }
+
+  fit
 }
 
 // The point's residual, times `spread`.

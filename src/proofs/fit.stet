@@ -101,3 +101,48 @@ proof fn compare_lines(points: [Point], line: AnyLine, other: AnyLine) {
       - 2 * other.scale * between.slope * points.sum(point => line.miss(point) * x_of(point))
       - 2 * other.scale * between.offset * points.sum(point => line.miss(point))
 }
+
+proof fn scale_fraction(
+  a: Fraction,
+  top: Int,
+  bottom: Int,
+  b: Fraction,
+  b_top: Int,
+  b_bottom: Int,
+) {
+  require a.equals(top, bottom), b.equals(b_top, b_bottom)
+
+  claim a.times(b).equals(top * b_top, bottom * b_bottom)
+
+  prove (top * a.bottom) * (b_top * b.bottom) == (a.top * bottom) * (b.top * b_bottom)
+}
+
+proof fn variances_from_fields(line: Line, points: [Point], divisor: Int) {
+  require line.fits(points), divisor == line.spread.value() * line.count * (line.count - 2)
+
+  spec (n, spread, sum_xx) = (line.count, line.spread.value(), line.sum_xx.value())
+  spec (variances, squares) = (line.exact().variances(points), line.squares.value())
+  claim variances.readings.equals(squares, divisor * (one() * one()))
+  claim variances.slope.equals(squares * n, divisor * spread)
+  claim variances.offset.equals(squares * sum_xx, divisor * spread * (one() * one()))
+
+  spec readings = Fraction.of(line.exact().squared_misses(points), spread * spread * (n - 2))
+  spec (per_spread, per_unit) = (Fraction.of(n, spread), Fraction.of(1, one() * one()))
+  prove readings.equals(squares, divisor)
+  scale_fraction(readings, squares, divisor, per_unit, 1, one() * one())
+  scale_fraction(readings, squares, divisor, per_spread, n, spread)
+  spec slope = readings.times(per_spread)
+  prove variances.slope == slope
+  spec offset = slope.times(Fraction.of(sum_xx, n))
+  scale_fraction(slope, squares * n, divisor * spread, Fraction.of(sum_xx, n), sum_xx, n)
+  cancel(offset, squares * sum_xx, divisor * spread, n)
+  scale_fraction(offset, squares * sum_xx, divisor * spread, per_unit, 1, one() * one())
+}
+
+proof fn cancel(a: Fraction, top: Int, bottom: Int, factor: Int) {
+  require factor > 0, a.equals(top * factor, bottom * factor)
+
+  claim a.equals(top, bottom)
+
+  prove factor * (top * a.bottom - a.top * bottom) == 0
+}

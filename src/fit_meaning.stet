@@ -1,0 +1,105 @@
+// What the claims in fit.stet mean, in the textbook's terms. None of this is built.
+part of fit
+
+spec fn x_of(point: Point) -> Int { point.reference.units.value() }
+spec fn y_of(point: Point) -> Int { point.reading.units.value() }
+
+// Three points and two different references are the least that give a line an uncertainty.
+pub spec fn has_line(points: [Point]) -> Bool {
+  points.size >= 3 and any point in points { x_of(point) != x_of(points[0]) }
+}
+
+// Any line at all, as y = (offset + slope × x) / scale.
+pub spec data AnyLine { slope: Int, offset: Int, scale: Int }
+
+// The point's residual, times `scale`.
+spec fn AnyLine.miss(self, point: Point) -> Int {
+  y_of(point) * @scale - x_of(point) * @slope - @offset
+}
+
+// The sum of the squared residuals, times `scale` twice.
+spec fn AnyLine.squared_misses(self, points: [Point]) -> Int {
+  points.sum(point => @miss(point) * @miss(point))
+}
+
+spec fn Line.exact(self) -> AnyLine {
+  AnyLine { slope: @slope.value(), offset: @offset.value(), scale: @spread.value() }
+}
+
+// Whether the residuals meet the normal equations, and the other fields are what they should be.
+pub spec fn Line.fits(self, points: [Point]) -> Bool {
+  (line, sum_x) = (@exact(), points.sum(point => x_of(point)))
+  points.sum(point => line.miss(point)) == 0
+    and points.sum(point => line.miss(point) * x_of(point)) == 0
+    and @count == points.size
+    and @count >= 3
+    and @sum_xx.value() == points.sum(point => x_of(point) * x_of(point))
+    and line.scale == @count * @sum_xx.value() - sum_x * sum_x
+    and line.scale > 0
+    and @squares.value() * line.scale == @count * line.squared_misses(points)
+}
+
+// What least squares means: no other line has a smaller sum of squared residuals.
+pub proof fn no_line_is_closer(fitted: Line, points: [Point], other: AnyLine) {
+  require fitted.fits(points)
+
+  spec line = fitted.exact()
+  claim line.squared_misses(points) * other.scale * other.scale
+    <= other.squared_misses(points) * line.scale * line.scale
+
+  compare_lines(points, line, other)
+}
+
+spec data Fraction { top: Int, bottom: Int }
+
+spec fn Fraction.of(top: Int, bottom: Int) -> Fraction { Fraction { top, bottom } }
+
+spec fn Fraction.times(self, by: Fraction) -> Fraction {
+  Fraction.of(@top * by.top, @bottom * by.bottom)
+}
+
+spec fn Fraction.equals(self, top: Int, bottom: Int) -> Bool {
+  bottom > 0 and @bottom > 0 and top * @bottom == @top * bottom
+}
+
+// Whether `found` is what one division gives for this fraction. That the division gives the nearest
+// float is only tested.
+spec fn Fraction.rounds_to(self, found: F64) -> Bool {
+  opaque
+  any top: Integer, bottom: Integer {
+    @equals(top.value(), bottom.value()) and identical(top.divide_to_float(bottom), some(found))
+  }
+}
+
+spec fn Fraction.has_root(self, found: F64) -> Bool {
+  opaque
+  any square: F64 { @rounds_to(square) and identical(found, square.sqrt()) }
+}
+
+// The squares of the scatter and of the two uncertainties, in the run's own unit.
+spec data Variances { readings: Fraction, slope: Fraction, offset: Fraction }
+
+spec fn one() -> Int { big.power(10, run_file.max_digits) }
+
+// The textbook's s² = Σr² / (n − 2), u²(slope) = s² / Σ(x − mean)², u²(offset) = u²(slope) × Σx² /
+// n.
+spec fn AnyLine.variances(self, points: [Point]) -> Variances {
+  (n, sum_x) = (points.size, points.sum(point => x_of(point)))
+  sum_xx = points.sum(point => x_of(point) * x_of(point))
+  readings = Fraction.of(@squared_misses(points), @scale * @scale * (n - 2))
+  slope = readings.times(Fraction.of(n, n * sum_xx - sum_x * sum_x))
+  offset = slope.times(Fraction.of(sum_xx, n))
+  unit_squared = Fraction.of(1, one() * one())
+  Variances { readings: readings.times(unit_squared), slope, offset: offset.times(unit_squared) }
+}
+
+// Whether `fit` has this line's slope and offset, and their uncertainties for these points.
+pub spec fn Line.is_reported_by(self, points: [Point], fit: Fit) -> Bool {
+  line = @exact()
+  variances = line.variances(points)
+  Fraction.of(line.slope, line.scale).rounds_to(fit.slope.value)
+    and Fraction.of(line.offset, line.scale * one()).rounds_to(fit.offset.value)
+    and variances.slope.has_root(fit.slope.uncertainty)
+    and variances.offset.has_root(fit.offset.uncertainty)
+    and variances.readings.has_root(fit.scatter)
+}
