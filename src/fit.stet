@@ -121,16 +121,37 @@ pub fn Line.fit(self) -> Fit {
 
 // The point's residual, times `spread`.
 fn Line.gap(self, point: Point) -> Integer {
+  claim result.value() == @exact().miss(point)
+
   point.reading.units.mul(@spread).sub(point.reference.units.mul(@slope)).sub(@offset)
 }
 
 // How far the reading is above the line.
-pub fn Line.residual(self, point: Point) -> F64 { ratio(@gap(point), @spread.mul(units_in_one())) }
+pub fn Line.residual(self, point: Point) -> F64 {
+  claim every points: List<Point> {
+    if @fits(points) { @has_residual(point, result) }
+  }
+
+  unit = units_in_one()
+  prove unit.value() == one()
+  ratio(@gap(point), @spread.mul(unit))
+}
 
 // The position of the point with the largest residual, up or down. In a tie, it's the first.
 pub fn Line.furthest(self, points: [Point]) -> Size {
+  claim if points.size > 0 { @has_furthest(points, result) }
+
   var furthest: Size = 0, largest = Integer.from_int(0)
   for at, point in points {
+    invariant if at == 0 {
+      furthest == 0 and largest.value() == 0
+    } else {
+      furthest < at and largest.value() == @distance(points[furthest])
+    }
+
+    invariant every i in 0..at { @distance(points[i]) <= largest.value() }
+    invariant every i in 0..furthest { @distance(points[i]) < largest.value() }
+
     gap = @gap(point).abs()
     if gap.compare(largest) > 0 {
       furthest = at
@@ -144,6 +165,20 @@ pub fn Line.furthest(self, points: [Point]) -> Size {
 // The size of the point's residual, in sample standard deviations of all the residuals, whose mean
 // is zero. It's 0 if the line has no scatter.
 pub fn Line.deviations(self, point: Point) -> F64 {
+  claim every points: List<Point> {
+    if @fits(points) { @has_statistic(points, point, result) }
+  }
+
   if @squares.is_zero() { return 0.0 }
-  ratio(@gap(point).pow(2).mul_int(@count).mul_int(@count - 1), @squares.mul(@spread)).sqrt()
+  gap = @gap(point)
+  (top, bottom) = (gap.mul(gap).mul_int(@count).mul_int(@count - 1), @squares.mul(@spread))
+  prove every points: List<Point> {
+    if @fits(points) {
+      @squared_statistic(points, point).equals(top.value(), bottom.value())
+    }
+  } by {
+    squares_bound_each(points, @exact())
+  }
+
+  root_of_ratio(top, bottom)
 }

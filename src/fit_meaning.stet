@@ -103,3 +103,27 @@ pub spec fn Line.is_reported_by(self, points: [Point], fit: Fit) -> Bool {
     and variances.offset.has_root(fit.offset.uncertainty)
     and variances.readings.has_root(fit.scatter)
 }
+
+pub spec fn Line.has_residual(self, point: Point, residual: F64) -> Bool {
+  Fraction.of(@exact().miss(point), @exact().scale * one()).rounds_to(residual)
+}
+
+spec fn Line.distance(self, point: Point) -> Int { @exact().miss(point).abs() }
+
+// Whether no point is further from the line than the one at `at`, and no earlier one is as far.
+pub spec fn Line.has_furthest(self, points: [Point], at: Int) -> Bool {
+  0 <= at < points.size
+    and every i in 0..points.size { @distance(points[i]) <= @distance(points[at]) }
+    and every i in 0..at { @distance(points[i]) < @distance(points[at]) }
+}
+
+// Grubbs' G² = r² / (Σr² / (n − 1)).
+spec fn Line.squared_statistic(self, points: [Point], point: Point) -> Fraction {
+  line = @exact()
+  Fraction.of(line.miss(point) * line.miss(point) * (points.size - 1), line.squared_misses(points))
+}
+
+pub spec fn Line.has_statistic(self, points: [Point], point: Point, statistic: F64) -> Bool {
+  if @exact().squared_misses(points) == 0 { return statistic == 0.0 }
+  @squared_statistic(points, point).has_root(statistic)
+}
