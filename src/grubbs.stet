@@ -48,8 +48,38 @@ pub fn line_of(points: [Point]) -> Line {
   fit.line_through(points) else panic("a run that has a line keeps one as its outliers go")
 }
 
+// Whether the point at `at` is the furthest from the line through them all, and has this G.
+spec fn is_suspect(points: [Point], at: Int, statistic: F64) -> Bool {
+  opaque
+  any line: Line {
+    line.fits(points)
+      and line.has_furthest(points, at)
+      and line.has_statistic(points, points[at], statistic)
+  }
+}
+
+// Whether a round that begins with `before` can make this removal, and leave `after`.
+spec fn is_round(before: [Point], removal: Removal, after: [Point]) -> Bool {
+  any at in 0..before.size {
+    is_suspect(before, at, removal.statistic)
+      and removal.point == before[at]
+      and removal.among == before.size
+      and after == before.without(at)
+  }
+}
+
+// Whether these removals, each in a round of its own, lead from `points` to `left`.
+spec fn are_rounds(points: [Point], removals: [Removal], left: [Point]) -> Bool {
+  last = removals.last() else return left == points
+  any before: List<Point> {
+    is_round(before, last, left) and are_rounds(points, removals[..removals.size - 1], before)
+  }
+}
+
 // The position of the point that's furthest from the line through them all, and its G.
 fn suspect(points: [Point]) -> (Size, F64) {
+  claim is_suspect(points, result.0, result.1)
+
   line = line_of(points)
   at = line.furthest(points)
   (at, line.deviations(points[at]))
@@ -63,7 +93,11 @@ pub fn screen(points: [Point], minimum: MinPoints) -> Screening {
   claim is_permutation(result.kept + result.removals.map(removal => removal.point), points)
   claim result.kept.size >= minimum
 
-  // Each round removes one point, which was significant among those that were left.
+  // Each round removes the point that's furthest from the line through those that were left, and
+  // records that point's G.
+  claim are_rounds(points, result.removals, result.kept)
+
+  // Each of those points was significant.
   claim every round, removal in result.removals {
     removal.among == points.size - round
       and removal.statistic > removal.critical
@@ -78,10 +112,15 @@ pub fn screen(points: [Point], minimum: MinPoints) -> Screening {
 
   var kept = copy points, removals = List<Removal>()
   while kept.size > minimum {
+    invariant are_rounds(points, removals, kept)
+
     (at, statistic) = suspect(kept)
     (among, critical) = (kept.size, critical_value(kept.size))
     if not (statistic > critical) { return Screening { kept, removals, stop: :none_significant } }
+    spec (before, earlier) = (kept, removals)
     removals.push(Removal { point: kept.remove(at), among, statistic, critical })
+    prove is_round(before, removals[removals.size - 1], kept)
+    prove identical(removals[..removals.size - 1], earlier)
   }
 
   Screening { kept, removals, stop: :minimum_reached }
