@@ -127,3 +127,17 @@ pub spec fn Line.has_statistic(self, points: [Point], point: Point, statistic: F
   if @exact().squared_misses(points) == 0 { return statistic == 0.0 }
   @squared_statistic(points, point).has_root(statistic)
 }
+
+// A point that's alone at one of two references is exactly on the line. So it's the furthest only
+// if they all are, and removing a point whose G isn't zero always leaves a line.
+pub proof fn removal_leaves_line(line: Line, points: [Point], at: Int, statistic: F64) {
+  require points.size > 3, line.fits(points), line.has_furthest(points, at)
+  require line.has_statistic(points, points[at], statistic), statistic > 0.0
+
+  claim has_line(points.without(at))
+
+  squares_bound_each(points, line.exact())
+  prove line.exact().miss(points[at]) != 0
+  spread_is_positive(points)
+  if not has_line(points.without(at)) { lone_point_is_on_line(points, line.exact(), at) }
+}

@@ -21,9 +21,12 @@ fn tail_chance(angle: F64, freedom: Int) -> F64 {
   1.0 - (if is_odd { (angle + sine * sum) * 2.0 / pi } else { sine * sum })
 }
 
+// The prover can't follow a sine, so this is checked on each call, and tested for every count.
+pub type CriticalValue = F64 where it > 0.0
+
 // The value that G has to exceed among `count` points: (n − 1)/√n × √(t²/(n − 2 + t²)), where t has
 // n − 2 degrees of freedom and α/2n above it. The last factor is the sine of `tail_chance`'s angle.
-pub fn critical_value(count: Int) -> F64 {
+pub fn critical_value(count: Int) -> CriticalValue {
   require count >= 3
 
   chance = F64(significance_percent) / 100.0 / F64(count)
@@ -43,9 +46,10 @@ pub type Stop = none_significant | minimum_reached
 
 pub data Screening { kept: List<Point>, removals: List<Removal>, stop: Stop }
 
-// A point that's alone at one of two references is exactly on the line, so it's never removed.
 pub fn line_of(points: [Point]) -> Line {
-  fit.line_through(points) else panic("a run that has a line keeps one as its outliers go")
+  proved require fit.has_line(points)
+
+  fit.line_through(points) else panic("each caller has proved that there's a line")
 }
 
 // Whether the point at `at` is the furthest from the line through them all, and has this G.
@@ -78,6 +82,8 @@ spec fn are_rounds(points: [Point], removals: [Removal], left: [Point]) -> Bool 
 
 // The position of the point that's furthest from the line through them all, and its G.
 fn suspect(points: [Point]) -> (Size, F64) {
+  proved require fit.has_line(points)
+
   claim is_suspect(points, result.0, result.1)
 
   line = line_of(points)
@@ -88,10 +94,11 @@ fn suspect(points: [Point]) -> (Size, F64) {
 // Removes outliers one at a time, from points that have a line.
 pub fn screen(points: [Point], minimum: MinPoints) -> Screening {
   require points.size >= minimum
+  proved require fit.has_line(points)
 
   // Every point is either kept or recorded as removed, and the minimum is always kept.
   claim is_permutation(result.kept + result.removals.map(removal => removal.point), points)
-  claim result.kept.size >= minimum
+  claim result.kept.size >= minimum and fit.has_line(result.kept)
 
   // Each round removes the point that's furthest from the line through those that were left, and
   // records that point's G.
@@ -113,10 +120,21 @@ pub fn screen(points: [Point], minimum: MinPoints) -> Screening {
   var kept = copy points, removals = List<Removal>()
   while kept.size > minimum {
     invariant are_rounds(points, removals, kept)
+    invariant fit.has_line(kept)
 
     (at, statistic) = suspect(kept)
     (among, critical) = (kept.size, critical_value(kept.size))
     if not (statistic > critical) { return Screening { kept, removals, stop: :none_significant } }
+    prove every line: Line {
+      if line.fits(kept)
+          and line.has_furthest(kept, at)
+          and line.has_statistic(kept, kept[at], statistic) {
+        fit.has_line(kept.without(at))
+      }
+    } by {
+      fit.removal_leaves_line(line, kept, at, statistic)
+    }
+
     spec (before, earlier) = (kept, removals)
     removals.push(Removal { point: kept.remove(at), among, statistic, critical })
     prove is_round(before, removals[removals.size - 1], kept)

@@ -23,6 +23,17 @@ test "critical values match the published table" {
   for (count, value) in published { expect critical_value(count).is_near(value, 0.0001) }
 }
 
+// The largest G that n points can have is (n − 1)/√n.
+test "for every size of run, the critical value rises and can be exceeded" {
+  set_time_limit(120s)
+  var previous = 1.0
+  for count in 3..=run_file.max_points {
+    critical = critical_value(count)
+    expect previous < critical < F64(count - 1) / F64(count).sqrt()
+    previous = critical
+  }
+}
+
 // Line 7 is far out, and hides line 10 until it's gone.
 const two_outliers =
   "0,0.01 0,-0.01 1,1.01 1,0.99 2,2.01 2,7 2,1.99 3,3.01 3,2.5 3,2.99 4,4.01 4,3.99"

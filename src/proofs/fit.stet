@@ -146,3 +146,24 @@ proof fn cancel(a: Fraction, top: Int, bottom: Int, factor: Int) {
 
   prove factor * (top * a.bottom - a.top * bottom) == 0
 }
+
+proof fn lone_point_is_on_line(points: [Point], line: AnyLine, at: Int) {
+  require 0 <= at < points.size, points.size > 3, has_line(points), not has_line(points.without(at))
+  require points.sum(point => line.miss(point)) == 0
+  require points.sum(point => line.miss(point) * x_of(point)) == 0
+
+  claim line.miss(points[at]) == 0
+
+  spec others = points.without(at)
+  spec shared_x = x_of(others[0])
+  prove every point in others { x_of(point) == shared_x }
+  prove every i in 0..points.size { i == at or x_of(points[i]) == shared_x } by {
+    prove i == at or points[i] == others[if i < at { i } else { i - 1 }]
+  }
+
+  prove x_of(points[at]) != shared_x
+  sum_scaled(others, shared_x, point => line.miss(point), point => line.miss(point) * x_of(point))
+  sum_without(points, at, point => line.miss(point))
+  sum_without(points, at, point => line.miss(point) * x_of(point))
+  prove line.miss(points[at]) * (x_of(points[at]) - shared_x) == 0
+}
