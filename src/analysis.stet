@@ -1,7 +1,7 @@
 // From a run's file to the results that go on its certificate.
 import json { Json }
 import ./fit { Fit, Line }
-import ./grubbs { MinPoints, Stop }
+import ./grubbs { MinPoints, Removal, Screening, Stop }
 import ./run_file { Point, refusal }
 
 // A point as it was written in the run's file, and its residual from the final line.
@@ -13,7 +13,39 @@ pub data Outlier { point: Reading, among: Int, statistic: F64, critical: F64 }
 pub data Analysis { fit: Fit, kept: List<Reading>, removed: List<Outlier>, stop: Stop }
 pub Analysis is Json
 
+spec fn Reading.reports(self, point: Point, line: Line) -> Bool {
+  @line == point.line
+    and @reference == point.reference.text
+    and @reading == point.reading.text
+    and line.has_residual(point, @residual)
+}
+
+spec fn Outlier.reports(self, removal: Removal, line: Line) -> Bool {
+  @point.reports(removal.point, line)
+    and @among == removal.among
+    and identical(@statistic, removal.statistic)
+    and identical(@critical, removal.critical)
+}
+
+// Whether this has all of a screening, in its order, and the least-squares line through what it
+// kept.
+spec fn Analysis.reports(self, screening: Screening) -> Bool {
+  @stop == screening.stop
+    and @kept.size == screening.kept.size
+    and @removed.size == screening.removals.size
+    and any line: Line {
+      line.fits(screening.kept)
+        and line.is_reported_by(screening.kept, @fit)
+        and every i, point in screening.kept { @kept[i].reports(point, line) }
+        and every i, removal in screening.removals { @removed[i].reports(removal, line) }
+    }
+}
+
 fn reading_of(point: Point, line: Line) -> Reading {
+  claim every points: List<Point> {
+    if line.fits(points) { result.reports(point, line) }
+  }
+
   Reading {
     line: point.line,
     reference: point.reference.text,
@@ -23,9 +55,13 @@ fn reading_of(point: Point, line: Line) -> Reading {
 }
 
 pub fn analyze(points: [Point], minimum: MinPoints) -> Analysis {
-  claim succeeds == (points.size >= minimum and fit.line_through(points) is not none)
+  claim succeeds == (points.size >= minimum and fit.has_line(points))
   claim if succeeds {
     result.kept.size >= minimum and result.kept.size + result.removed.size == points.size
+  }
+
+  claim if points.size >= minimum and fit.has_line(points) {
+    succeeds and result.reports(grubbs.screen(points, minimum))
   }
 
   if points.size < minimum {
@@ -38,7 +74,7 @@ pub fn analyze(points: [Point], minimum: MinPoints) -> Analysis {
 
   screening = grubbs.screen(points, minimum)
   line = grubbs.line_of(screening.kept)
-  Analysis {
+  analysis = Analysis {
     fit: line.fit(),
     kept: screening.kept.map(point => reading_of(point, line)),
     removed: screening.removals.map(removal => Outlier {
@@ -49,4 +85,11 @@ pub fn analyze(points: [Point], minimum: MinPoints) -> Analysis {
     }),
     stop: screening.stop,
   }
+
+  prove line.fits(screening.kept)
+  prove line.is_reported_by(screening.kept, analysis.fit)
+  prove every i, point in screening.kept { analysis.kept[i].reports(point, line) }
+  prove every i, removal in screening.removals { analysis.removed[i].reports(removal, line) }
+  prove analysis.reports(screening)
+  analysis
 }

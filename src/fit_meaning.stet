@@ -28,6 +28,7 @@ spec fn Line.exact(self) -> AnyLine {
 
 // Whether the residuals meet the normal equations, and the other fields are what they should be.
 pub spec fn Line.fits(self, points: [Point]) -> Bool {
+  opaque
   (line, sum_x) = (@exact(), points.sum(point => x_of(point)))
   points.sum(point => line.miss(point)) == 0
     and points.sum(point => line.miss(point) * x_of(point)) == 0
@@ -95,6 +96,7 @@ spec fn AnyLine.variances(self, points: [Point]) -> Variances {
 
 // Whether `fit` has this line's slope and offset, and their uncertainties for these points.
 pub spec fn Line.is_reported_by(self, points: [Point], fit: Fit) -> Bool {
+  opaque
   line = @exact()
   variances = line.variances(points)
   Fraction.of(line.slope, line.scale).rounds_to(fit.slope.value)

@@ -49,6 +49,8 @@ pub data Screening { kept: List<Point>, removals: List<Removal>, stop: Stop }
 pub fn line_of(points: [Point]) -> Line {
   proved require fit.has_line(points)
 
+  claim result.fits(points)
+
   fit.line_through(points) else panic("each caller has proved that there's a line")
 }
 
