@@ -8,3 +8,4 @@ limits src/main.stet
   may edit ($DATA or data) including $MORE_DATA
   may connect to $SMTP
   only src/reminders may use src/access.recipient_viewer
+  nobody may use saved_state.Tx.skip_proof

@@ -111,6 +111,15 @@ pub fn State.issue(edit self, take row: Private<Issued>, remind_at: Moment) -> I
   @last_number
 }
 
+// The certificates' numbers are just 1, 2, 3 and so on. `State.rules` proves that this stays true.
+spec fn State.is_numbered_from_one(self) -> Bool {
+  @last_number >= 0 and every number: Int {
+    (@certificates.row(number) is not none) == (1 <= number <= @last_number)
+  }
+}
+
+pub proof fn new_state_is_numbered_from_one() { claim State {}.is_numbered_from_one() }
+
 pub const database = saved_state.Database<State>.new()
 
 pub State is saved_state.Stored {
@@ -147,6 +156,10 @@ pub State is saved_state.Stored {
       tx.keeps_rule("a new certificate's number is above all earlier ones", numbers_rise)
     proved require kept_rising
 
+    has_no_gaps = every taken in before.last_number..last_number { certificates.has(taken + 1) }
+    kept_gapless = tx.keeps_rule("no number is skipped", has_no_gaps)
+    proved require kept_gapless
+
     are_scheduled =
       certificates.all_changes(before.certificates, (number, _, _) => reminders.has(number))
     kept_scheduled = tx.keeps_rule("a new certificate has a reminder", are_scheduled)
@@ -154,5 +167,9 @@ pub State is saved_state.Stored {
 
     none_dropped = reminders.all_old_rows(before.reminders, at => at <= tx.now)
     tx.guard_rule("a reminder stays until its time has come", none_dropped)
+
+    if not tx.skips_proof {
+      proved require if before.is_numbered_from_one() { after.is_numbered_from_one() }
+    }
   }
 }

@@ -55,6 +55,14 @@ test "a number is never below an earlier one, or ahead of the counter" {
   expect not is_allowed(manager_role, state => { state.last_number = 0 })
 }
 
+test "no number is skipped" {
+  expect not is_allowed(manager_role, state => { state.last_number += 1 })
+  expect not is_allowed(manager_role, state => {
+    state.last_number += 1
+    _ = state.issue(issued_for("job-2"), tomorrow)
+  })
+}
+
 test "a certificate has a reminder, which stays until its time" {
   expect not is_allowed(manager_role, state => state.reminders.remove(1))
   expect not is_allowed(manager_role, state => {
