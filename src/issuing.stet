@@ -105,6 +105,13 @@ fn save(
     (state, _, files) => {
       // An upload that was stopped as it saved can take this number after losing its turn.
       if state.next_number() != number { fail error.unavailable("another run took this number") }
+
+      // The run was analyzed and dated for the instrument as it was when the upload began.
+      if state.instruments.get(instrument_id)
+          != some(Private(customer_id, certificate.instrument)) {
+        fail error.unavailable("the instrument changed during this upload")
+      }
+
       issued = Issued { instrument_id, certificate, run_file: files[0], document: files[1] }
       state.issue(Private(customer_id, issued), remind_at)
     },

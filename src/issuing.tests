@@ -72,3 +72,23 @@ test "runs that arrive together get one number each, and twins share theirs" {
     expect numbers[..3].sorted() == [1, 2, 3] and numbers[3] == numbers[0]
   })
 }
+
+// The latest certificate decides the reminder, so it mustn't bring back an interval that's gone.
+test "an upload that's overtaken by a change to its instrument doesn't use the old interval" {
+  with_server(() => {
+    (lab, gauge) = lab_with_gauge()
+    slow_run = good_run + good_run.trim_prefix("reference,reading\n").repeat(200)
+    replies = simulate(only: [], () => tasks.map_index(2, i => {
+      if i == 0 { return send_run(lab, gauge, "job-1", slow_run) }
+      expect lab.patch("/api/instruments/{gauge}", `{"interval_months":2}`).status() == 200
+      send_run(lab, gauge, "job-2", good_run)
+    }))
+
+    expect replies[1].status() == 201
+    if replies[0].status() != 201 {
+      expect replies[0].status() == 503 and send_run(lab, gauge, "job-1", slow_run).status() == 201
+    }
+
+    expect lab.get("/api/certificates/2").text_at("due") == "2027-05-03"
+  })
+}

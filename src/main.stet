@@ -23,8 +23,8 @@ import ./reminders
 import ./state { database, manager_role, technician_role }
 import ./technicians
 
-// A customer's rows can be read only through a Viewer.
-claim never uses private_rows.read_as except [access.Viewer.open]
+// A customer's rows can be read only through a Viewer, or by the rules, which show them to nobody.
+claim never uses private_rows.read_as except [access.Viewer.open, state.State.rules]
 
 fn add_routes(edit router: http.Router<Text>) {
   accounts.add_routes(edit router)

@@ -160,6 +160,19 @@ pub State is saved_state.Stored {
     kept_gapless = tx.keeps_rule("no number is skipped", has_no_gaps)
     proved require kept_gapless
 
+    match_instruments = certificates.all_changes(before.certificates, (_, _, now) => {
+      row = now else return true
+      issued = row.read(private_rows.read_as(row.owner)) else return false
+      instruments.get(issued.instrument_id)
+        == some(Private(row.owner, issued.certificate.instrument))
+    })
+
+    kept_matching = tx.keeps_rule(
+      "a new certificate has its instrument's customer and current details",
+      match_instruments,
+    )
+    proved require kept_matching
+
     are_scheduled =
       certificates.all_changes(before.certificates, (number, _, _) => reminders.has(number))
     kept_scheduled = tx.keeps_rule("a new certificate has a reminder", are_scheduled)

@@ -16,14 +16,25 @@ fn is_allowed(role: Int, make_edit: fn(edit State)) -> Bool {
   tx.broken_rule is none
 }
 
-fn gauge_of(owner: Str) -> Private<Instrument> {
-  Private(owner, Instrument { name: "Gauge", serial: "1", unit: "bar", interval_months: 12 })
-}
+fn sample() -> Certificate { certificate_for("0,0 1,1 2,2 3,3 4,4") }
+
+fn gauge_of(owner: Str) -> Private<Instrument> { Private(owner, sample().instrument) }
 
 fn issued_for(run: Str) -> Private<Issued> {
-  certificate = Certificate { ..certificate_for("0,0 1,1 2,2 3,3 4,4"), run }
+  row_of("ann", "gauge", Certificate { ..sample(), run })
+}
+
+fn row_of(owner: Str, instrument_id: Str, certificate: Certificate) -> Private<Issued> {
   (run_file, document) = (attachments.fake_file(), attachments.fake_file())
-  Private("ann", Issued { instrument_id: "gauge", certificate, run_file, document })
+  Private(owner, Issued { instrument_id, certificate, run_file, document })
+}
+
+// Whether the manager may issue the sample as a second certificate, after this edit to it.
+fn may_issue(owner: Str, instrument_id: Str, make_edit: fn(edit Certificate)) -> Bool {
+  var certificate = Certificate { ..sample(), run: "job-2" }
+  make_edit(edit certificate)
+  row = row_of(owner, instrument_id, certificate)
+  is_allowed(manager_role, state => { _ = state.issue(row, tomorrow) })
 }
 
 test "only the lab adds a customer, an instrument or a certificate" {
@@ -61,6 +72,13 @@ test "no number is skipped" {
     state.last_number += 1
     _ = state.issue(issued_for("job-2"), tomorrow)
   })
+}
+
+test "a certificate has its instrument's customer and current details" {
+  expect may_issue("ann", "gauge", _ => {})
+  expect not may_issue("bo", "gauge", _ => {})
+  expect not may_issue("ann", "nothing", _ => {})
+  expect not may_issue("ann", "gauge", it => { it.instrument.serial = "8" })
 }
 
 test "a certificate has a reminder, which stays until its time" {
