@@ -29,6 +29,11 @@ pub fn add_routes(edit router: http.Router<Text>) {
   })
 }
 
+// A certificate that's ready to be saved, and its run's file. The proof of `State.rules` knows
+// about the certificate only what's claimed here.
+type Draft { certificate: Certificate, file: [u8] }
+  claim @certificate.has_right_due_date()
+
 // The technician names the run, so that a retry can't get a second certificate.
 fn upload(caller: Staff<Text>, request: Request, id: Str, run: Label, file: http.Body) -> Response {
   viewer = access.staff_viewer(caller)
@@ -62,7 +67,7 @@ fn upload(caller: Staff<Text>, request: Request, id: Str, run: Label, file: http
       analysis: results,
     }
 
-    number = save(caller, stored.owner, id, certificate, file.bytes)
+    number = save(caller, stored.owner, id, Draft { certificate, file: file.bytes })
     http.json_of(201, certificates.view(number, id, certificate))
   }) catch tasks.CancelReason(_) {
     fail error.unavailable("too many runs are waiting")
@@ -85,35 +90,45 @@ fn earlier_reply(viewer: Viewer, instrument_id: Str, run: Str, run_sha256: Str) 
 
 // Saves the certificate, its document, its run's file and its reminder in one change, and returns
 // its number.
-fn save(
-  caller: Staff<Text>,
-  customer_id: Str,
-  instrument_id: Str,
-  certificate: Certificate,
-  run: [u8],
-) -> Int {
+fn save(caller: Staff<Text>, customer_id: Str, instrument_id: Str, draft: Draft) -> Int {
   number = database.state().next_number()
-  text = document.render(number, certificate)
-  remind_at = reminders.time_for(certificate.due, settings.Given<Lab>.get().zone)
+  text = document.render(number, draft.certificate)
+  remind_at = reminders.time_for(draft.certificate.due, settings.Given<Lab>.get().zone)
   folder = database.upload_folder()
   attachments.create_many(
     caller,
     instrument_id,
     folder,
-    [run, text.bytes],
+    [draft.file, text.bytes],
     database,
     (state, _, files) => {
       // An upload that was stopped as it saved can take this number after losing its turn.
       if state.next_number() != number { fail error.unavailable("another run took this number") }
-
-      // The run was analyzed and dated for the instrument as it was when the upload began.
-      if state.instruments.get(instrument_id)
-          != some(Private(customer_id, certificate.instrument)) {
-        fail error.unavailable("the instrument changed during this upload")
-      }
-
-      issued = Issued { instrument_id, certificate, run_file: files[0], document: files[1] }
-      state.issue(Private(customer_id, issued), remind_at)
+      draft.issue(edit state, customer_id, instrument_id, files, remind_at)
     },
   )
+}
+
+// `files` are the run's file and the document.
+fn Draft.issue(
+  self,
+  edit state: State,
+  customer_id: Str,
+  instrument_id: Str,
+  files: [attachments.File],
+  remind_at: Moment,
+) -> Int {
+  // The run was analyzed and dated for the instrument as it was when the upload began.
+  if state.instruments.get(instrument_id) != some(Private(customer_id, @certificate.instrument)) {
+    fail error.unavailable("the instrument changed during this upload")
+  }
+
+  issued = Issued {
+    instrument_id,
+    certificate: @certificate,
+    run_file: files[0],
+    document: files[1],
+  }
+
+  state.issue(Private(customer_id, issued), remind_at)
 }

@@ -53,6 +53,10 @@ pub data Certificate {
 
 pub Certificate is Json
 
+pub fn Certificate.has_right_due_date(self) -> Bool {
+  due.due_date(@issued, @instrument.interval_months) == some(@due)
+}
+
 pub data Issued {
   instrument_id: Text,
   certificate: Certificate,
@@ -172,6 +176,16 @@ pub State is saved_state.Stored {
       match_instruments,
     )
     proved require kept_matching
+
+    are_dated = certificates.all_changes(before.certificates, (_, _, now) => {
+      row = now else return true
+      issued = row.read(private_rows.read_as(row.owner)) else return false
+      issued.certificate.has_right_due_date()
+    })
+
+    kept_dated =
+      tx.keeps_rule("a due date follows from the day of issue and the interval", are_dated)
+    proved require kept_dated
 
     are_scheduled =
       certificates.all_changes(before.certificates, (number, _, _) => reminders.has(number))

@@ -81,6 +81,16 @@ test "a certificate has its instrument's customer and current details" {
   expect not may_issue("ann", "gauge", it => { it.instrument.serial = "8" })
 }
 
+test "a due date follows from the day of issue and the interval" {
+  expect not may_issue("ann", "gauge", it => { it.due.day = 2 })
+  expect not may_issue("ann", "gauge", it => { it.issued.day = 2 })
+
+  // 2028-03-04 is a Saturday.
+  due_day = each(3, 4, 6)
+  expect may_issue("ann", "gauge", it => { (it.issued.day, it.due.day) = (4, due_day) })
+    == (due_day == 6)
+}
+
 test "a certificate has a reminder, which stays until its time" {
   expect not is_allowed(manager_role, state => state.reminders.remove(1))
   expect not is_allowed(manager_role, state => {
