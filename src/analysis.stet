@@ -93,3 +93,17 @@ pub fn analyze(points: [Point], minimum: MinPoints) -> Analysis {
   prove analysis.reports(screening)
   analysis
 }
+
+// Whether this is what `analyze` returns for the points that are read from the file.
+pub spec fn Analysis.is_for(self, file: [u8], minimum: MinPoints) -> Bool {
+  opaque
+  run_file.read_points(file) returns points
+    and analyze(points, minimum) returns results
+    and identical(results, self)
+}
+
+pub fn analyze_file(file: [u8], minimum: MinPoints) -> Analysis {
+  claim if succeeds { result.is_for(file, minimum) }
+
+  analyze(run_file.read_points(file), minimum)
+}

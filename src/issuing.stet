@@ -16,7 +16,6 @@ import ./document
 import ./due
 import ./lab { Lab }
 import ./reminders
-import ./run_file
 import ./state { Certificate, Issued, Label, State, database }
 
 // A document has its number in it, and is on disk before the change that takes that number. So
@@ -33,6 +32,9 @@ pub fn add_routes(edit router: http.Router<Text>) {
 // about the certificate only what's claimed here.
 type Draft { certificate: Certificate, file: [u8] }
   claim @certificate.has_right_due_date()
+  // It has that file's hash, and its results under the instrument's minimum.
+  claim @certificate.run_sha256 == codec.hex_of(sha256.sha256_of(@file))
+  claim @certificate.analysis.is_for(@file, @certificate.instrument.min_points)
 
 // The technician names the run, so that a retry can't get a second certificate.
 fn upload(caller: Staff<Text>, request: Request, id: Str, run: Label, file: http.Body) -> Response {
@@ -44,10 +46,9 @@ fn upload(caller: Staff<Text>, request: Request, id: Str, run: Label, file: http
   run_sha256 = codec.hex(sha256.sha256(file.bytes))
   if earlier_reply(viewer, id, run, run_sha256) is some(reply) { return reply }
 
-  results = request.compute(() => {
-    analysis.analyze(run_file.read_points(file.bytes), instrument.min_points)
-  })
+  results = request.compute(() => analysis.analyze_file(file.bytes, instrument.min_points))
 
+  prove results.is_for(file.bytes, instrument.min_points)
   semaphore.with_permit(Turn, () => {
     // A twin of this request may have had its turn meanwhile.
     if earlier_reply(viewer, id, run, run_sha256) is some(reply) { return reply }
@@ -118,6 +119,13 @@ fn Draft.issue(
   files: [attachments.File],
   remind_at: Moment,
 ) -> Int {
+  // What's saved is this certificate, just as it is.
+  claim if succeeds {
+    state.certificates.row(result) is some(row)
+      and row.read(private_rows.read_as(customer_id)) is some(saved)
+      and identical(saved.certificate, @certificate)
+  }
+
   // The run was analyzed and dated for the instrument as it was when the upload began.
   if state.instruments.get(instrument_id) != some(Private(customer_id, @certificate.instrument)) {
     fail error.unavailable("the instrument changed during this upload")

@@ -26,6 +26,9 @@ import ./technicians
 // A customer's rows can be read only through a Viewer, or by the rules, which show them to nobody.
 claim never uses private_rows.read_as except [access.Viewer.open, state.State.rules]
 
+// Every certificate is saved from a Draft, whose claims tie its results to the uploaded file.
+claim never uses state.State.issue except [issuing.Draft.issue]
+
 fn add_routes(edit router: http.Router<Text>) {
   accounts.add_routes(edit router)
   technicians.add_routes(edit router)

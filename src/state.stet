@@ -91,8 +91,8 @@ pub type State {
   pub customers: store.Table<Text, Private<Customer>> = store.Table(),  // by the member's id
   pub instruments: store.Table<Text, Private<Instrument>, store.InMemory, InstrumentIndexes> =
     store.Table(),
-  // by number
-  pub certificates: store.Table<Int, Private<Issued>, store.InMemory, CertificateIndexes> =
+  // By number. Only `issue` adds to it.
+  pub readonly certificates: store.Table<Int, Private<Issued>, store.InMemory, CertificateIndexes> =
     store.Table(),
   // When to send each reminder that isn't queued yet, by its certificate's number.
   pub reminders: store.Table<Int, Moment, store.InMemory, ReminderIndexes> = store.Table(),
