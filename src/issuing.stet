@@ -16,7 +16,7 @@ import ./document
 import ./due
 import ./lab { Lab }
 import ./reminders
-import ./state { Certificate, Issued, Label, State, database }
+import ./state { Certificate, Issued, Label, State, database, gives_notice }
 
 // A document has its number in it, and is on disk before the change that takes that number. So
 // uploads take turns from choosing a number until it's saved.
@@ -28,10 +28,11 @@ pub fn add_routes(edit router: http.Router<Text>) {
   })
 }
 
-// A certificate that's ready to be saved, and its run's file. The proof of `State.rules` knows
-// about the certificate only what's claimed here.
-type Draft { certificate: Certificate, file: [u8] }
+// A certificate that's ready to be saved, with its run's file and its reminder's time. The proof of
+// `State.rules` knows about the certificate only what's claimed here.
+type Draft { certificate: Certificate, file: [u8], remind_at: Moment }
   claim @certificate.has_right_due_date()
+  claim gives_notice(@remind_at, @certificate.due)
   // It has that file's hash, and its results under the instrument's minimum.
   claim @certificate.run_sha256 == codec.hex_of(sha256.sha256_of(@file))
   claim @certificate.analysis.is_for(@file, @certificate.instrument.min_points)
@@ -68,7 +69,8 @@ fn upload(caller: Staff<Text>, request: Request, id: Str, run: Label, file: http
       analysis: results,
     }
 
-    number = save(caller, stored.owner, id, Draft { certificate, file: file.bytes })
+    remind_at = reminders.time_for(certificate.due, lab.zone)
+    number = save(caller, stored.owner, id, Draft { certificate, file: file.bytes, remind_at })
     http.json_of(201, certificates.view(number, id, certificate))
   }) catch tasks.CancelReason(_) {
     fail error.unavailable("too many runs are waiting")
@@ -94,7 +96,6 @@ fn earlier_reply(viewer: Viewer, instrument_id: Str, run: Str, run_sha256: Str) 
 fn save(caller: Staff<Text>, customer_id: Str, instrument_id: Str, draft: Draft) -> Int {
   number = database.state().next_number()
   text = document.render(number, draft.certificate)
-  remind_at = reminders.time_for(draft.certificate.due, settings.Given<Lab>.get().zone)
   folder = database.upload_folder()
   attachments.create_many(
     caller,
@@ -105,7 +106,7 @@ fn save(caller: Staff<Text>, customer_id: Str, instrument_id: Str, draft: Draft)
     (state, _, files) => {
       // An upload that was stopped as it saved can take this number after losing its turn.
       if state.next_number() != number { fail error.unavailable("another run took this number") }
-      draft.issue(edit state, customer_id, instrument_id, files, remind_at)
+      draft.issue(edit state, customer_id, instrument_id, files)
     },
   )
 }
@@ -117,7 +118,6 @@ fn Draft.issue(
   customer_id: Str,
   instrument_id: Str,
   files: [attachments.File],
-  remind_at: Moment,
 ) -> Int {
   // What's saved is this certificate, just as it is.
   claim if succeeds {
@@ -138,5 +138,5 @@ fn Draft.issue(
     document: files[1],
   }
 
-  state.issue(Private(customer_id, issued), remind_at)
+  state.issue(Private(customer_id, issued), @remind_at)
 }

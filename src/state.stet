@@ -80,6 +80,13 @@ pub CertificateIndexes is store.Indexes<Int, Private<Issued>> {
   }
 }
 
+// Whether a reminder at this time is well ahead of the due date, and well after the day of issue.
+// It's meant to be two weeks ahead, but the rules don't know the lab's zone, which TZ can put a
+// week out.
+pub fn gives_notice(at: Moment, due_on: time.Date) -> Bool {
+  24h * 6 <= due_on.start_of_day() - at <= 24h * 21
+}
+
 pub data ReminderIndexes { send_at: store.Due }
 
 pub ReminderIndexes is store.Indexes<Int, Moment> {
@@ -191,6 +198,16 @@ pub State is saved_state.Stored {
       certificates.all_changes(before.certificates, (number, _, _) => reminders.has(number))
     kept_scheduled = tx.keeps_rule("a new certificate has a reminder", are_scheduled)
     proved require kept_scheduled
+
+    are_in_time = reminders.all_changes(before.reminders, (number, _, now) => {
+      at = now else return true
+      row = certificates.get(number) else return false
+      issued = row.read(private_rows.read_as(row.owner)) else return false
+      gives_notice(at, issued.certificate.due)
+    })
+
+    kept_in_time = tx.keeps_rule("a reminder is set for shortly before its due date", are_in_time)
+    proved require kept_in_time
 
     none_dropped = reminders.all_old_rows(before.reminders, at => at <= tx.now)
     tx.guard_rule("a reminder stays until its time has come", none_dropped)

@@ -2,14 +2,15 @@
 // would notice if a rule were weakened or removed.
 import ./samples { certificate_for }
 
-const tomorrow = Moment.epoch() + 24h
+// Two weeks before the sample certificate is due.
+const remind_at = time.Date { year: 2028, month: 2, day: 16 }.start_of_day() + 9h
 
 // Returns whether the rules let someone with this role make the edit, starting from a State in
 // which Ann has a gauge, with certificate 1.
 fn is_allowed(role: Int, make_edit: fn(edit State)) -> Bool {
   var before = State {}
   before.instruments.insert("gauge", gauge_of("ann"))
-  _ = before.issue(issued_for("job-1"), tomorrow)
+  _ = before.issue(issued_for("job-1"), remind_at)
   var after = copy before, tx = saved_state.fake_tx("someone", Moment.epoch(), role)
   make_edit(edit after)
   saved_state.run_rules(before, after, edit tx)
@@ -34,7 +35,7 @@ fn may_issue(owner: Str, instrument_id: Str, make_edit: fn(edit Certificate)) ->
   var certificate = Certificate { ..sample(), run: "job-2" }
   make_edit(edit certificate)
   row = row_of(owner, instrument_id, certificate)
-  is_allowed(manager_role, state => { _ = state.issue(row, tomorrow) })
+  is_allowed(manager_role, state => { _ = state.issue(row, remind_at) })
 }
 
 test "only the lab adds a customer, an instrument or a certificate" {
@@ -42,7 +43,7 @@ test "only the lab adds a customer, an instrument or a certificate" {
   row = Private("bo", Customer { name: "Bo's Boilers" })
   expect is_allowed(role, state => state.customers.insert("bo", row)) == (role != 0)
   expect is_allowed(role, state => state.instruments.insert("new", gauge_of("ann"))) == (role != 0)
-  expect is_allowed(role, state => { _ = state.issue(issued_for("job-2"), tomorrow) })
+  expect is_allowed(role, state => { _ = state.issue(issued_for("job-2"), remind_at) })
     == (role != 0)
 }
 
@@ -60,7 +61,7 @@ test "a number is never below an earlier one, or ahead of the counter" {
   number = each(0, 2)
   expect not is_allowed(manager_role, state => {
     state.certificates.insert(number, issued_for("job-2"))
-    state.reminders.insert(number, tomorrow)
+    state.reminders.insert(number, remind_at)
   })
 
   expect not is_allowed(manager_role, state => { state.last_number = 0 })
@@ -70,7 +71,7 @@ test "no number is skipped" {
   expect not is_allowed(manager_role, state => { state.last_number += 1 })
   expect not is_allowed(manager_role, state => {
     state.last_number += 1
-    _ = state.issue(issued_for("job-2"), tomorrow)
+    _ = state.issue(issued_for("job-2"), remind_at)
   })
 }
 
@@ -94,7 +95,15 @@ test "a due date follows from the day of issue and the interval" {
 test "a certificate has a reminder, which stays until its time" {
   expect not is_allowed(manager_role, state => state.reminders.remove(1))
   expect not is_allowed(manager_role, state => {
-    number = state.issue(issued_for("job-2"), tomorrow)
+    number = state.issue(issued_for("job-2"), remind_at)
     state.reminders.remove(number)
   })
+}
+
+test "a reminder is set for shortly before its certificate's due date" {
+  days_later = each(-400, -8, -7, 0, 7, 8, 15)
+  (at, is_in_time) = (remind_at + 24h * days_later, days_later.abs() <= 7)
+  expect is_allowed(manager_role, state => { _ = state.issue(issued_for("job-2"), at) })
+    == is_in_time
+  expect not is_allowed(manager_role, state => state.reminders.insert(2, at))
 }
