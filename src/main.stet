@@ -29,6 +29,9 @@ claim never uses private_rows.read_as except [access.Viewer.open, state.State.ru
 // Every certificate is saved from a Draft, whose claims tie its results to the uploaded file.
 claim never uses state.State.issue except [issuing.Draft.issue]
 
+// A reminder leaves the schedule only where its mail is queued.
+claim never uses state.State.unschedule except [reminders.queue]
+
 fn add_routes(edit router: http.Router<Text>) {
   accounts.add_routes(edit router)
   technicians.add_routes(edit router)

@@ -60,9 +60,23 @@ pub fn add_jobs(edit router: http.Router<Text>) {
 }
 
 fn queue(edit state: State, edit tx: Tx, number: Int) {
+  // It takes only this reminder off the schedule, and queues the mail for that same certificate.
+  claim before State.unschedule(_, dropped) { dropped == number }
+  claim add_mail(number: number) called
+
   row = state.certificates.get(number) else panic("a reminder is for a certificate")
-  state.reminders.remove(number)
-  Mails {}.add(edit tx, row.owner, Reminder { number })
+  state.unschedule(number)
+  add_mail(edit tx, row.owner, number)
+}
+
+pub fn add_mail(edit tx: Tx, customer_id: Str, number: Int) {
+  claim jobs.Queue.add called
+
+  Mails {}.add(edit tx, customer_id, Reminder { number })
+}
+
+pub fn has_mail_waiting(tx: Tx, customer_id: Str) -> Bool {
+  Mails {}.count_for(tx, customer_id) > 0
 }
 
 fn send(job: jobs.Job<Reminder>) {

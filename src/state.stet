@@ -8,6 +8,7 @@ import server/store
 import ./analysis { Analysis }
 import ./due { Months }
 import ./grubbs { MinPoints }
+import ./reminders as reminding
 
 // A member's role. Each includes the ones below it, and a customer's is 0.
 pub const technician_role = 1
@@ -102,7 +103,7 @@ pub type State {
   pub readonly certificates: store.Table<Int, Private<Issued>, store.InMemory, CertificateIndexes> =
     store.Table(),
   // When to send each reminder that isn't queued yet, by its certificate's number.
-  pub reminders: store.Table<Int, Moment, store.InMemory, ReminderIndexes> = store.Table(),
+  pub readonly reminders: store.Table<Int, Moment, store.InMemory, ReminderIndexes> = store.Table(),
   last_number: Int = 0,
 }
 
@@ -121,6 +122,8 @@ pub fn State.issue(edit self, take row: Private<Issued>, remind_at: Moment) -> I
   @reminders.insert(@last_number, remind_at)
   @last_number
 }
+
+pub fn State.unschedule(edit self, number: Int) { @reminders.remove(number) }
 
 // The certificates' numbers are just 1, 2, 3 and so on. `State.rules` proves that this stays true.
 spec fn State.is_numbered_from_one(self) -> Bool {
@@ -211,6 +214,16 @@ pub State is saved_state.Stored {
 
     none_dropped = reminders.all_old_rows(before.reminders, at => at <= tx.now)
     tx.guard_rule("a reminder stays until its time has come", none_dropped)
+
+    are_queued = reminders.all_changes(before.reminders, (number, _, now) => {
+      now is not none
+        or (certificates.get(number) is some(row) and reminding.has_mail_waiting(tx, row.owner))
+    })
+
+    tx.guard_rule(
+      "a reminder leaves the schedule only with a mail queued for its customer",
+      are_queued,
+    )
 
     if not tx.skips_proof {
       proved require if before.is_numbered_from_one() { after.is_numbered_from_one() }

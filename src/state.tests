@@ -107,3 +107,23 @@ test "a reminder is set for shortly before its certificate's due date" {
     == is_in_time
   expect not is_allowed(manager_role, state => state.reminders.insert(2, at))
 }
+
+// Returns whether the rules let certificate 1's reminder leave the schedule at this time, in a
+// change that queues a mail for `recipient`.
+fn may_unschedule(now: Moment, recipient: Str?) -> Bool {
+  var before = State {}
+  before.instruments.insert("gauge", gauge_of("ann"))
+  _ = before.issue(issued_for("job-1"), remind_at)
+  var after = copy before, tx = saved_state.fake_tx("", now)
+  after.unschedule(1)
+  if recipient is some(id) { reminding.add_mail(edit tx, id, 1) }
+  saved_state.run_rules(before, after, edit tx)
+  tx.broken_rule is none
+}
+
+test "a reminder leaves the schedule only at its time, with a mail queued for its customer" {
+  expect may_unschedule(remind_at, "ann")
+  expect not may_unschedule(remind_at - 1s, "ann")
+  expect not may_unschedule(remind_at, "bo")
+  expect not may_unschedule(remind_at, none)
+}
