@@ -76,6 +76,90 @@ test "whatever fails as it's sent, the reminder arrives" with scenarios {
   })
 }
 
+table Tool | owner: Str | months: Int {
+  gauge    | "ann"      | 1
+  meter    | "ann"      | 2
+  scale    | "bo"       | 1
+}
+
+type Days = Int where 1 <= it <= 40
+type Action = certify(Tool) | pass(Days) | lose_power
+type Actions = List<Action> where it.size <= 10
+
+// The reminder that an instrument's customer is still owed.
+data Owed { number: Int, due_on: time.Date }
+
+// Takes the actions, and then lets every due date pass. After each one, the mail has to be just
+// what a plain list of what's owed says. Returns the numbers of the certificates that were mailed
+// about.
+fn compare_with_model(actions: [Action]) -> List<Int> {
+  var lab = signed_in("manager")
+  customers = Map.of(["ann", "bo"], name => (Text(name), joined(lab, name).1))
+  ids = Tool.all.map(tool => add_instrument(lab, customers[tool.owner], tool.name))
+  for tool in Tool.all {
+    _ = lab.patch("/api/instruments/{ids[Int(tool)]}", `{"interval_months":` + "{tool.months}}")
+  }
+
+  var today = time.Date { year: 2027, month: 3, day: 1 }
+  var owed = Map<Tool, Owed>(), mailed = List<Int>()
+  for step, action in actions + [:pass(40), :pass(40)] {
+    since = checkpoint()
+    match action {
+      :certify(tool) => {
+        reply = send_run(lab, ids[Int(tool)], "job-{step}", good_run)
+        due_on = time.Date.parse(reply.text_at("due")) else panic("that's a date")
+        owed[tool] = Owed { number: reply.int_at("number"), due_on }
+      }
+      :pass(days) => {
+        move_clock(day * days)
+        today = today.plus_days(days) else panic("it's 2027 or 2028")
+        lab = signed_in("manager")
+      }
+      :lose_power => {
+        power_loss()
+        start([])
+      }
+    }
+
+    wait(10s)
+    ready = Tool.all.filter(tool => {
+      owed.get(tool) is some(it) and it.due_on.start_of_day() - today.start_of_day() <= day * 14
+    })
+
+    expect mails(since) == ready.size
+    for tool in ready {
+      Owed { number, due_on } = owed.swap_remove(tool) else panic("it's owed")
+      expect since.outgoing_calls("MAIL {tool.owner}@example.com").any(call => {
+        sent = last_as_reply([call])
+        sent.header("subject") == "Calibration due on {due_on}: {tool.name}"
+          and sent.body.words().has("https://lab.example.com/certificates/{number}")
+      })
+
+      mailed.push(number)
+    }
+  }
+
+  expect owed.is_empty()
+  mailed
+}
+
+test "each instrument has its own reminder, which only its own next certificate replaces"
+    with scenarios {
+  with_server(() => {
+    together: List<Action> = [:certify(:gauge), :certify(:meter), :certify(:scale)]
+    expect compare_with_model(
+      together + [:pass(7), :certify(:gauge), :pass(10), :lose_power, :pass(7)]
+    ) == [3, 4, 2]
+  })
+}
+
+test "whatever is certified and when, each customer gets just their own reminders" (
+  actions: Actions,
+) with scenarios {
+  set_time_limit(5m)
+  with_server(() => { _ = compare_with_model(actions) })
+}
+
 type Day = Int where 0 <= it <= 100_000
 
 test "in any zone, a reminder comes after the day of issue and before the due date" (
