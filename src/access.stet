@@ -36,6 +36,9 @@ pub fn Viewer.open<T: Copy + Owned>(self, stored: Private<T>) -> read T? {
 
 // Someone else's row gets 404, as if it didn't exist.
 pub fn Viewer.found<T: Copy + Owned>(self, stored: Private<T>?) -> T {
+  claim succeeds == (stored is some(row) and (@is_staff or row.owner == @id))
+  claim if fails refusal { identical(refusal, error.not_found()) }
+
   row = stored else fail error.not_found()
   @open(row) else fail error.not_found()
 }

@@ -3,6 +3,7 @@ import tasks
 import server/access_test { Customer }
 import server/request_search
 import server/scenarios { checkpoint, anonymous }
+import server/two_worlds
 import ./scenes { add_instrument, good_run, hired, joined, send_run, signed_in, with_server }
 
 with scenarios
@@ -59,6 +60,33 @@ fn set_up_customer(name: Str) -> Customer {
 test "each route keeps customers apart" {
   set_time_limit(5m)
   access_test.run(with_server, set_up_customer)
+}
+
+// Bo has no later certificate here, since its number would show that others had been issued.
+test "a customer can't tell that another has been issued a certificate" {
+  set_time_limit(5m)
+  two_worlds.run(with_server, worlds => {
+    lab = signed_in("manager")
+    ((ann, ann_id), (bo, bo_id)) = (joined(lab, "ann"), joined(lab, "bo"))
+    (gauge, meter) = (add_instrument(lab, ann_id, "gauge"), add_instrument(lab, bo_id, "meter"))
+    for run in ["job-1", "job-2"] { _ = send_run(lab, meter, run, good_run) }
+    _ = worlds.secretly(
+      owner: ann,
+      outsiders: [bo, anonymous()],
+      () => send_run(lab, gauge, "job-1", good_run),
+    )
+
+    for outsider in [bo, anonymous()] { _ = outsider.delete("/api/technicians/{ann_id}") }
+    worlds.also_get([
+      "/?limit=1",
+      "/api/certificates?limit=1",
+      "/api/certificates/3",
+      "/certificates/3",
+      "/certificates/3/run",
+      "/certificates/3/document",
+      "/api/instruments/{gauge}/certificates",
+    ])
+  })
 }
 
 // This fails if a generated request breaks a rule in state.stet, causes a panic or gets a 500.
