@@ -31,6 +31,20 @@ test "the document has the number, the fit, the due date and each removal" {
   expect text.contains("Ann &amp; &lt;Co&gt;")
 }
 
+test "the document has each round's G beside its critical value, and each kept point" {
+  certificate = certificate_for("{norris} 500,520.0 100,94")
+  (text, removed) = (render(1, certificate), certificate.analysis.removed)
+  expect removed.map(outlier => outlier.point.line) == [38, 39]
+  expect text.contains("<th>Points tested</th><th>G</th><th>Critical G</th>")
+  expect text.contains("<td>38</td><td>{removed[0].statistic.to_fixed(4)}</td><td>3.0141</td></tr>")
+  expect text.contains("<td>37</td><td>{removed[1].statistic.to_fixed(4)}</td><td>3.0026</td></tr>")
+  expect text.contains("<tr><td>2</td><td>39</td><td>100</td><td>94</td><td>-5.95</td>")
+  expect text.contains("<th>Issued</th><td>2027-03-01</td>")
+  for at, pair in norris.words().list() {
+    expect text.contains("<tr><td>{at + 2}</td><td>{pair.replace(",", "</td><td>")}</td>")
+  }
+}
+
 test "the document warns when testing was cut short" {
   expect render(1, certificate_for("0,0 1,1 2,9 3,3 4,4")).contains("may include an outlier")
 }

@@ -49,3 +49,26 @@ test "any rows are read or refused" (rows: Text) {
   result = complaint("reference,reading\n{rows}")
   expect result == "none" or result.starts_with("422 ")
 }
+
+type Row = pair(i16, i16) | empty_line | only_commas
+
+// The proofs begin with the points that were read, so they wouldn't notice a row that's lost here.
+test "every row that has a reading becomes one point, in order, and repeats count" (
+  rows: List<Row>,
+) {
+  var file = "reading,note,reference\n", expected = List<(Int, Text, Text)>()
+  for at, row in rows + rows {
+    match row {
+      :pair(reference, reading) => {
+        file.add("{reading},,{reference}\n")
+        expected.push((at + 2, units("{reference}"), units("{reading}")))
+      }
+      :empty_line => file.add("\n")
+      :only_commas => file.add(",,\n")
+    }
+  }
+
+  points = read_points(file)
+  expect points.map(it => (it.line, it.reference.units.decimal(), it.reading.units.decimal()))
+    == expected
+}

@@ -51,7 +51,7 @@ def upload(instrument, name, points, status=201):
 
 def chance_of(g, n):
     """The two-sided p-value of Grubbs' G, by Simpson's rule on the density of Student's t."""
-    freedom, steps = n - 2, 2000
+    freedom, steps = n - 2, 4000
     t = math.sqrt(n * freedom * g * g / max((n - 1) ** 2 - n * g * g, 1e-300))
     scale = math.exp(math.lgamma((freedom + 1) / 2) - math.lgamma(freedom / 2)) / math.sqrt(math.pi)
 
@@ -123,6 +123,10 @@ def send_largest_run(instrument):
     rounds = len(got["analysis"]["removed"])
     print(f"The largest run took {time.monotonic() - began:.1f} s, for {rounds} rounds.")
     assert rounds > 1800
+
+    # The published tables stop far short of these sizes.
+    for outlier in got["analysis"]["removed"]:
+        assert math.isclose(chance_of(outlier["critical"], outlier["among"]), 0.05, rel_tol=1e-6), outlier
     assert points[-1][0] in call("GET", f"/certificates/{got['number']}", None, 200)
     upload(instrument, "too-large", points + [(1, 1)], 422)
     return got
