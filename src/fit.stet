@@ -133,7 +133,6 @@ pub fn Line.residual(self, point: Point) -> F64 {
   }
 
   unit = units_in_one()
-  prove unit.value() == one()
   ratio(@gap(point), @spread.mul(unit))
 }
 

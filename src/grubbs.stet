@@ -122,11 +122,12 @@ pub fn screen(points: [Point], minimum: MinPoints) -> Screening {
   var kept = copy points, removals = List<Removal>()
   while kept.size > minimum {
     invariant are_rounds(points, removals, kept)
-    invariant fit.has_line(kept)
 
     (at, statistic) = suspect(kept)
     (among, critical) = (kept.size, critical_value(kept.size))
     if not (statistic > critical) { return Screening { kept, removals, stop: :none_significant } }
+
+    // This G is above zero, so there's still a line once its point has gone.
     prove every line: Line {
       if line.fits(kept)
           and line.has_furthest(kept, at)
@@ -139,7 +140,6 @@ pub fn screen(points: [Point], minimum: MinPoints) -> Screening {
 
     spec (before, earlier) = (kept, removals)
     removals.push(Removal { point: kept.remove(at), among, statistic, critical })
-    prove is_round(before, removals[removals.size - 1], kept)
     prove identical(removals[..removals.size - 1], earlier)
   }
 

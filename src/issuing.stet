@@ -49,6 +49,7 @@ fn upload(caller: Staff<Text>, request: Request, id: Str, run: Label, file: http
 
   results = request.compute(() => analysis.analyze_file(file.bytes, instrument.min_points))
 
+  // Draft's claims need this.
   prove results.is_for(file.bytes, instrument.min_points)
   semaphore.with_permit(Turn, () => {
     // A twin of this request may have had its turn meanwhile.

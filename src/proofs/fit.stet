@@ -55,10 +55,8 @@ proof fn spread_is_positive(points: [Point]) {
   spec from_mean = AnyLine { slope: -sums.n, offset: sums.x, scale: 0 }
   expand(points, from_mean)
   squares_bound_each(points, from_mean)
-  prove from_mean.squared_misses(points) == sums.n * spread_of(points)
   if not has_line(points) {
     sum_bounds(points, point => x_of(point), x_of(points[0]), x_of(points[0]))
-    prove every point in points { from_mean.miss(point) == 0 }
   }
 }
 
@@ -113,8 +111,6 @@ proof fn scale_fraction(
   require a.equals(top, bottom), b.equals(b_top, b_bottom)
 
   claim a.times(b).equals(top * b_top, bottom * b_bottom)
-
-  prove (top * a.bottom) * (b_top * b.bottom) == (a.top * bottom) * (b.top * b_bottom)
 }
 
 proof fn variances_from_fields(line: Line, points: [Point], divisor: Int) {
@@ -132,7 +128,6 @@ proof fn variances_from_fields(line: Line, points: [Point], divisor: Int) {
   scale_fraction(readings, squares, divisor, per_unit, 1, one() * one())
   scale_fraction(readings, squares, divisor, per_spread, n, spread)
   spec slope = readings.times(per_spread)
-  prove variances.slope == slope
   spec offset = slope.times(Fraction.of(sum_xx, n))
   scale_fraction(slope, squares * n, divisor * spread, Fraction.of(sum_xx, n), sum_xx, n)
   cancel(offset, squares * sum_xx, divisor * spread, n)
@@ -143,8 +138,6 @@ proof fn cancel(a: Fraction, top: Int, bottom: Int, factor: Int) {
   require factor > 0, a.equals(top * factor, bottom * factor)
 
   claim a.equals(top, bottom)
-
-  prove factor * (top * a.bottom - a.top * bottom) == 0
 }
 
 proof fn lone_point_is_on_line(points: [Point], line: AnyLine, at: Int) {
@@ -156,14 +149,12 @@ proof fn lone_point_is_on_line(points: [Point], line: AnyLine, at: Int) {
 
   spec others = points.without(at)
   spec shared_x = x_of(others[0])
-  prove every point in others { x_of(point) == shared_x }
-  prove every i in 0..points.size { i == at or x_of(points[i]) == shared_x } by {
-    prove i == at or points[i] == others[if i < at { i } else { i - 1 }]
-  }
+  prove every i in 0..points.size { i == at or x_of(points[i]) == shared_x }
 
   prove x_of(points[at]) != shared_x
   sum_scaled(others, shared_x, point => line.miss(point), point => line.miss(point) * x_of(point))
-  sum_without(points, at, point => line.miss(point))
   sum_without(points, at, point => line.miss(point) * x_of(point))
+
+  // Taking shared_x times the first equation from the second leaves only this point's term.
   prove line.miss(points[at]) * (x_of(points[at]) - shared_x) == 0
 }
