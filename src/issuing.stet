@@ -39,6 +39,9 @@ type Draft { certificate: Certificate, file: [u8], remind_at: Moment }
 
 // The technician names the run, so that a retry can't get a second certificate.
 fn upload(caller: Staff<Text>, request: Request, id: Str, run: Label, file: http.Body) -> Response {
+  // It's this request's file that's certified, for the instrument that it names.
+  claim before save(_, _, instrument_id, draft) { instrument_id == id and draft.file == file.bytes }
+
   viewer = access.staff_viewer(caller)
   stored = error.found(database.state().instruments.get(id))
   instrument = viewer.found(stored)
@@ -49,7 +52,6 @@ fn upload(caller: Staff<Text>, request: Request, id: Str, run: Label, file: http
 
   results = request.compute(() => analysis.analyze_file(file.bytes, instrument.min_points))
 
-  // Draft's claims need this.
   prove results.is_for(file.bytes, instrument.min_points)
   semaphore.with_permit(Turn, () => {
     // A twin of this request may have had its turn meanwhile.
@@ -120,7 +122,8 @@ fn Draft.issue(
   instrument_id: Str,
   files: [attachments.File],
 ) -> Int {
-  // What's saved is this certificate, just as it is.
+  // What's saved is this certificate, just as it is, and no other.
+  claim State.issue.calls.size <= 1
   claim if succeeds {
     state.certificates.row(result) is some(row)
       and row.read(private_rows.read_as(customer_id)) is some(saved)
