@@ -16,7 +16,8 @@
   Only an instrument's latest certificate gets one.
 
 ## Rules that must always hold
-1. No two certificates share a number, and a later one always has a higher number.
+1. No two certificates share a number, and a later one always has a higher number. They count from 1,
+   with no gaps.
 2. A certificate never changes or disappears once it's issued, and nor do its run file and document.
 3. The slope, the offset and their uncertainties are those of the least-squares line through the
    points that were kept.
@@ -26,9 +27,14 @@
    then forward to a weekday.
 6. A customer sees only their own certificates, and only the lab can issue one.
 7. A customer is reminded before each instrument falls due, even if the server restarts.
+8. A certificate belongs to its instrument's customer, and has that instrument's details, interval and
+   minimum as they are when it's issued.
 
 ## Other rules
-- Numbers count from 1, with no gaps. A restore from an old backup would give the later ones out again.
+- All customers share one series of numbers, so the gaps between a customer's own show how many the
+  lab issued to others. A restore from an old backup would give the later numbers out again.
+- If an instrument is changed while one of its runs is being uploaded, that upload may get 503. It
+  issues nothing, and can be sent again.
 - Sending the same file under the same run name gets the same certificate, with 200. A different file
   under that name gets 409. Each instrument has its own run names.
 - A certificate can't be withdrawn. To correct one, upload another run. The earlier one is then shown

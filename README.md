@@ -50,25 +50,58 @@ page before.
 
 ## What's proved, and what isn't
 
-Proved:
-- No route or job changes or removes a certificate's record. Each new certificate gets an unused
-  number, above the last one issued, and is saved with a time for its reminder.
-- Given a day of issue and an interval, the due date is the first weekday on or after the day that
-  many months later, or that month's last day if it's too short. It's at least 28 days away.
-- Each point that was read is either kept or recorded as removed. A round removes one point, and only
-  when its G is over the critical value for the points left. The minimum is always kept, and testing
-  goes on until that's reached or G isn't over the critical value. Finding the furthest point, its G and the
-  critical value is only tested.
-- A customer's record is opened only for that customer or the lab's staff. That each route asks for
-  the right person is only tested.
+The proofs cover calls that return, and take the word of the libraries for big integers, dates, time
+zones and the store. Those about saved data cover every route and job, but don't look back at rows
+that an earlier version saved. The ones on a certificate's results and on queuing a reminder's mail
+wouldn't notice a new method in src/state.stet, the only module that can edit those two tables.
 
-Checked on every change: only staff change customers, instruments and certificates, an instrument
-stays with its customer, and a reminder isn't dropped before its time.
+Proved of the results, given the points that were read:
+- A run is analyzed if it has the minimum number of points and two different references, and is
+  otherwise refused.
+- The line is the least-squares line through the points that were kept: no line has a smaller sum of
+  squared residuals. The slope, the offset and each residual are one division of the exact fraction.
+  The scatter and the two uncertainties are the square root of one, by the textbook's formulas. That
+  the division gives the nearest float, and that it's always within a float's range, is only tested.
+- Each point is either kept or recorded as removed. A round removes the point that's furthest from
+  the line through those left, the first in a tie, and records that point's G. It does so only if G is
+  over the critical value for that many points. The minimum is always kept, and testing goes on until
+  that's reached or G isn't over the critical value. The critical value itself is only tested.
+- A removal always leaves enough for a line. That rests on the critical value being above zero, which
+  is checked on every call.
+
+Proved of what's saved:
+- A certificate has the SHA-256 of the uploaded file, and the results for that file under its
+  instrument's minimum: the fit, the kept points, each round in order, and the reason for stopping.
+- It belongs to its instrument's customer, and has that instrument's details as they are when it's saved.
+- Its due date is the first weekday on or after the day that's its interval after its day of issue,
+  or that month's last day if the month is too short. That's at least 28 days away. That the day of
+  issue is today, in the lab's zone, is only tested.
+- The numbers are 1, 2, 3 and so on in the order of saving, with none skipped or used twice. No
+  certificate's record is changed or removed.
+- Each certificate is saved with a reminder, set for 6 to 21 days before it's due. The function that
+  picks the time gives nine hours into the 14th day before, in the zone that it's given. That it's
+  given the lab's zone, and that this exact time is the one that's saved, is only tested.
+- A reminder leaves the schedule only in a change that calls for that certificate's mail to be
+  queued. What's in the job, and everything from there to the mailbox, is only tested.
+
+Proved of who sees what:
+- A customer's record is opened only for that customer or the lab's staff, apart from the rules on
+  saved data, which show it to nobody. Looking up someone else's gets the very refusal that a missing
+  one does. That each route asks for the right person, and gives nothing away by other means, is only
+  tested.
+
+Checked on every change, and not proved: only staff change customers, instruments and certificates,
+and an instrument stays with its customer. A reminder isn't dropped before its time, or without a mail
+waiting for its customer.
 
 Only tested:
-- Reading the file, the fit and its uncertainties, and Grubbs' statistic. They're compared with
-  NIST's certified Norris results, the published critical values, and a separate reference in
-  test/run.py, which also sends the largest run.
-- What documents, pages and mail say, and that they get the right dates.
+- Reading the file into points.
+- The critical values, against the published table and a separate reference in test/run.py, which
+  covers nearly every size of run. That reference and NIST's certified Norris results also check the fit
+  from end to end.
+- What documents, pages, JSON and mail say, and that the stored run file is the one that was uploaded.
+- That each instrument's latest certificate gets one reminder, on its day and to its own customer.
+  That's compared with a model, for several customers and instruments.
+- That a customer gets the same replies whether or not another has just been issued a certificate.
 - That certificates, their files and reminders survive crashes, full disks and uploads at the same
   time, and that reminders outlast an outage of the mail relay.
