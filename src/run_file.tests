@@ -72,3 +72,13 @@ test "every row that has a reading becomes one point, in order, and repeats coun
   expect points.map(it => (it.line, it.reference.units.decimal(), it.reading.units.decimal()))
     == expected
 }
+
+test "other columns may share a name" {
+  expect read_points("reference,unit,reading,unit\n1,bar,1.02,bar\n").size == 1
+}
+
+test "a blank row is ignored, however wide it is, and above the header too" {
+  blank = each(" ", ",", ",,,")
+  expect read_points("reference,reading\n1,1.02\n{blank}\n").size == 1
+  expect read_points("{blank}\nreference,reading\n1,1.02\n").size == 1
+}
