@@ -82,3 +82,46 @@ test "a blank row is ignored, however wide it is, and above the header too" {
   expect read_points("reference,reading\n1,1.02\n{blank}\n").size == 1
   expect read_points("{blank}\nreference,reading\n1,1.02\n").size == 1
 }
+
+table Heading | text: Str {
+  unit        | "unit"
+  same_unit   | " Unit"
+  empty       | ""
+  space       | " "
+  similar     | "reading 2"
+}
+
+table Note | text: Str {
+  empty    | ""
+  word     | "bar"
+  number   | "20.5"
+  quoted   | `"6"" dial, 2, rising"`
+  two_line | "\"Tapped, then read.\nStuck at 5, briefly.\""
+}
+
+type Commas = Int where 0 <= it <= 9
+data BlankRow { commas: Commas, has_spaces: Bool }
+
+fn BlankRow.text(self) -> Text {
+  cell = if @has_spaces { " \t" } else { "" }
+  "{cell},".repeat(@commas) + "{cell}\n"
+}
+
+test "no other column or blank row changes the points, wherever it's put" (
+  pairs: List<(i16, i16)>,
+  columns: List<(u8, Heading, Note)>,
+  blanks: List<(u8, BlankRow)>,
+) {
+  var rows: List<List<Text>> = [["reference", "reading"]]
+  for (reference, reading) in pairs { rows.push(["{reference}", "{reading}"]) }
+  for (place, heading, note) in columns {
+    for at, edit row in rows {
+      row.insert(Int(place) % (row.size + 1), if at == 0 { heading.text } else { note.text })
+    }
+  }
+
+  var lines = rows.map(row => row.join(",") + "\n")
+  for (place, blank) in blanks { lines.insert(Int(place) % (lines.size + 1), blank.text()) }
+  expect read_points(lines.join("")).map(it => (it.reference.text, it.reading.text))
+    == pairs.map(((reference, reading)) => ("{reference}", "{reading}"))
+}
