@@ -40,27 +40,44 @@ pub fn read_points(file: [u8]) -> List<Point> {
   }
 }
 
+// `csv.named_reader` would refuse other columns that share a name, and blank rows of another width.
 fn read_rows(text: Str) -> List<Point> {
-  var rows = csv.named_reader(text, ',', max_cells: 1000), points = List<Point>()
-  rows.rename_columns(name => name.trim().lower_ascii())
-  if not rows.names.has("reference") or not rows.names.has("reading") {
-    fail refusal("The first line has to name the columns reference and reading, between commas.")
+  var rows = csv.reader(text, ','), points = List<Point>()
+  rows.max_cells = 1000
+  header: [Text] = if next_row(edit rows) { rows.row } else { [] }
+  names = header.map(name => name.trim().lower_ascii())
+  if names.count(name => name == "reference") != 1 or names.count(name => name == "reading") != 1 {
+    fail refusal(
+      "The first line has to name the columns reference and reading, once each, between commas."
+    )
   }
 
-  while rows.next() {
-    // A spreadsheet saves a blank row as a row of commas.
-    if rows.row.all(cell => cell.is_blank()) { continue }
+  while next_row(edit rows) {
+    if rows.row.size != names.size {
+      fail csv.ParseError { line: rows.line, kind: :wrong_cell_count }
+    }
+
     if points.size == max_points { fail refusal("A run may have at most {max_points} points.") }
-    reference = value_in(rows, "reference")
-    points.push(Point { line: rows.line, reference, reading: value_in(rows, "reading") })
+    reference = value_in(rows, names, "reference")
+    points.push(Point { line: rows.line, reference, reading: value_in(rows, names, "reading") })
   }
 
   points
 }
 
-fn value_in(rows: csv.Reader, column: Literal) -> Value {
-  cell = rows.get(column) else panic("the header has this column")
-  read_value(cell.trim()) else fail refusal(
+// Moves to the next row that has anything in it, and returns false if there's none.
+fn next_row(edit rows: csv.Reader) -> Bool {
+  while rows.next() {
+    // A spreadsheet saves a blank row as a row of commas.
+    if not rows.row.all(cell => cell.is_blank()) { return true }
+  }
+
+  false
+}
+
+fn value_in(rows: csv.Reader, names: [Text], column: Literal) -> Value {
+  at = names.find_where(name => name == column) else panic("the header has this column")
+  read_value(rows.row[at].trim()) else fail refusal(
     "The {column} on line {rows.line} isn't a number with up to {max_digits} digits on each side of its point."
   )
 }

@@ -34,15 +34,24 @@ test "a spreadsheet's file is read, with each point's line and spelling" {
 test "a bad file is refused with its reason" {
   expect complaint("").starts_with("422 The first line")
   expect complaint("1,2\n3,4").starts_with("422 The first line")
+  expect complaint("reference,reading,Reading\n1,2,3").starts_with("422 The first line")
+  expect complaint("reference,reading,Reference\n1,2,3").starts_with("422 The first line")
   expect complaint("reference,reading\n1,2\n3,").starts_with("422 The reading on line 3")
   expect complaint("reference,reading\nx,2").starts_with("422 The reference on line 2")
   expect complaint("reference,reading\n1,2,5").starts_with("422 Line 2 isn't valid CSV")
+  expect complaint("reference,note,reading\n1,2").starts_with("422 Line 2 isn't valid CSV")
   expect complaint([255]).contains("UTF-8")
 }
 
 test "a run has at most 2000 points" {
   expect read_points("reference,reading\n" + "1,2\n".repeat(2000)).size == 2000
   expect complaint("reference,reading\n" + "1,2\n".repeat(2001)).contains("at most 2000")
+}
+
+test "a run has at most 1000 columns" {
+  others = ",".repeat(998)
+  expect read_points("reference,reading{others}\n1,2{others}").size == 1
+  expect complaint("reference,reading,{others}\n1,2,{others}").starts_with("422 Line 1")
 }
 
 test "any rows are read or refused" (rows: Text) {
