@@ -134,3 +134,13 @@ test "no other column or blank row changes the points, wherever it's put" (
   expect read_points(lines.join("")).map(it => (it.reference.text, it.reading.text))
     == pairs.map(((reference, reading)) => ("{reference}", "{reading}"))
 }
+
+// CSV takes all that's between two of them for one cell.
+test "ditto marks can't hide a reading, or pair it with another row's reference" {
+  file = each(
+    "reference,reading,note\n0,0.01,rising\n1,1.02,\"\n2,1.99,\"\n",
+    "reference,note,reading\n0,rising,0.01\n1,\",1.02\n2,\",1.99\n",
+  )
+
+  expect complaint(file).starts_with("422 A quote on line 3")
+}
