@@ -144,3 +144,43 @@ test "ditto marks can't hide a reading, or pair it with another row's reference"
 
   expect complaint(file).starts_with("422 A quote on line 3")
 }
+
+table TypedNote | text: Str {
+  empty         | ""
+  word          | "rising"
+  ditto         | `"`
+  opening       | `"rising`
+  closing       | `6"`
+  quoted        | `"a, b"`
+}
+
+type Place = Int where 0 <= it <= 2
+data TypedRow { pair: (i16, i16)?, note: TypedNote }
+type TypedRows = List<TypedRow> where it.size <= 4
+
+// A person who types a file means each line to be a row, whatever CSV makes of their quotes.
+test "a typed file is refused, or has just the points that are on its lines" (
+  heading: TypedNote,
+  rows: TypedRows,
+  note_at: Place,
+) {
+  var lines: List<List<Text>> = [["reference", "reading"]], expected = List<(Text, Text)>()
+  lines[0].insert(note_at, heading.text)
+  for row in rows {
+    var cells: List<Text> = ["", ""]
+    if row.pair is some((reference, reading)) {
+      cells = ["{reference}", "{reading}"]
+      expected.push((cells[0], cells[1]))
+    }
+
+    cells.insert(note_at, row.note.text)
+    lines.push(cells)
+  }
+
+  points = read_points(lines.map(cells => cells.join(",")).join("\n")) catch e {
+    expect e.status == 422
+    return
+  }
+
+  expect points.map(it => (it.reference.text, it.reading.text)) == expected
+}
