@@ -41,6 +41,8 @@
   as superseded, and gets no reminder.
 - A run is CSV in UTF-8, with commas, and a header that names `reference` and `reading` in any order
   or case. Other columns and blank rows are ignored. Any other bad row refuses the whole run, with 422.
+- Stray quotes, such as ditto marks, can make one cell of several rows. So a run is refused if a quoted
+  cell has a line break, a comma, and a number that stands alone between commas or line breaks.
 - A run needs two different reference values. It may have 2,000 points, 1,000 columns and 2 MB, and a
   value may have 30 digits on each side of its point. An instrument's files may add up to 1 GiB.
 - An interval is 1 to 1,200 months. A name, a serial number or a unit is one line of up to 200 bytes.

@@ -68,11 +68,26 @@ fn read_rows(text: Str) -> List<Point> {
 // Moves to the next row that has anything in it, and returns false if there's none.
 fn next_row(edit rows: csv.Reader) -> Bool {
   while rows.next() {
+    if rows.row.any(may_hide_row) {
+      fail refusal(
+        "A quote on line {rows.line} runs over a line's end and takes in numbers, so it may hide a reading."
+      )
+    }
+
     // A spreadsheet saves a blank row as a row of commas.
     if not rows.row.all(cell => cell.is_blank()) { return true }
   }
 
   false
+}
+
+// Two stray quotes, such as ditto marks, make one cell of all the rows between them. A real note
+// may have several lines too, but seldom a comma and a number that stands alone.
+fn may_hide_row(cell: Str) -> Bool {
+  cell.has('\n')
+    and cell.has(',')
+    and cell.lines()
+      .any(line => line.split(',').any(part => decimal.split(part.trim()) is not none))
 }
 
 fn value_in(rows: csv.Reader, names: [Text], column: Literal) -> Value {
