@@ -30,7 +30,7 @@ def start():
     return server
 
 
-def call(method, path, body, status):
+def call(method, path, body, status, may_retry=False):
     connection = http.client.HTTPConnection("127.0.0.1", int(os.environ["PORT"]), timeout=100)
     is_json = isinstance(body, dict)
     headers = session | {"content-type": "application/json" if is_json else "text/csv"}
@@ -38,15 +38,17 @@ def call(method, path, body, status):
     reply = connection.getresponse()
     text = reply.read().decode()
     connection.close()
+    if reply.status == 503 and may_retry:
+        return call(method, path, body, status)
     assert reply.status == status, (method, path, reply.status, text)
     if path == "/login":
         session["cookie"] = reply.getheader("set-cookie").split(";")[0]
     return json.loads(text) if path.startswith("/api/") else text
 
 
-def upload(instrument, name, points, status=201):
+def upload(instrument, name, points, status=201, may_retry=False):
     file = "reference,reading\n" + "".join(f"{x},{y}\n" for x, y in points)
-    return call("PUT", f"/api/instruments/{instrument}/runs/{name}", file, status)
+    return call("PUT", f"/api/instruments/{instrument}/runs/{name}", file, status, may_retry)
 
 
 def chance_of(g, n):
@@ -108,16 +110,20 @@ def compare_with_reference(instrument):
     assert removals > 50
 
 
-def send_largest_run(instrument):
+def largest_run():
     """The most points with the most digits, and readings that grow so that most rounds remove one."""
-    call("PATCH", f"/api/instruments/{instrument}", {"min_points": 3}, 200)
     rng, points, size = random.Random(2), [], 1000.0
     for i in range(2000):
         size *= 1 + 24 / (i + 10)
         digits = str(min(int(size), 10**60 - 1)).zfill(31)
         x = f"{rng.randrange(10**30)}.{rng.randrange(10**30):030}"
         points.append((x, f"{'-' * (i % 2)}{digits[:-30]}.{digits[-30:]}"))
+    return points
 
+
+def send_largest_run(instrument):
+    call("PATCH", f"/api/instruments/{instrument}", {"min_points": 3}, 200)
+    points = largest_run()
     began = time.monotonic()
     got = upload(instrument, "largest", points)
     rounds = len(got["analysis"]["removed"])
@@ -130,6 +136,17 @@ def send_largest_run(instrument):
     assert points[-1][0] in call("GET", f"/certificates/{got['number']}", None, 200)
     upload(instrument, "too-large", points + [(1, 1)], 422)
     return got
+
+
+def overtake_upload(instrument):
+    """Corrects the customer's name and issues a certificate, while a slow run is being analyzed."""
+    with ThreadPoolExecutor(1) as pool:
+        slow = pool.submit(upload, instrument, "slow", largest_run(), may_retry=True)
+        time.sleep(0.1)
+        call("POST", "/api/customers", {"name": "Anne Ltd", "email": "ann@example.com"}, 201)
+        quick = upload(instrument, "quick", [(i, i) for i in range(8)])
+        latest = max(slow.result(), quick, key=lambda certificate: certificate["number"])
+    assert latest["customer"] == "Anne Ltd", latest["customer"]
 
 
 server = start()
@@ -153,6 +170,7 @@ try:
     assert call("GET", "/api/certificates/161", None, 200) == largest
     assert call("GET", "/certificates/161/document", None, 200) == document
     assert upload(gauge, "after", line)["number"] == 162
+    overtake_upload(gauge)
     server.terminate()
     assert server.wait(30) == 0, "the server didn't stop cleanly"
 finally:
