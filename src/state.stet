@@ -187,6 +187,17 @@ pub State is saved_state.Stored {
     )
     proved require kept_matching
 
+    match_customers = certificates.all_changes(before.certificates, (_, _, now) => {
+      row = now else return true
+      issued = row.read(private_rows.read_as(row.owner)) else return false
+      stored = customers.get(row.owner) else return false
+      customer = stored.read(private_rows.read_as(row.owner)) else return false
+      customer.name == issued.certificate.customer
+    })
+
+    kept_named = tx.keeps_rule("a new certificate has its customer's current name", match_customers)
+    proved require kept_named
+
     are_dated = certificates.all_changes(before.certificates, (_, _, now) => {
       row = now else return true
       issued = row.read(private_rows.read_as(row.owner)) else return false

@@ -9,6 +9,7 @@ const remind_at = time.Date { year: 2028, month: 2, day: 16 }.start_of_day() + 9
 // which Ann has a gauge, with certificate 1.
 fn is_allowed(role: Int, make_edit: fn(edit State)) -> Bool {
   var before = State {}
+  before.customers.insert("ann", Private("ann", Customer { name: "Ann & <Co>" }))
   before.instruments.insert("gauge", gauge_of("ann"))
   _ = before.issue(issued_for("job-1"), remind_at)
   var after = copy before, tx = saved_state.fake_tx("someone", Moment.epoch(), role)
@@ -80,6 +81,10 @@ test "a certificate has its instrument's customer and current details" {
   expect not may_issue("bo", "gauge", _ => {})
   expect not may_issue("ann", "nothing", _ => {})
   expect not may_issue("ann", "gauge", it => { it.instrument.serial = "8" })
+}
+
+test "a certificate has its customer's current name" {
+  expect not may_issue("ann", "gauge", it => { it.customer = "Bo's Boilers" })
 }
 
 test "a due date follows from the day of issue and the interval" {
