@@ -27,14 +27,14 @@
    then forward to a weekday.
 6. A customer sees only their own certificates, and only the lab can issue one.
 7. A customer is reminded before each instrument falls due, even if the server restarts.
-8. A certificate belongs to its instrument's customer, and has that instrument's details, interval and
-   minimum as they are when it's issued.
+8. A certificate belongs to its instrument's customer. It has that customer's name, and that
+   instrument's details, interval and minimum, as they are when it's issued.
 
 ## Other rules
 - All customers share one series of numbers, so the gaps between a customer's own show how many the
   lab issued to others. A restore from an old backup would give the later numbers out again.
-- If an instrument is changed while one of its runs is being uploaded, that upload may get 503. It
-  issues nothing, and can be sent again.
+- If an instrument or its customer's name is changed while one of its runs is being uploaded, that
+  upload may get 503. It issues nothing, and can be sent again.
 - Sending the same file under the same run name gets the same certificate, with 200. A different file
   under that name gets 409. Each instrument has its own run names.
 - A certificate can't be withdrawn. To correct one, upload another run. The earlier one is then shown

@@ -72,7 +72,8 @@ Proved of the results, given the points that were read:
 Proved of what's saved:
 - A certificate has the SHA-256 of the uploaded file, and the results for that file under its
   instrument's minimum: the fit, the kept points, each round in order, and the reason for stopping.
-- It belongs to its instrument's customer, and has that instrument's details as they are when it's saved.
+- It belongs to its instrument's customer, and has that customer's name and that instrument's details
+  as they are when it's saved.
 - Its due date is the first weekday on or after the day that's its interval after its day of issue,
   or that month's last day if the month is too short. That's at least 28 days away. That the day of
   issue is today, in the lab's zone, is only tested.

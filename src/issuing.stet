@@ -16,7 +16,7 @@ import ./document
 import ./due
 import ./lab { Lab }
 import ./reminders
-import ./state { Certificate, Issued, Label, State, database, gives_notice }
+import ./state { Certificate, Customer, Issued, Label, State, database, gives_notice }
 
 // A document has its number in it, and is on disk before the change that takes that number. So
 // uploads take turns from choosing a number until it's saved.
@@ -30,7 +30,8 @@ pub fn add_routes(edit router: http.Router<Text>) {
 
 // A certificate that's ready to be saved, with its run's file and its reminder's time. The proof of
 // `State.rules` knows about the certificate only what's claimed here.
-type Draft { certificate: Certificate, file: [u8], remind_at: Moment }
+type Draft { certificate: Certificate, customer: Customer, file: [u8], remind_at: Moment }
+  claim @certificate.customer == @customer.name
   claim @certificate.has_right_due_date()
   claim gives_notice(@remind_at, @certificate.due)
   // It has that file's hash, and its results under the instrument's minimum.
@@ -73,7 +74,8 @@ fn upload(caller: Staff<Text>, request: Request, id: Str, run: Label, file: http
     }
 
     remind_at = reminders.time_for(certificate.due, lab.zone)
-    number = save(caller, stored.owner, id, Draft { certificate, file: file.bytes, remind_at })
+    ready = Draft { certificate, customer, file: file.bytes, remind_at }
+    number = save(caller, stored.owner, id, ready)
     http.json_of(201, certificates.view(number, id, certificate))
   }) catch tasks.CancelReason(_) {
     fail error.unavailable("too many runs are waiting")
@@ -130,9 +132,13 @@ fn Draft.issue(
       and identical(saved.certificate, @certificate)
   }
 
-  // The run was analyzed and dated for the instrument as it was when the upload began.
+  // The certificate is for the instrument and the customer as they were when the upload began.
   if state.instruments.get(instrument_id) != some(Private(customer_id, @certificate.instrument)) {
     fail error.unavailable("the instrument changed during this upload")
+  }
+
+  if state.customers.get(customer_id) != some(Private(customer_id, @customer)) {
+    fail error.unavailable("the customer changed during this upload")
   }
 
   issued = Issued {
