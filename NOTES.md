@@ -4,8 +4,11 @@
 - **What is the minimum number of points?** The spec gives none. Each instrument has its own, which
   is 5 unless the lab says otherwise, and never under 3. A run with fewer points is refused.
 - **Which form of Grubbs' test?** The textbook one, two-sided at 5%, on the residuals of the line.
-  The line is fitted again after each removal. It makes no allowance for a point's leverage, so a
-  bad reading at the very end of the range is harder to catch than one in the middle.
+  The line is fitted again after each removal. It makes no allowance for a point's leverage. So in a
+  run of up to 8 evenly spaced points, a bad first or last reading is never removed, however wild it
+  is. A mistyped reference far outside the range can stay in too. The certificate then has a wrong
+  line, and says that no point was significant. Studentized residuals would catch both, but aren't
+  what Grubbs' tables are for.
 - **Should an uncertainty have a floor?** It comes from the scatter alone, as the spec says. A coarse
   gauge whose readings all lie on the line but one loses that one as an outlier, and is certified
   with an uncertainty of zero. The certificate says that resolution and the reference standard's own
@@ -14,6 +17,14 @@
   that's in the next month. Public holidays count as weekdays.
 - **When is the reminder sent?** 14 days before the due date, so that it always follows the issue.
   Only an instrument's latest certificate gets one.
+- **What if a reminder can't be delivered?** It's given up at once if the relay rejects the address or
+  the message, as with 550 or 552, and after 14 days of any other failure. Only the log says so, and
+  no route sends it again. The lab could be shown those, with a way to retry them.
+- **Can a customer's address be corrected?** No, and a customer can't be removed or shut out. If an
+  address is mistyped, whoever gets the invitation can read that customer's certificates for good.
+  The manager could be given a route that changes the address and ends its sessions.
+- **Does the mail relay need a login?** None is sent, so most hosted relays won't take the mail. A
+  setting for one could be added.
 
 ## Rules that must always hold
 1. No two certificates share a number, and a later one always has a higher number. They count from 1,
@@ -26,7 +37,8 @@
 5. The due date is the issue date plus the interval, moved back to the month's last day if needed, and
    then forward to a weekday.
 6. A customer sees only their own certificates, and only the lab can issue one.
-7. A customer is reminded before each instrument falls due, even if the server restarts.
+7. A customer is reminded before each instrument falls due, even if the server restarts, as long as
+   the relay takes the mail.
 8. A certificate belongs to its instrument's customer. It has that customer's name, and that
    instrument's details, interval and minimum, as they are when it's issued.
 
@@ -52,8 +64,7 @@
 - A certificate shows each value to the second significant digit of its uncertainty, or to whole
   units if that's finer. The JSON isn't rounded in that way.
 - A reminder goes out nine hours into the lab's day, or as soon after as the server is running, even
-  if the due date has passed by then. A failing relay is tried for 14 days. A crash just as the relay
-  takes the mail can make it arrive twice.
-- Each customer has one account, whose address can't be changed, and an account is never both a
-  customer's and a technician's. An invitation lasts a week, and adding the address again sends a new
-  one until it's accepted.
+  if the due date has passed by then. A crash just as the relay takes the mail can make it arrive twice.
+- Each customer has one account, and an account is never both a customer's and a technician's. An
+  invitation lasts a week. Until it's accepted, adding the address again sends a new one, and replaces
+  the customer's name. After that, the name can't be changed.

@@ -12,10 +12,11 @@ SPEC.md left open.
     LAB_NAME='True Measure' MAIL_FROM=lab@example.com SITE_URL=http://127.0.0.1:8080 SMTP=log \
       MANAGER_EMAIL=manager@example.com MANAGER_PASSWORD='a long password' tmp/main
 
-`SMTP` is the mail relay's HOST:PORT, or `log` to print mail instead. `SITE_URL` is where links in
-mail lead. The two `MANAGER_` settings create the first account. `HOST`, `PORT`, `DATA` (the folder
-for the data, by default data/) and `TZ` (the lab's time zone) are optional. For use from other
-machines, put it behind a proxy that provides TLS, and list its names in `HOSTS`.
+`SMTP` is the HOST:PORT of a mail relay that offers TLS and needs no login, or `log` to print mail
+instead. `SITE_URL` is where links in mail lead. The two `MANAGER_` settings create the first account.
+`HOST`, `PORT`, `DATA` (the folder for the data, by default data/) and `TZ` (the lab's time zone) are
+optional. For use from other machines, put it behind a proxy that provides TLS, and list its names in
+`HOSTS`.
 
 Then sign in, add a customer and an instrument, and upload a run:
 
@@ -65,13 +66,15 @@ Proved of the results, given the points that were read:
 - Each point is either kept or recorded as removed. A round removes the point that's furthest from
   the line through those left, the first in a tie, and records that point's G. It does so only if G is
   over the critical value for that many points. The minimum is always kept, and testing goes on until
-  that's reached or G isn't over the critical value. The critical value itself is only tested.
+  that's reached or G isn't over the critical value. The critical value itself is only tested. This
+  doesn't mean that every bad reading is removed: NOTES.md says which ones the test misses.
 - A removal always leaves enough for a line. That rests on the critical value being above zero, which
   is checked on every call.
 
 Proved of what's saved:
-- A certificate has the SHA-256 of the uploaded file, and the results for that file under its
-  instrument's minimum: the fit, the kept points, each round in order, and the reason for stopping.
+- A certificate has the SHA-256 of the uploaded file, and the results for the points that were read
+  from it, under its instrument's minimum: the fit, the kept points, each round in order, and the
+  reason for stopping.
 - It belongs to its instrument's customer, and has that customer's name and that instrument's details
   as they are when it's saved.
 - Its due date is the first weekday on or after the day that's its interval after its day of issue,
@@ -96,7 +99,7 @@ and an instrument stays with its customer. A reminder isn't dropped before its t
 waiting for its customer.
 
 Only tested:
-- Reading the file into points.
+- Reading the file into points, and so that none of its readings is lost before the fit.
 - The critical values, against the published table and a separate reference in test/run.py, which
   covers nearly every size of run. That reference and NIST's certified Norris results also check the fit
   from end to end.
