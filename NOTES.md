@@ -7,7 +7,7 @@
   The line is fitted again after each removal. It makes no allowance for a point's leverage. So in a
   run of up to 8 evenly spaced points, a bad first or last reading is never removed, however wild it
   is. A mistyped reference far outside the range can stay in too. The certificate then has a wrong
-  line, and says that no point was significant. Studentized residuals would catch both, but aren't
+  line, and says that no point was significant. Studentized residuals could catch both, but aren't
   what Grubbs' tables are for.
 - **Should an uncertainty have a floor?** It comes from the scatter alone, as the spec says. A coarse
   gauge whose readings all lie on the line but one loses that one as an outlier, and is certified
