@@ -1,6 +1,8 @@
 import tasks
 import server/scenarios { kill, move_clock, start }
-import ./scenes { add_customer, add_instrument, good_run, send_run, signed_in, with_server }
+import ./scenes {
+  add_customer, add_instrument, file_of, good_run, send_run, signed_in, with_server,
+}
 
 with scenarios
 
@@ -90,5 +92,28 @@ test "an upload that's overtaken by a change to its instrument doesn't use the o
     }
 
     expect lab.get("/api/certificates/2").text_at("due") == "2027-05-03"
+  })
+}
+
+// Its last reading should be 10.01.
+const mistyped_reading = "0,0.01 2,2.02 4,3.99 6,6.02 8,7.99 10,100.1"
+
+fn is_refused_for_line(reply: scenarios.Reply, line: Int) -> Bool {
+  reply.status() == 422 and reply.contains("wide_scatter") and reply.contains("line {line},")
+}
+
+test "a typing slip is refused with its line, and uses up neither a number nor its name" {
+  with_server(() => {
+    (lab, gauge) = lab_with_gauge()
+    mistyped_reference =
+      "0,0.02 0,0.01 2.5,2.53 2.5,2.52 5,5.03 5,5.04 7.5,7.55 75,7.54 10,10.05 10,10.06"
+    at_minimum = "0,0.01 2.5,2.52 5,50.1 7.5,7.52 10,10.01"
+    for (pairs, line) in [(mistyped_reading, 7), (mistyped_reference, 9), (at_minimum, 4)] {
+      expect is_refused_for_line(send_run(lab, gauge, "job-1", file_of(pairs)), line)
+    }
+
+    mended = send_run(lab, gauge, "job-1", file_of(mistyped_reading.replace("100.1", "10.01")))
+    expect mended.status() == 201 and mended.int_at("number") == 1
+    expect mended.json_at("analysis.fit.slope.value").to_float()?.to_fixed(6) == some("0.999143")
   })
 }

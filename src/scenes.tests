@@ -51,6 +51,9 @@ pub fn add_instrument(lab: TestClient, customer_id: Str, name: Str) -> Text {
 pub const good_run =
   "reference,reading\n0,0.01\n0,-0.01\n1,1.01\n1,0.99\n2,2.01\n2,1.99\n3,3.01\n3,2.99\n"
 
+// The file for pairs such as "0,0.1 10,10.2". The first is on line 2.
+pub fn file_of(pairs: Str) -> Text { "reference,reading\n" + pairs.replace(" ", "\n") }
+
 pub fn send_run(lab: TestClient, instrument_id: Str, run: Str, file: Str) -> Reply {
   lab.put("/api/instruments/{instrument_id}/runs/{run}", file, :text)
 }
