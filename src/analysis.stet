@@ -91,6 +91,22 @@ pub fn analyze(points: [Point], minimum: MinPoints) -> Analysis {
   analysis
 }
 
+// The points that were kept, with their exact values.
+fn Analysis.kept_points(self) -> List<Point> {
+  @kept.map(point => Point {
+    line: point.line,
+    reference: run_file.read_value(point.reference) else panic("it was read from the run's file"),
+    reading: run_file.read_value(point.reading) else panic("it was read from the run's file"),
+  })
+}
+
+// Whether the kept points fit their line so badly that one of them may be mistyped.
+pub fn Analysis.is_scatter_wide(self) -> Bool {
+  points = @kept_points()
+  line = fit.line_through(points) else panic("the kept points have a line")
+  line.is_scatter_wide(points)
+}
+
 // Whether this is what `analyze` returns for the points that are read from the file.
 pub spec fn Analysis.is_for(self, file: [u8], minimum: MinPoints) -> Bool {
   opaque

@@ -181,3 +181,39 @@ pub fn Line.deviations(self, point: Point) -> F64 {
 
   root_of_ratio(top, bottom)
 }
+
+// The highest reading less the lowest.
+fn span_of(points: [Point]) -> Integer {
+  require points.size > 0
+
+  claim is_span(points, result.value())
+
+  var lowest: Size = 0, highest: Size = 0
+  for at, point in points {
+    invariant lowest < points.size and highest < points.size
+    invariant every i in 0..at {
+      y_of(points[lowest]) <= y_of(points[i]) <= y_of(points[highest])
+    }
+
+    if point.reading.units.compare(points[lowest].reading.units) < 0 { lowest = at }
+    if point.reading.units.compare(points[highest].reading.units) > 0 { highest = at }
+  }
+
+  points[highest].reading.units.sub(points[lowest].reading.units)
+}
+
+// Whether the scatter of this line's own points is more than a twentieth of their readings' span.
+pub fn Line.is_scatter_wide(self, points: [Point]) -> Bool {
+  proved require @fits(points)
+
+  claim any span: Integer {
+    is_span(points, span.value()) and result == @has_scatter_over(points, span.value(), 20)
+  }
+
+  span = span_of(points)
+  limit = span.mul(span).mul(@spread).mul_int(@count).mul_int(@count - 2)
+  is_wide = @squares.mul_int(20 * 20).compare(limit) > 0
+  proof scatter_from_fields(self, points, span.value())
+  prove is_wide == @has_scatter_over(points, span.value(), 20)
+  is_wide
+}

@@ -143,3 +143,18 @@ pub proof fn removal_leaves_line(line: Line, points: [Point], at: Int, statistic
   spread_is_positive(points)
   if not has_line(points.without(at)) { lone_point_is_on_line(points, line.exact(), at) }
 }
+
+// Whether `span` is the highest reading less the lowest.
+spec fn is_span(points: [Point], span: Int) -> Bool {
+  any low in 0..points.size, high in 0..points.size {
+    span == y_of(points[high]) - y_of(points[low])
+      and every point in points { y_of(points[low]) <= y_of(point) <= y_of(points[high]) }
+  }
+}
+
+// Whether the scatter, √(Σr² / (n − 2)), is more than `top` / `bottom`. Both sides are squared.
+spec fn Line.has_scatter_over(self, points: [Point], top: Int, bottom: Int) -> Bool {
+  line = @exact()
+  line.squared_misses(points) * bottom * bottom
+    > top * top * line.scale * line.scale * (points.size - 2)
+}

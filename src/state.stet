@@ -50,12 +50,18 @@ pub data Certificate {
   issued: time.Date,
   due: time.Date,
   analysis: Analysis,
+  // Whether the scatter was wide, and the technician confirmed the readings.
+  scatter_confirmed: Bool = false,
 }
 
 pub Certificate is Json
 
 pub fn Certificate.has_right_due_date(self) -> Bool {
   due.due_date(@issued, @instrument.interval_months) == some(@due)
+}
+
+pub fn Certificate.has_right_scatter_mark(self) -> Bool {
+  @scatter_confirmed == @analysis.is_scatter_wide()
 }
 
 pub data Issued {
@@ -207,6 +213,18 @@ pub State is saved_state.Stored {
     kept_dated =
       tx.keeps_rule("a due date follows from the day of issue and the interval", are_dated)
     proved require kept_dated
+
+    are_marked = certificates.all_changes(before.certificates, (_, _, now) => {
+      row = now else return true
+      issued = row.read(private_rows.read_as(row.owner)) else return false
+      issued.certificate.has_right_scatter_mark()
+    })
+
+    kept_marked = tx.keeps_rule(
+      "a new certificate is marked as confirmed just if its scatter is wide",
+      are_marked,
+    )
+    proved require kept_marked
 
     are_scheduled =
       certificates.all_changes(before.certificates, (number, _, _) => reminders.has(number))

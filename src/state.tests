@@ -97,6 +97,15 @@ test "a due date follows from the day of issue and the interval" {
     == (due_day == 6)
 }
 
+test "a certificate is marked as confirmed just if its scatter is wide" {
+  (is_wide, is_marked) = (each(false, true), each(false, true))
+  results = certificate_for(if is_wide { "0,0 1,1 2,20 3,3 4,4" } else { "0,0 1,1 2,2.1 3,3 4,4" })
+  expect may_issue("ann", "gauge", it => {
+    it.analysis = results.analysis
+    it.scatter_confirmed = is_marked
+  }) == (is_wide == is_marked)
+}
+
 test "a certificate has a reminder, which stays until its time" {
   expect not is_allowed(manager_role, state => state.reminders.remove(1))
   expect not is_allowed(manager_role, state => {

@@ -158,3 +158,21 @@ proof fn lone_point_is_on_line(points: [Point], line: AnyLine, at: Int) {
   // Taking shared_x times the first equation from the second leaves only this point's term.
   prove line.miss(points[at]) * (x_of(points[at]) - shared_x) == 0
 }
+
+proof fn scatter_from_fields(line: Line, points: [Point], span: Int) {
+  require line.fits(points)
+
+  spec (n, spread, squares) = (line.count, line.spread.value(), line.squares.value())
+  claim line.has_scatter_over(points, span, 20)
+    == (squares * 400 > span * span * spread * n * (n - 2))
+
+  spec misses = line.exact().squared_misses(points)
+  spec excess = misses * 400 - span * span * spread * spread * (n - 2)
+  same_sign(excess, n, squares * 400 - span * span * spread * n * (n - 2), spread)
+}
+
+proof fn same_sign(a: Int, a_factor: Int, b: Int, b_factor: Int) {
+  require a_factor > 0, b_factor > 0, a * a_factor == b * b_factor
+
+  claim (a > 0) == (b > 0)
+}
