@@ -3,12 +3,6 @@
 ## Open questions about the spec
 - **What is the minimum number of points?** The spec gives none. Each instrument has its own, which
   is 5 unless the lab says otherwise, and never under 3. A run with fewer points is refused.
-- **Which form of Grubbs' test?** The textbook one, two-sided at 5%, on the residuals of the line.
-  The line is fitted again after each removal. It makes no allowance for a point's leverage. So in a
-  run of up to 8 evenly spaced points, a bad first or last reading is never removed, however wild it
-  is. A mistyped reference far outside the range can stay in too. The certificate then has a wrong
-  line, and says that no point was significant. Studentized residuals could catch both, but aren't
-  what Grubbs' tables are for.
 - **Should an uncertainty have a floor?** It comes from the scatter alone, as the spec says. A coarse
   gauge whose readings all lie on the line but one loses that one as an outlier, and is certified
   with an uncertainty of zero. The certificate says that resolution and the reference standard's own
@@ -41,14 +35,17 @@
    the relay takes the mail.
 8. A certificate belongs to its instrument's customer. It has that customer's name, and that
    instrument's details, interval and minimum, as they are when it's issued.
+9. No new certificate has too wide a scatter, unless it was confirmed and says so. That's a scatter of
+   more than a twentieth of the span of the kept readings, compared exactly.
 
 ## Other rules
 - All customers share one series of numbers, so the gaps between a customer's own show how many the
   lab issued to others. A restore from an old backup would give the later numbers out again.
 - If an instrument or its customer's name is changed while one of its runs is being uploaded, that
   upload may get 503. It issues nothing, and can be sent again.
-- Sending the same file under the same run name gets the same certificate, with 200. A different file
-  under that name gets 409. Each instrument has its own run names.
+- Sending the same file under the same run name gets the same certificate, with 200, whether or not
+  it has `confirm_scatter`. A different file under that name gets 409. Each instrument has its own run
+  names.
 - A certificate can't be withdrawn. To correct one, upload another run. The earlier one is then shown
   as superseded, and gets no reminder.
 - A run is CSV in UTF-8, with commas, and a header that names `reference` and `reading` in any order
@@ -58,6 +55,11 @@
 - A run needs two different reference values. It may have 2,000 points, 1,000 columns and 2 MB, and a
   value may have 30 digits on each side of its point. An instrument's files may add up to 1 GiB.
 - An interval is 1 to 1,200 months. A name, a serial number or a unit is one line of up to 200 bytes.
+- Grubbs' test is the textbook one, two-sided at 5%, on the residuals of the line, which is fitted again
+  after each removal. It makes no allowance for a point's leverage.
+- A run that's refused for its scatter uses up neither a number nor its name. The line that's named is
+  the kept point without which the others' own line has the smallest sum of squared residuals. It's the
+  earliest in a tie, and never one without which the others have only one reference.
 - Of two points that are equally far out, the earlier in the file is tested first.
 - Once only the minimum number of points remains, they aren't tested, and the certificate says that
   they may include an outlier.

@@ -34,6 +34,12 @@ Then sign in, add a customer and an instrument, and upload a run:
 The reply is certificate 1, with line 7 removed as an outlier. To see its page, sign in at
 http://127.0.0.1:8080/. Ann's invitation, with a link to choose her password, is in the log.
 
+Grubbs' test can miss a typing slip that drags the line to itself, as at either end of a short run. So
+once it has stopped, a run whose scatter is more than a twentieth of the span of the kept readings gets
+422 `wide_scatter`, with the line to check. **A smaller slip can still stay in.** If the readings are
+right and the gauge is bad, upload the run with `?confirm_scatter=true`. Its page and document then say
+so, and its JSON has `scatter_confirmed: true`, which is false on every other certificate.
+
 | Who | Route | What it does |
 |-|-|-|
 | Manager | `POST`, `GET /api/technicians` | Invites a technician by `email`, or lists them |
@@ -67,7 +73,7 @@ Proved of the results, given the points that were read:
   the line through those left, the first in a tie, and records that point's G. It does so only if G is
   over the critical value for that many points. The minimum is always kept, and testing goes on until
   that's reached or G isn't over the critical value. The critical value itself is only tested. This
-  doesn't mean that every bad reading is removed: NOTES.md says which ones the test misses.
+  doesn't mean that every bad reading is removed.
 - A removal always leaves enough for a line. That rests on the critical value being above zero, which
   is checked on every call.
 

@@ -91,20 +91,30 @@ pub fn analyze(points: [Point], minimum: MinPoints) -> Analysis {
   analysis
 }
 
-// The points that were kept, with their exact values.
-fn Analysis.kept_points(self) -> List<Point> {
-  @kept.map(point => Point {
+// The points that were kept, with their exact values, and the line through them.
+fn Analysis.exact(self) -> (List<Point>, Line) {
+  claim result.1.fits(result.0)
+
+  points = @kept.map(point => Point {
     line: point.line,
     reference: run_file.read_value(point.reference) else panic("it was read from the run's file"),
     reading: run_file.read_value(point.reading) else panic("it was read from the run's file"),
   })
+
+  line = fit.line_through(points) else panic("the kept points have a line")
+  (points, line)
 }
 
 // Whether the kept points fit their line so badly that one of them may be mistyped.
 pub fn Analysis.is_scatter_wide(self) -> Bool {
-  points = @kept_points()
-  line = fit.line_through(points) else panic("the kept points have a line")
+  (points, line) = @exact()
   line.is_scatter_wide(points)
+}
+
+// The line of the run's file on which a slip would best explain the scatter.
+pub fn Analysis.line_to_check(self) -> Int {
+  (points, line) = @exact()
+  points[line.likeliest_slip(points)].line
 }
 
 // Whether this is what `analyze` returns for the points that are read from the file.

@@ -28,6 +28,12 @@ pub fn contents(certificate: Certificate) -> Html {
   (instrument, results) = (certificate.instrument, certificate.analysis)
   (slope, offset, scatter) = (results.fit.slope, results.fit.offset, results.fit.scatter)
   rows: List<Html> = results.kept.map(point => "<tr>{cells(point, scatter)}</tr>\n")
+  warning: Html = if certificate.scatter_confirmed {
+    "<p role='alert'>The scatter was wide, at over a twentieth of the span of the readings, and the technician confirmed the readings.</p>"
+  } else {
+    ""
+  }
+
   """
     <table>
       <tr><th>Customer</th><td>{certificate.customer}</td></tr>
@@ -38,7 +44,7 @@ pub fn contents(certificate: Certificate) -> Html {
       <tr><th>Interval</th><td>{instrument.interval_months.with_noun("month", "months")}</td></tr>
       <tr><th>Next calibration due</th><td><strong>{certificate.due}</strong></td></tr>
     </table>
-    <h2>Result</h2>
+    <h2>Result</h2>{warning}
     <p>Reading = offset + slope × reference, by least squares through {results.kept.size} points.</p>
     <table class="numbers">
       <tr><td></td><th>Value</th><th>Standard uncertainty</th></tr>

@@ -217,3 +217,29 @@ pub fn Line.is_scatter_wide(self, points: [Point]) -> Bool {
   prove is_wide == @has_scatter_over(points, span.value(), 20)
   is_wide
 }
+
+// The position of the point without which the others' own line has the smallest sum of squared
+// residuals. In a tie it's the first, and it's never one without which they have no line.
+//
+// Leaving a point out lowers that sum by gap² / (spread × the others' spread), so nothing has to
+// be fitted again.
+pub fn Line.likeliest_slip(self, points: [Point]) -> Size {
+  var sum_x = Integer.from_int(0)
+  for point in points { sum_x = sum_x.add(point.reference.units) }
+
+  var found: Size? = none, best_top = Integer.from_int(0), best_bottom = Integer.from_int(1)
+  for at, point in points {
+    x = point.reference.units
+    others_spread = @sum_xx.sub(x.mul(x)).mul_int(@count - 1).sub(sum_x.sub(x).pow(2))
+    if others_spread.is_zero() { continue }
+
+    top = @gap(point).pow(2)
+    if found is none or top.mul(best_bottom).compare(best_top.mul(others_spread)) > 0 {
+      found = at
+      best_top = top
+      best_bottom = others_spread
+    }
+  }
+
+  found else panic("of three points with a line, at most one is needed for it")
+}

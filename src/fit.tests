@@ -60,3 +60,32 @@ test "the residuals balance exactly, and add up to the scatter" (pairs: List<(i8
   variance = points.map(point => line.residual(point).powi(2)).sum() / F64(points.size - 2)
   expect (variance.sqrt() - line.fit().scatter).abs() <= 1e-12 * line.fit().scatter
 }
+
+// The sum of the squared residuals as a fraction, for the others' own line, if they have one.
+fn squares_without(points: [Point], at: Size) -> (Integer, Integer)? {
+  others = points[..at] + points[at + 1..]
+  if others.all(point => point.reference.units == others[0].reference.units) { return none }
+
+  // A line goes right through two points.
+  line = line_through(others) else return (Integer.from_int(0), Integer.from_int(1))
+  (line.squares, line.spread.mul_int(line.count))
+}
+
+// Small numbers give many ties, and references that only one point has.
+test "the likeliest slip is the one that fitting the others again finds" (pairs: List<(i8, i8)>) {
+  points =
+    points_of(pairs.first_items(each(3, 4, 6, 20)).map(((x, y)) => "{x % 3},{y % 4}").join(" "))
+  line = line_through(points) else return
+  found = line.likeliest_slip(points)
+  (top, bottom) = squares_without(points, found) else panic("the others have to have a line")
+  for at in 0..points.size {
+    (other_top, other_bottom) = squares_without(points, at) else continue
+    order = top.mul(other_bottom).compare(other_top.mul(bottom))
+    expect order < 0 or (order == 0 and found <= at)
+  }
+}
+
+test "the likeliest slip is never a point that the line needs" {
+  points = points_of("9,50 1,1 1,2")
+  expect line_through(points)?.likeliest_slip(points) == some(1)
+}

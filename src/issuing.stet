@@ -33,15 +33,30 @@ pub fn add_routes(edit router: http.Router<Text>) {
 type Draft { certificate: Certificate, customer: Customer, file: [u8], remind_at: Moment }
   claim @certificate.customer == @customer.name
   claim @certificate.has_right_due_date()
+  claim @certificate.has_right_scatter_mark()
   claim gives_notice(@remind_at, @certificate.due)
   // It has that file's hash, and its results under the instrument's minimum.
   claim @certificate.run_sha256 == codec.hex_of(sha256.sha256_of(@file))
   claim @certificate.analysis.is_for(@file, @certificate.instrument.min_points)
 
+data UploadOptions is http.Query { confirm_scatter: Bool = false }
+
 // The technician names the run, so that a retry can't get a second certificate.
-fn upload(caller: Staff<Text>, request: Request, id: Str, run: Label, file: http.Body) -> Response {
+fn upload(
+  caller: Staff<Text>,
+  request: Request,
+  id: Str,
+  run: Label,
+  options: UploadOptions,
+  file: http.Body,
+) -> Response {
   // It's this request's file that's certified, for the instrument that it names.
   claim before save(_, _, instrument_id, draft) { instrument_id == id and draft.file == file.bytes }
+
+  // A certificate says that its readings were confirmed only if this request confirmed them.
+  claim before save(_, _, _, draft) {
+    options.confirm_scatter or not draft.certificate.scatter_confirmed
+  }
 
   viewer = access.staff_viewer(caller)
   stored = error.found(database.state().instruments.get(id))
@@ -54,6 +69,9 @@ fn upload(caller: Staff<Text>, request: Request, id: Str, run: Label, file: http
   results = request.compute(() => analysis.analyze_file(file.bytes, instrument.min_points))
 
   prove results.is_for(file.bytes, instrument.min_points)
+  is_wide = results.is_scatter_wide()
+  if is_wide and not options.confirm_scatter { fail wide_scatter(results.line_to_check()) }
+
   semaphore.with_permit(Turn, () => {
     // A twin of this request may have had its turn meanwhile.
     if earlier_reply(viewer, id, run, run_sha256) is some(reply) { return reply }
@@ -71,6 +89,7 @@ fn upload(caller: Staff<Text>, request: Request, id: Str, run: Label, file: http
       due: due.due_date(issued, instrument.interval_months)
         else panic("it isn't near the year 9999"),
       analysis: results,
+      scatter_confirmed: is_wide,
     }
 
     remind_at = reminders.time_for(certificate.due, lab.zone)
@@ -80,6 +99,14 @@ fn upload(caller: Staff<Text>, request: Request, id: Str, run: Label, file: http
   }) catch tasks.CancelReason(_) {
     fail error.unavailable("too many runs are waiting")
   }
+}
+
+fn wide_scatter(line: Int) -> error.Error {
+  error.new(
+    422,
+    "The scatter is over a twentieth of the readings' span. Check line {line}, or if the readings are right, send them with ?confirm_scatter=true.",
+    code: "wide_scatter",
+  )
 }
 
 // The reply for a run that has a certificate already, or none if it hasn't.

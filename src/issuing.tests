@@ -26,7 +26,7 @@ test "a run gets a certificate with its fit, its removals and its due date" {
     kill()
     start([])
     expect lab.get("/api/certificates/1").body == reply.body
-    later = send_run(lab, gauge, "job-2", good_run + "2,7.0\n")
+    later = send_run(lab, gauge, "job-2?confirm_scatter=true", good_run + "2,7.0\n")
     expect later.int_at("number") == 2 and later.text_at("due") == "2027-05-03"
     expect later.int_at("analysis.removed.size") == 0
   })
@@ -102,6 +102,10 @@ fn is_refused_for_line(reply: scenarios.Reply, line: Int) -> Bool {
   reply.status() == 422 and reply.contains("wide_scatter") and reply.contains("line {line},")
 }
 
+fn slope_in(reply: scenarios.Reply) -> Text? {
+  reply.json_at("analysis.fit.slope.value").to_float()?.to_fixed(6)
+}
+
 test "a typing slip is refused with its line, and uses up neither a number nor its name" {
   with_server(() => {
     (lab, gauge) = lab_with_gauge()
@@ -114,6 +118,56 @@ test "a typing slip is refused with its line, and uses up neither a number nor i
 
     mended = send_run(lab, gauge, "job-1", file_of(mistyped_reading.replace("100.1", "10.01")))
     expect mended.status() == 201 and mended.int_at("number") == 1
-    expect mended.json_at("analysis.fit.slope.value").to_float()?.to_fixed(6) == some("0.999143")
+    expect slope_in(mended) == some("0.999143")
+    expect mended.json_at("scatter_confirmed") == "false"
+  })
+}
+
+test "a scatter of just a twentieth of the span is certified, and so is none at all" {
+  with_server(() => {
+    (lab, gauge) = lab_with_gauge()
+    at_limit = file_of("0,0 0,1 0,2 18,18 18,19 18,20")
+    expect send_run(lab, gauge, "job-1", at_limit).status() == 201
+    expect is_refused_for_line(send_run(lab, gauge, "job-2", at_limit.replace("19", "19.1")), 5)
+    expect send_run(lab, gauge, "job-3", file_of("0,3 1,3 2,3 3,3 4,3")).status() == 201
+  })
+}
+
+test "a slip that's removed as an outlier needs no confirming, and isn't marked as confirmed" {
+  with_server(() => {
+    (lab, gauge) = lab_with_gauge()
+    pairs = "0,0.02 0,0.01 2.5,2.53 2.5,2.52 5,5.03 5,50.41 7.5,7.55 7.5,7.54 10,10.05 10,10.06"
+    for run in ["job-1", "job-2?confirm_scatter=true"] {
+      reply = send_run(lab, gauge, run, file_of(pairs))
+      expect reply.status() == 201 and reply.json_at("scatter_confirmed") == "false"
+      expect reply.int_at("analysis.removed.0.point.line") == 7
+      page = "/certificates/{reply.int_at("number")}"
+      expect [page, "{page}/document"].all(path => not lab.get(path).contains("confirmed"))
+    }
+  })
+}
+
+test "a wide scatter is certified once it's confirmed, and the certificate says so" {
+  with_server(() => {
+    (lab, gauge) = lab_with_gauge()
+    file = file_of(mistyped_reading)
+    expect is_refused_for_line(send_run(lab, gauge, "job-1?confirm_scatter=false", file), 7)
+    expect send_run(lab, gauge, "job-1?confirm_scatter=maybe", file).status() == 400
+
+    reply = send_run(lab, gauge, "job-1?confirm_scatter=true", file)
+    expect reply.status() == 201 and slope_in(reply) == some("7.434143")
+    expect reply.json_at("scatter_confirmed") == "true"
+    for path in ["/certificates/1", "/certificates/1/document"] {
+      shown = lab.get(path)
+      expect shown.contains("scatter was wide")
+        and shown.contains("technician confirmed the readings")
+    }
+
+    kill()
+    start([])
+    for run in ["job-1", "job-1?confirm_scatter=true"] {
+      again = send_run(lab, gauge, run, file)
+      expect again.status() == 200 and again.body == reply.body
+    }
   })
 }

@@ -84,6 +84,22 @@ def reference(points, minimum):
         del kept[worst]
 
 
+def line_to_check(kept):
+    """Returns the line that a refusal has to name, or None if the scatter isn't wide."""
+
+    def squares(points):
+        mean_x, mean_y = (sum(column) / len(points) for column in zip(*points))
+        sxx = sum((x - mean_x) ** 2 for x, _ in points)
+        slope = sum((x - mean_x) * (y - mean_y) for x, y in points) / sxx
+        return sum((y - mean_y - slope * (x - mean_x)) ** 2 for x, y in points)
+
+    readings = [y for _, y in kept.values()]
+    if squares(kept.values()) / (len(kept) - 2) <= ((max(readings) - min(readings)) / 20) ** 2:
+        return None
+    others = {line: [point for at, point in kept.items() if at != line] for line in kept}
+    return min((squares(rest), line) for line, rest in others.items() if len({x for x, _ in rest}) > 1)[1]
+
+
 def due_date(issued, months):
     year, month = divmod(issued.year * 12 + issued.month - 1 + months, 12)
     date = datetime.date(year, month + 1, min(issued.day, calendar.monthrange(year, month + 1)[1]))
@@ -110,6 +126,37 @@ def compare_with_reference(instrument):
     assert removals > 50
 
 
+def compare_slips_with_reference(instrument):
+    """Short runs in which one value has lost or gained a decimal place."""
+    call("PATCH", f"/api/instruments/{instrument}", {"min_points": 3}, 200)
+    rng, refusals = random.Random(3), 0
+    for run in range(200):
+        references = rng.randint(3, 8)
+        points = [[i % references * 5, round(i % references * 5 + rng.gauss(0, 0.4), 1)] for i in range(rng.randint(3, 12))]
+        slipped, column = rng.choice(points), rng.randrange(2)
+        slipped[column] = f"{slipped[column]}e{rng.choice([1, -1])}"
+        points = [(str(x), str(y)) for x, y in points]
+        removed, _ = reference(points, 3)
+        line = line_to_check({at: (Fraction(x), Fraction(y)) for at, (x, y) in enumerate(points, 2) if at not in removed})
+        if line:
+            refusal = upload(instrument, f"slip-{run}", points, 422)
+            assert refusal["error"] == "wide_scatter" and f"line {line}," in refusal["message"], (points, refusal)
+            refusals += 1
+        got = upload(instrument, f"slip-{run}" + "?confirm_scatter=true" * bool(line or run % 2), points)
+        assert got["scatter_confirmed"] == bool(line), points
+    assert 50 < refusals < 150, refusals
+
+
+def send_largest_wide_run(instrument):
+    """The most points with the most digits, and no outlier among them."""
+    rng = random.Random(4)
+    points = [[f"{rng.randrange(10**30)}.{rng.randrange(10**30):030}" for _ in range(2)] for _ in range(2000)]
+    began = time.monotonic()
+    assert upload(instrument, "wide", points, 422)["error"] == "wide_scatter"
+    assert len(upload(instrument, "wide?confirm_scatter=true", points)["analysis"]["kept"]) == 2000
+    print(f"The largest wide run took {time.monotonic() - began:.2f} s to refuse and then to certify.")
+
+
 def largest_run():
     """The most points with the most digits, and readings that grow so that most rounds remove one."""
     rng, points, size = random.Random(2), [], 1000.0
@@ -125,7 +172,7 @@ def send_largest_run(instrument):
     call("PATCH", f"/api/instruments/{instrument}", {"min_points": 3}, 200)
     points = largest_run()
     began = time.monotonic()
-    got = upload(instrument, "largest", points)
+    got = upload(instrument, "largest?confirm_scatter=true", points)
     rounds = len(got["analysis"]["removed"])
     print(f"The largest run took {time.monotonic() - began:.1f} s, for {rounds} rounds.")
     assert rounds > 1800
@@ -141,7 +188,7 @@ def send_largest_run(instrument):
 def overtake_upload(instrument):
     """Corrects the customer's name and issues a certificate, while a slow run is being analyzed."""
     with ThreadPoolExecutor(1) as pool:
-        slow = pool.submit(upload, instrument, "slow", largest_run(), may_retry=True)
+        slow = pool.submit(upload, instrument, "slow?confirm_scatter=true", largest_run(), may_retry=True)
         time.sleep(0.1)
         call("POST", "/api/customers", {"name": "Anne Ltd", "email": "ann@example.com"}, 201)
         quick = upload(instrument, "quick", [(i, i) for i in range(8)])
@@ -171,6 +218,8 @@ try:
     assert call("GET", "/certificates/161/document", None, 200) == document
     assert upload(gauge, "after", line)["number"] == 162
     overtake_upload(gauge)
+    compare_slips_with_reference(gauge)
+    send_largest_wide_run(gauge)
     server.terminate()
     assert server.wait(30) == 0, "the server didn't stop cleanly"
 finally:
