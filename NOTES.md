@@ -1,24 +1,7 @@
 # Notes
 
 ## Open questions about the spec
-- **What is the minimum number of points?** The spec gives none. Each instrument has its own, which
-  is 5 unless the lab says otherwise, and never under 3. A run with fewer points is refused.
-- **Should an uncertainty have a floor?** It comes from the scatter alone, as the spec says. A coarse
-  gauge whose readings all lie on the line but one loses that one as an outlier, and is certified
-  with an uncertainty of zero. The certificate says that resolution and the reference standard's own
-  uncertainty aren't included.
-- **Does a due date on a weekday move?** No: only a Saturday or a Sunday moves, to the Monday, even if
-  that's in the next month. Public holidays count as weekdays.
-- **When is the reminder sent?** 14 days before the due date, so that it always follows the issue.
-  Only an instrument's latest certificate gets one.
-- **What if a reminder can't be delivered?** It's given up at once if the relay rejects the address or
-  the message, as with 550 or 552, and after 14 days of any other failure. Only the log says so, and
-  no route sends it again. The lab could be shown those, with a way to retry them.
-- **Can a customer's address be corrected?** No, and a customer can't be removed or shut out. If an
-  address is mistyped, whoever gets the invitation can read that customer's certificates for good.
-  The manager could be given a route that changes the address and ends its sessions.
-- **Does the mail relay need a login?** None is sent, so most hosted relays won't take the mail. A
-  setting for one could be added.
+None.
 
 ## Rules that must always hold
 1. No two certificates share a number, and a later one always has a higher number. They count from 1,
@@ -37,10 +20,20 @@
    instrument's details, interval and minimum, as they are when it's issued.
 9. No new certificate has too wide a scatter, unless it was confirmed and says so. That's a scatter of
    more than a twentieth of the span of the kept readings, compared exactly.
+10. Once a customer's address is changed, nothing that was sent to the old one, and no session or
+    password from before, opens their certificates.
+11. An instrument's latest reminder is always waiting, delivered or listed as undelivered.
 
 ## Other rules
 - All customers share one series of numbers, so the gaps between a customer's own show how many the
-  lab issued to others. A restore from an old backup would give the later numbers out again.
+  lab issued to others.
+- Each instrument has its own minimum number of points, which is 5 unless the lab says otherwise, and
+  never under 3. A run with fewer points is refused.
+- An uncertainty comes from the scatter alone, and has no floor. A coarse gauge whose readings all lie
+  on the line but one loses that one as an outlier, and is certified with an uncertainty of zero. The
+  certificate says that resolution and the reference standard's own uncertainty aren't included.
+- Only a due date on a Saturday or a Sunday moves, to the Monday, even if that's in the next month.
+  Public holidays count as weekdays.
 - If an instrument or its customer's name is changed while one of its runs is being uploaded, that
   upload may get 503. It issues nothing, and can be sent again.
 - Sending the same file under the same run name gets the same certificate, with 200, whether or not
@@ -65,8 +58,16 @@
   they may include an outlier.
 - A certificate shows each value to the second significant digit of its uncertainty, or to whole
   units if that's finer. The JSON isn't rounded in that way.
-- A reminder goes out nine hours into the lab's day, or as soon after as the server is running, even
-  if the due date has passed by then. A crash just as the relay takes the mail can make it arrive twice.
+- Only an instrument's latest certificate gets a reminder, and it gets one, 14 days before it's due.
+  That goes out nine hours into the lab's day, or as soon after as the server is running, even if the
+  due date has passed by then. A crash just as the relay takes the mail can make it arrive twice.
+- A reminder is given up at once if the relay rejects the address or the message, as with 550 or 552,
+  and after 14 days of any other failure. It's then listed as undelivered until it's tried again or its
+  instrument gets a newer certificate. One that's given up again is listed again.
+- Trying a customer's reminders again never repeats one that was delivered, even to an old address.
 - Each customer has one account, and an account is never both a customer's and a technician's. An
   invitation lasts a week. Until it's accepted, adding the address again sends a new one, and replaces
   the customer's name. After that, the name can't be changed.
+- A change of address makes the customer an invited one again, with the same id, instruments and
+  certificates. Their present address, in any case of its letters, changes nothing. Another account's
+  gets 409, even if that's only invited, and a malformed one gets 400.
