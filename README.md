@@ -48,6 +48,8 @@ so, and its JSON has `scatter_confirmed: true`, which is false on every other ce
 | | `POST`, `GET /api/customers/:id/instruments` | Adds an instrument, which may set `min_points`, or lists them |
 | | `PATCH /api/instruments/:id` | Changes it, for later certificates |
 | | `PUT /api/instruments/:id/runs/:run` | Uploads a CSV file under a name of your choice, and issues its certificate |
+| | `GET /api/reminders/undelivered` | Lists all the reminders that were given up, with `number`, `customer_id`, `due` and `reason`, lowest number first |
+| | `POST /api/customers/:id/reminders` | Answers 202, and tries that customer's undelivered reminders again |
 | Those, and a customer for their own | `GET /`, `/certificates/:number` | The pages |
 | | `GET /certificates/:number/document`, `…/run` | The document as issued (printable HTML), and the uploaded file |
 | | `GET /api/certificates`, `…/:number`, `/api/instruments/:id/certificates` | The same as JSON |

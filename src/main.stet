@@ -39,6 +39,7 @@ fn add_routes(edit router: http.Router<Text>) {
   instruments.add_routes(edit router)
   issuing.add_routes(edit router)
   certificates.add_routes(edit router)
+  reminders.add_routes(edit router)
   reminders.add_jobs(edit router)
   router.health("/healthz", () => true)
 }

@@ -49,6 +49,7 @@ fn set_up_customer(name: Str) -> Customer {
     staff_only: [
       "/api/technicians/*",
       "/api/customers/*",
+      "/api/reminders/*",
       "PATCH /api/instruments/:id",
       "/api/instruments/:id/runs/*",
     ],
@@ -76,7 +77,11 @@ test "a customer can't tell that another has been issued a certificate" {
       () => send_run(lab, gauge, "job-1", good_run),
     )
 
-    for outsider in [bo, anonymous()] { _ = outsider.delete("/api/technicians/{ann_id}") }
+    for outsider in [bo, anonymous()] {
+      _ = outsider.delete("/api/technicians/{ann_id}")
+      _ = outsider.post("/api/customers/{ann_id}/reminders", "")
+    }
+
     worlds.also_get([
       "/?limit=1",
       "/api/certificates?limit=1",

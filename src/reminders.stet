@@ -3,12 +3,14 @@ import error
 import json { Json }
 import settings
 import smtp
+import system
 import time
 import zone
-import server/http
+import server/http { Request, Response, Staff }
 import server/jobs
 import server/mail
 import server/saved_state { Tx }
+import server/verbs { Verbs }
 import ./access
 import ./lab { Lab }
 import ./state { State, database, gives_notice }
@@ -48,13 +50,20 @@ Mails is jobs.Queue {
   Value = Reminder
 }
 
+pub fn add_routes(edit router: http.Router<Text>) {
+  router.read("GET /api/reminders/undelivered", list_undelivered)
+  router.write("POST /api/customers/:id/reminders", retry)
+}
+
 pub fn add_jobs(edit router: http.Router<Text>) {
   router.background(() => jobs.when_due(database, s => s.reminders.times(it => it.send_at), queue))
 
-  // A reminder is worth trying until the due date.
+  // A reminder is worth trying until the due date. The queue's given-up jobs are the list of
+  // undelivered reminders, so they mustn't expire.
   router.background(() => {
     Mails {}.run_calls(database, :one_peer, send, jobs.Options {
       give_up: :after(24h * notice_days),
+      keep_given_up_for: forever,
     })
   })
 }
@@ -80,6 +89,11 @@ pub fn has_mail_waiting(tx: Tx, customer_id: Str) -> Bool {
 }
 
 fn send(job: jobs.Job<Reminder>) {
+  // The job ends only if the relay has taken the mail, or there's none to send.
+  claim if succeeds {
+    mail_for(_) returned none or mail.try_send(_, _) returned :done(_)
+  }
+
   if mail_for(job.value.number) is some(message) {
     jobs.require_sent(mail.try_send(job.idempotency_key, message))
   }
@@ -111,3 +125,36 @@ fn mail_for(number: Int) -> smtp.Mail? {
       """,
   }
 }
+
+data Undelivered is Json { number: Int, customer_id: Text, due: time.Date, reason: Text }
+data UndeliveredList is Json { items: List<Undelivered> }
+
+fn list_undelivered(caller: Staff<Text>, request: Request) -> UndeliveredList {
+  // A certificate is never removed, so reading the jobs first finds each one's.
+  (all_jobs, viewer) = (database.jobs(), access.staff_viewer(caller))
+  database.read(request, state => {
+    var items = List<Undelivered>()
+    for job in all_jobs.stuck(Mails {}, most: system.no_limit) {
+      number = job.value.number
+      row = state.certificates.get(number) else panic("a reminder is for a certificate")
+      issued = viewer.found(row)
+      if job.is_given_up and state.is_latest(issued.instrument_id, number) {
+        due = issued.certificate.due
+        items.push(Undelivered { number, customer_id: row.owner, due, reason: job.last_error })
+      }
+    }
+
+    UndeliveredList { items: items.sorted_by(item => item.number) }
+  })
+}
+
+fn retry(caller: Staff<Text>, request: Request, id: Str) -> Response {
+  database.write(request, caller, (state, tx) => {
+    if not state.customers.has(id) { fail error.not_found() }
+    try_again(edit tx, id)
+    http.empty(202)
+  })
+}
+
+// A delivered reminder has no job any more, so this can't repeat one.
+pub fn try_again(edit tx: Tx, customer_id: Str) { Mails {}.retry_now_for(edit tx, customer_id) }

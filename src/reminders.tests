@@ -1,9 +1,10 @@
+import tasks
 import server/scenarios {
   Checkpoint, becomes_true, checkpoint, consistently, day, last_as_reply, move_clock, power_loss,
   set_peer, start, wait,
 }
 import ./due
-import ./scenes { add_instrument, good_run, joined, send_run, signed_in, with_server }
+import ./scenes { add_instrument, good_run, hired, joined, send_run, signed_in, with_server }
 
 // Issues a certificate to Ann that's due on 2028-03-01, in 366 days.
 fn certify_gauge() -> (scenarios.TestClient, Text) {
@@ -76,6 +77,137 @@ test "whatever fails as it's sent, the reminder arrives" with scenarios {
   })
 }
 
+// The numbers of the reminders that are listed as undelivered.
+fn listed(lab: scenarios.TestClient) -> List<Int> {
+  reply = lab.get("/api/reminders/undelivered")
+  List.filled_by(reply.int_at("items.size"), at => reply.int_at("items.{at}.number"))
+}
+
+// Lets the reminders for today's certificates be rejected, and then has the relay take mail again.
+// Returns the manager's new session, since the old one has expired by then.
+fn reject_reminders() -> scenarios.TestClient {
+  set_peer("smtp", :status(550))
+  move_clock(day * 352)
+  wait(1m)
+  set_peer("smtp", :ok)
+  signed_in("manager")
+}
+
+test "a rejected reminder is listed until it's tried again, and a delivered one isn't repeated"
+    with scenarios {
+  with_server(() => {
+    manager = signed_in("manager")
+    (_, ann_id) = joined(manager, "ann")
+    _ = hired(manager, "tess")
+    (gauge, meter) =
+      (add_instrument(manager, ann_id, "gauge"), add_instrument(manager, ann_id, "meter"))
+    _ = manager.patch("/api/instruments/{meter}", `{"interval_months":13}`)
+    for id in [gauge, meter] { _ = send_run(manager, id, "job-1", good_run) }
+    since = checkpoint()
+    _ = reject_reminders()
+    move_clock(day * 40)
+    expect becomes_true(20s, () => mails(since) == 1)
+    expect last_as_reply(since.outgoing_calls("MAIL")).contains("/certificates/2")
+
+    power_loss()
+    start([])
+    (tess, ann) = (signed_in("tess"), signed_in("ann"))
+    reply = tess.get("/api/reminders/undelivered")
+    expect listed(tess) == [1] and reply.text_at("items.0.customer_id") == ann_id
+    expect reply.text_at("items.0.due") == "2028-03-01"
+      and reply.text_at("items.0.reason").contains("550")
+    retry_path = "/api/customers/{ann_id}/reminders"
+    expect ann.get("/api/reminders/undelivered").status() == 403
+    expect ann.post(retry_path, "").status() == 403
+    expect tess.post("/api/customers/nobody/reminders", "").status() == 404
+
+    for _ in 0..2 {
+      expect tess.post(retry_path, "").status() == 202
+      wait(1m)
+      expect mails(since) == 2 and listed(tess).is_empty()
+      expect last_as_reply(since.outgoing_calls("MAIL ann@example.com")).contains("/certificates/1")
+    }
+  })
+}
+
+test "a reminder is listed after 14 days without the relay, and each retry gets as long"
+    with scenarios {
+  with_server(() => {
+    _ = certify_gauge()
+    set_peer("smtp", :down)
+    move_clock(day * 352)
+    for _ in 0..2 {
+      wait(day * 13, jumps: 10)
+      lab = signed_in("manager")
+      expect listed(lab).is_empty()
+      wait(day * 2, jumps: 10)
+      expect listed(lab) == [1]
+      ann_id = lab.get("/api/customers").text_at("items.0.id")
+      expect lab.post("/api/customers/{ann_id}/reminders", "").status() == 202
+    }
+  })
+}
+
+// Certifies a gauge for Ann, whose reminder is then rejected. Returns the manager and Ann's id.
+fn lose_reminder() -> (scenarios.TestClient, Text) {
+  _ = certify_gauge()
+  lab = reject_reminders()
+  expect listed(lab) == [1]
+  (lab, lab.get("/api/customers").text_at("items.0.id"))
+}
+
+test "retries that overlap each other, or the mail itself, send it once" with scenarios {
+  with_server(() => {
+    (lab, ann_id) = lose_reminder()
+    since = checkpoint()
+    set_peer("smtp", :slow(2s))
+    simulate(only: [], () => {
+      _ = tasks.map_index(4, i => {
+        wait(1s * (i / 2))
+        expect lab.post("/api/customers/{ann_id}/reminders", "").status() == 202
+      })
+    })
+
+    wait(2m)
+    expect mails(since) == 1 and listed(lab).is_empty()
+  })
+}
+
+test "whatever fails during a retry, the reminder arrives or is still listed" with scenarios {
+  set_time_limit(5m)
+  with_server(() => {
+    (lab, ann_id) = lose_reminder()
+    since = checkpoint()
+    reply = simulate(() => {
+      sent = lab.post("/api/customers/{ann_id}/reminders", "")
+      wait(5s)
+      sent
+    })
+
+    if listed(lab) == [1] {
+      expect reply.end is not :status(202)
+    } else {
+      expect becomes_true(30m, () => mails(since) >= 1)
+    }
+  })
+}
+
+// The queue's own defaults are to list 100 jobs, and to keep them for 30 days.
+test "every undelivered reminder is listed, however many and however old" with scenarios {
+  set_time_limit(5m)
+  with_server(() => {
+    lab = signed_in("manager")
+    customers = ["ann", "bo", "cy"].map(name => joined(lab, name).1)
+    for i in 0..120 {
+      _ = send_run(lab, add_instrument(lab, customers[i % 3], "{i}"), "job", good_run)
+    }
+
+    _ = reject_reminders()
+    wait(day * 4000, jumps: 10)
+    expect listed(signed_in("manager")) == List.filled_by(120, i => i + 1)
+  })
+}
+
 table Tool | owner: Str | months: Int {
   gauge    | "ann"      | 1
   meter    | "ann"      | 2
@@ -83,15 +215,15 @@ table Tool | owner: Str | months: Int {
 }
 
 type Days = Int where 1 <= it <= 40
-type Action = certify(Tool) | pass(Days) | lose_power
-type Actions = List<Action> where it.size <= 10
+type Action = certify(Tool) | pass(Days) | lose_power | reject_mail(Bool) | retry(Tool)
+type Actions = List<Action> where it.size <= 20
 
 // The reminder that an instrument's customer is still owed.
-data Owed { number: Int, due_on: time.Date }
+data Owed { number: Int, due_on: time.Date, is_given_up: Bool = false }
 
-// Takes the actions, and then lets every due date pass. After each one, the mail has to be just
-// what a plain list of what's owed says. Returns the numbers of the certificates that were mailed
-// about.
+// Takes the actions, and then lets every due date pass. After each one, the mail and the
+// undelivered reminders have to be just what a plain list of what's owed says. Returns the numbers
+// of the certificates that were mailed about.
 fn compare_with_model(actions: [Action]) -> List<Int> {
   var lab = signed_in("manager")
   customers = Map.of(["ann", "bo"], name => (Text(name), joined(lab, name).1))
@@ -101,8 +233,9 @@ fn compare_with_model(actions: [Action]) -> List<Int> {
   }
 
   var today = time.Date { year: 2027, month: 3, day: 1 }
-  var owed = Map<Tool, Owed>(), mailed = List<Int>()
-  for step, action in actions + [:pass(40), :pass(40)] {
+  var owed = Map<Tool, Owed>(), mailed = List<Int>(), is_rejecting = false
+  ending: List<Action> = [:pass(40), :pass(40), :reject_mail(false), :retry(:gauge), :retry(:scale)]
+  for step, action in actions + ending {
     since = checkpoint()
     match action {
       :certify(tool) => {
@@ -119,16 +252,34 @@ fn compare_with_model(actions: [Action]) -> List<Int> {
         power_loss()
         start([])
       }
+      :reject_mail(rejects) => {
+        set_peer("smtp", if rejects { :status(550) } else { :ok })
+        is_rejecting = rejects
+      }
+      :retry(tool) => {
+        expect lab.post("/api/customers/{customers[tool.owner]}/reminders", "").status() == 202
+        for other, edit it in owed {
+          if other.owner == tool.owner { it.is_given_up = false }
+        }
+      }
     }
 
     wait(10s)
-    ready = Tool.all.filter(tool => {
-      owed.get(tool) is some(it) and it.due_on.start_of_day() - today.start_of_day() <= day * 14
+    var ready = Tool.all.filter(tool => {
+      owed.get(tool) is some(it)
+        and not it.is_given_up
+        and it.due_on.start_of_day() - today.start_of_day() <= day * 14
     })
 
+    if is_rejecting {
+      for tool in ready { owed[tool].is_given_up = true }
+      ready.clear()
+    }
+
+    expect listed(lab) == owed.values().filter(it => it.is_given_up).map(it => it.number).sorted()
     expect mails(since) == ready.size
     for tool in ready {
-      Owed { number, due_on } = owed.swap_remove(tool) else panic("it's owed")
+      Owed { number, due_on, .. } = owed.swap_remove(tool) else panic("it's owed")
       expect since.outgoing_calls("MAIL {tool.owner}@example.com").any(call => {
         sent = last_as_reply([call])
         sent.header("subject") == "Calibration due on {due_on}: {tool.name}"
@@ -158,6 +309,20 @@ test "whatever is certified and when, each customer gets just their own reminder
 ) with scenarios {
   set_time_limit(5m)
   with_server(() => { _ = compare_with_model(actions) })
+}
+
+test "whatever follows a rejection, each latest reminder is waiting, delivered or listed" (
+  actions: Actions,
+) with scenarios {
+  set_time_limit(5m)
+  rejected: List<Action> = [
+    :certify(:gauge),
+    :certify(:meter),
+    :certify(:scale),
+    :reject_mail(true),
+    :pass(20),
+  ]
+  with_server(() => { _ = compare_with_model(rejected + actions) })
 }
 
 type Day = Int where 0 <= it <= 100_000
