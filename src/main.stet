@@ -66,6 +66,7 @@ fn main() {
   with saved_state.Store = database.open(saved_state.Options { members: accounts_options }),
       issuing.Turn = semaphore.Semaphore.new(1) {
     members.add_admin_from_env("MANAGER_EMAIL", "MANAGER_PASSWORD", database, manager_role)
+    reminders.list_given_up_jobs()
     cores.each(config.core_count(port), _ => {
       with mail.Transport = mail.relay("SMTP"), settings.Given = settings.give(copy this_lab) {
         http.serve(

@@ -9,11 +9,14 @@ import zone
 import server/http { Request, Response, Staff }
 import server/jobs
 import server/mail
+import server/private_rows { Private }
+import server/rules
 import server/saved_state { Tx }
+import server/store
 import server/verbs { Verbs }
 import ./access
 import ./lab { Lab }
-import ./state { State, database, gives_notice }
+import ./state { Certificate, State, database, gives_notice }
 
 // Two whole weeks, so that a reminder arrives on a weekday too.
 const notice_days = 14
@@ -58,13 +61,9 @@ pub fn add_routes(edit router: http.Router<Text>) {
 pub fn add_jobs(edit router: http.Router<Text>) {
   router.background(() => jobs.when_due(database, s => s.reminders.times(it => it.send_at), queue))
 
-  // A reminder is worth trying until the due date. The queue's given-up jobs are the list of
-  // undelivered reminders, so they mustn't expire.
+  // Only `send` gives up, since the queue would do so without listing the reminder.
   router.background(() => {
-    Mails {}.run_calls(database, :one_peer, send, jobs.Options {
-      give_up: :after(24h * notice_days),
-      keep_given_up_for: forever,
-    })
+    Mails {}.run(database, :one_peer, send, record, jobs.Options { give_up: :not_ever })
   })
 }
 
@@ -88,28 +87,38 @@ pub fn has_mail_waiting(tx: Tx, customer_id: Str) -> Bool {
   Mails {}.count_for(tx, customer_id) > 0
 }
 
-fn send(job: jobs.Job<Reminder>) {
-  // The job ends only if the relay has taken the mail, or there's none to send.
-  claim if succeeds {
-    mail_for(_) returned none or mail.try_send(_, _) returned :done(_)
+type Outcome = delivered | superseded | given_up(reason: Text)
+
+// Fails if the reminder is worth another try.
+fn send(job: jobs.Job<Reminder>) -> Outcome {
+  claim if succeeds and result is :delivered { mail.try_send(_, _) returned :done(_) }
+  claim if succeeds and result is :superseded {
+    State.is_latest(_, _, job.value.number) returned false
   }
 
-  if mail_for(job.value.number) is some(message) {
-    jobs.require_sent(mail.try_send(job.idempotency_key, message))
-  }
-}
-
-// Returns none if the instrument has been calibrated again since.
-fn mail_for(number: Int) -> smtp.Mail? {
-  (state, lab) = (database.state(), settings.Given<Lab>.get())
+  (state, number) = (database.state(), job.value.number)
   row = state.certificates.get(number) else panic("a reminder is for a certificate")
   issued = access.recipient_viewer(row.owner).found(row)
-  if not state.is_latest(issued.instrument_id, number) { return none }
+  if not state.is_latest(issued.instrument_id, number) { return :superseded }
 
   account = database.members().get(row.owner) else panic("each customer has an account")
   address = smtp.Address.parse_international(account.name)
-    else fail jobs.give_up(error.other("the address for certificate {number} can't be mailed"))
-  (certificate, instrument) = (issued.certificate, issued.certificate.instrument)
+    else return :given_up("the address can't be mailed")
+  verdict = mail.try_send(job.idempotency_key, mail_for(number, issued.certificate, address))
+  if verdict is :give_up(e, _) { return :given_up("{e}") }
+
+  // A reminder is worth trying until the due date.
+  if verdict is :retry(e) | :busy(e) | :outcome_unknown(e)
+      and Clock.now() - job.added_at >= 24h * notice_days {
+    return :given_up("{e}")
+  }
+
+  jobs.require_sent(verdict)
+  :delivered
+}
+
+fn mail_for(number: Int, certificate: Certificate, address: smtp.Address) -> smtp.Mail {
+  (lab, instrument) = (settings.Given<Lab>.get(), certificate.instrument)
   smtp.Mail {
     sender: smtp.Mailbox { name: lab.name, address: lab.address },
     to: [smtp.Mailbox { name: "", address }],
@@ -126,35 +135,65 @@ fn mail_for(number: Int) -> smtp.Mail? {
   }
 }
 
+// This runs in the change that ends the reminder's job.
+fn record(edit state: State, edit _tx: Tx, reminder: Reminder, outcome: Outcome) {
+  claim if outcome is :given_up(_) { state.undelivered.row(reminder.number) is not none }
+
+  if outcome is :given_up(reason) { give_up(edit state, reminder.number, reason) }
+}
+
+fn give_up(edit state: State, number: Int, reason: Str) {
+  row = state.certificates.get(number) else panic("a reminder is for a certificate")
+  state.undelivered.put(number, Private(row.owner, Text(reason)))
+}
+
+// Earlier versions let the queue give up, and it forgets such a job after 30 days.
+pub fn list_given_up_jobs() {
+  stuck = store.read_state(database.jobs(), all => all.stuck(Mails {}, most: system.no_limit))
+  given_up = stuck.filter(job => job.is_given_up)
+  if given_up.is_empty() { return }
+
+  database.change(rules.no_caller(), (state, tx) => {
+    for job in given_up {
+      Mails {}.cancel(edit tx, job)
+      give_up(edit state, job.value.number, job.last_error)
+    }
+  })
+}
+
 data Undelivered is Json { number: Int, customer_id: Text, due: time.Date, reason: Text }
 data UndeliveredList is Json { items: List<Undelivered> }
 
 fn list_undelivered(caller: Staff<Text>, request: Request) -> UndeliveredList {
-  // A certificate is never removed, so reading the jobs first finds each one's.
-  (all_jobs, viewer) = (database.jobs(), access.staff_viewer(caller))
   database.read(request, state => {
-    var items = List<Undelivered>()
-    for job in all_jobs.stuck(Mails {}, most: system.no_limit) {
-      number = job.value.number
-      row = state.certificates.get(number) else panic("a reminder is for a certificate")
-      issued = viewer.found(row)
-      if job.is_given_up and state.is_latest(issued.instrument_id, number) {
-        due = issued.certificate.due
-        items.push(Undelivered { number, customer_id: row.owner, due, reason: job.last_error })
+    viewer = access.staff_viewer(caller)
+    items = state.undelivered.all().to_list().filter_map(((number, row)) => {
+      issued = viewer.found(state.certificates.get(number))
+      if not state.is_latest(issued.instrument_id, number) { return none }
+      Undelivered {
+        number,
+        customer_id: row.owner,
+        due: issued.certificate.due,
+        reason: viewer.found(row),
       }
-    }
+    })
 
-    UndeliveredList { items: items.sorted_by(item => item.number) }
+    UndeliveredList { items }
   })
 }
 
 fn retry(caller: Staff<Text>, request: Request, id: Str) -> Response {
   database.write(request, caller, (state, tx) => {
     if not state.customers.has(id) { fail error.not_found() }
-    try_again(edit tx, id)
+    try_again(edit state, edit tx, id)
     http.empty(202)
   })
 }
 
-// A delivered reminder has no job any more, so this can't repeat one.
-pub fn try_again(edit tx: Tx, customer_id: Str) { Mails {}.retry_now_for(edit tx, customer_id) }
+// Takes a customer's reminders off the list of undelivered ones, and queues their mail again.
+pub fn try_again(edit state: State, edit tx: Tx, customer_id: Str) {
+  for number in state.undelivered.all_with_key(it => it.customer, customer_id).keys() {
+    state.undelivered.remove(number)
+    add_mail(edit tx, customer_id, number)
+  }
+}

@@ -1,9 +1,11 @@
 import tasks
+import server/auth
 import server/scenarios {
   Checkpoint, becomes_true, checkpoint, consistently, day, last_as_reply, move_clock, power_loss,
   set_peer, start, wait,
 }
 import ./due
+import ./main
 import ./scenes { add_instrument, good_run, hired, joined, send_run, signed_in, with_server }
 
 // Issues a certificate to Ann that's due on 2028-03-01, in 366 days.
@@ -132,9 +134,10 @@ test "a rejected reminder is listed until it's tried again, and a delivered one 
 
 test "a reminder is listed after 14 days without the relay, and each retry gets as long"
     with scenarios {
+  fault: scenarios.PeerResponse = each(:down, :stall, :status(451))
   with_server(() => {
     _ = certify_gauge()
-    set_peer("smtp", :down)
+    set_peer("smtp", fault)
     move_clock(day * 352)
     for _ in 0..2 {
       wait(day * 13, jumps: 10)
@@ -192,7 +195,57 @@ test "whatever fails during a retry, the reminder arrives or is still listed" wi
   })
 }
 
-// The queue's own defaults are to list 100 jobs, and to keep them for 30 days.
+// Leaves each waiting reminder in the queue as given up, as earlier versions did.
+fn old_build() -> u8 {
+  with saved_state.Store = database.open() {
+    http.serve(
+      "127.0.0.1",
+      8090,
+      http.Config {},
+      _ => auth.SignIn<Text>.unknown,
+      http.coded_errors,
+      add_old_jobs,
+      store: database.upkeep(),
+    )
+  }
+
+  0
+}
+
+fn add_old_jobs(edit router: http.Router<Text>) {
+  router.background(() => Mails {}.run_calls(database, :exact, _ => {
+    fail jobs.give_up(error.other("550 before"))
+  }))
+}
+
+fn either_build() -> u8 {
+  (if Env.get("BUILD") == "old" { old_build() } else { main.main() }) catch _ { 1 }
+}
+
+test "a reminder that an earlier version gave up is listed until it's tried again" with scenarios {
+  scenarios.run(either_build, settings: scenes.lab_settings(), () => {
+    _ = certify_gauge()
+    set_peer("smtp", :down)
+    move_clock(day * 352)
+    wait(1m)
+    start(["BUILD=old"])
+    wait(5m)
+    set_peer("smtp", :ok)
+    since = checkpoint()
+    start(["BUILD=new"])
+    wait(day * 60, jumps: 10)
+    lab = signed_in("manager")
+    reply = lab.get("/api/reminders/undelivered")
+    expect listed(lab) == [1]
+      and reply.text_at("items.0.reason") == "550 before"
+      and mails(since) == 0
+    _ = lab.post("/api/customers/{reply.text_at("items.0.customer_id")}/reminders", "")
+    wait(1m)
+    start([])
+    expect listed(lab).is_empty() and mails(since) == 1
+  })
+}
+
 test "every undelivered reminder is listed, however many and however old" with scenarios {
   set_time_limit(5m)
   with_server(() => {

@@ -6,8 +6,10 @@ import server/scenarios {
 import ./main
 
 // The scene begins on Monday 2027-03-01, just after 09:00 UTC.
-pub fn with_server(scene: fn()) {
-  settings = [
+pub fn with_server(scene: fn()) { scenarios.run(main.main, settings: lab_settings(), scene) }
+
+pub fn lab_settings() -> List<Text> {
+  [
     "MANAGER_EMAIL=manager@example.com",
     "MANAGER_PASSWORD=manager password",
     "LAB_NAME=True Measure",
@@ -15,7 +17,6 @@ pub fn with_server(scene: fn()) {
     "SITE_URL=https://lab.example.com",
     "SMTP={mail_relay_address("smtp")}",
   ]
-  scenarios.run(main.main, settings: settings, scene)
 }
 
 pub fn signed_in(name: Str) -> TestClient {

@@ -100,6 +100,12 @@ pub ReminderIndexes is store.Indexes<Int, Moment> {
   fn add_keys(edit self, _number: Int, at: Moment) { @send_at.add(at) }
 }
 
+pub data UndeliveredIndexes { customer: store.Index<Text> }
+
+pub UndeliveredIndexes is store.Indexes<Int, Private<Text>> {
+  fn add_keys(edit self, _number: Int, row: Private<Text>) { @customer.add(row.owner) }
+}
+
 // Each `Private` row is owned by the customer that it's about.
 pub type State {
   pub customers: store.Table<Text, Private<Customer>> = store.Table(),  // by the member's id
@@ -110,6 +116,9 @@ pub type State {
     store.Table(),
   // When to send each reminder that isn't queued yet, by its certificate's number.
   pub readonly reminders: store.Table<Int, Moment, store.InMemory, ReminderIndexes> = store.Table(),
+  // Why each reminder was given up, by its certificate's number. A superseded one isn't shown.
+  pub undelivered: store.Table<Int, Private<Text>, store.InMemory, UndeliveredIndexes> =
+    store.Table(),
   last_number: Int = 0,
 }
 
@@ -149,7 +158,7 @@ pub State is saved_state.Stored {
 
   fn rules(before: State, after: State, edit tx: Tx) {
     // A new table won't compile until it's listed here.
-    State { customers, instruments, certificates, reminders, last_number } = after
+    State { customers, instruments, certificates, reminders, undelivered, last_number } = after
 
     is_by_lab = tx.role >= technician_role
     only_lab_edits = customers.all_changes(before.customers, (_, _, _) => is_by_lab)
@@ -252,6 +261,15 @@ pub State is saved_state.Stored {
     tx.guard_rule(
       "a reminder leaves the schedule only with a mail queued for its customer",
       are_queued,
+    )
+
+    are_retried = undelivered.all_changes(before.undelivered, (_, was, now) => {
+      now is not none or (was is some(row) and reminding.has_mail_waiting(tx, row.owner))
+    })
+
+    tx.guard_rule(
+      "an undelivered reminder leaves the list only with a mail queued for its customer",
+      are_retried,
     )
 
     if not tx.skips_proof {

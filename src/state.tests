@@ -141,3 +141,14 @@ test "a reminder leaves the schedule only at its time, with a mail queued for it
   expect not may_unschedule(remind_at, "bo")
   expect not may_unschedule(remind_at, none)
 }
+
+test "an undelivered reminder leaves the list only with a mail queued for its customer" {
+  recipient: Str? = each("ann", "bo", none)
+  var before = State {}
+  before.undelivered.insert(1, Private("ann", Text("550")))
+  var after = copy before, tx = saved_state.fake_tx("someone", Moment.epoch(), manager_role)
+  after.undelivered.remove(1)
+  if recipient is some(id) { reminding.add_mail(edit tx, id, 1) }
+  saved_state.run_rules(before, after, edit tx)
+  expect (tx.broken_rule is none) == (recipient == some("ann"))
+}
