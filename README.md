@@ -44,6 +44,7 @@ so, and its JSON has `scatter_confirmed: true`, which is false on every other ce
 |-|-|-|
 | Manager | `POST`, `GET /api/technicians` | Invites a technician by `email`, or lists them |
 | | `DELETE /api/technicians/:id` | Removes one |
+| | `PATCH /api/customers/:id` | Changes a customer's `email`. That ends their sessions, password and mailed links, invites the new address, and tries their undelivered reminders again |
 | Manager and technicians | `POST`, `GET /api/customers` | Invites a customer, or lists them |
 | | `POST`, `GET /api/customers/:id/instruments` | Adds an instrument, which may set `min_points`, or lists them |
 | | `PATCH /api/instruments/:id` | Changes it, for later certificates |

@@ -5,14 +5,17 @@ import server/http { Created, Reply, Request, Response, Staff }
 import server/members
 import server/password_reset
 import server/private_rows { Private }
+import server/saved_state { Tx }
 import server/verbs { Verbs }
 import ./access
 import ./paging { Listing, Wanted }
-import ./state { Customer, Label, database }
+import ./reminders
+import ./state { Customer, Label, State, database }
 
 pub fn add_routes(edit router: http.Router<Text>) {
   router.write("POST /api/customers", add)
   router.read("GET /api/customers", list)
+  router.write("PATCH /api/customers/:id", change_address)
 }
 
 data NewCustomer is Json { name: Label, email: Text }
@@ -41,4 +44,37 @@ fn list(caller: Staff<Text>, wanted: Wanted) -> Listing<CustomerView> {
     account = accounts.get(id) else panic("each customer has an account")
     CustomerView { id, name: (try viewer.open(row)).name, email: account.name }
   }))
+}
+
+data NewAddress is Json { email: Text }
+
+fn change_address(caller: Staff<Text>, request: Request, id: Str, new: NewAddress) -> Response {
+  access.require_manager(caller)
+  database.write(request, caller, (state, tx) => {
+    customer = access.staff_viewer(caller).found(state.customers.get(id))
+    is_present_address = tx.members.by_name(new.email)?.id == some(id)
+    if not is_present_address {
+      move_account(edit tx, caller, id, new.email)
+      reminders.try_again(edit state, edit tx, id)
+    }
+
+    account = tx.members.get(id) else panic("each customer has an account")
+    http.json_of(200, CustomerView { id, name: customer.name, email: account.name })
+  })
+}
+
+// Takes the account from whoever has it now, and offers it to whoever reads mail at `email`.
+pub fn move_account(edit tx: Tx, manager: Staff<Text>, id: Str, email: Str) {
+  claim if succeeds {
+    any members.no_password() returned blank {
+      members.set_password<saved_state.Database<State>>(_, id, blank, _, _) returned _
+    }
+  }
+
+  permission = members.as_staff(manager)
+
+  // A new name ends the mailed links, and a new password ends the sessions.
+  members.set_name(edit tx, id, email, permission, database)
+  members.set_password(edit tx, id, members.no_password(), permission, database)
+  _ = password_reset.invite(edit tx, email, permission, database)
 }

@@ -1,5 +1,12 @@
-import server/scenarios { anonymous, becomes_true, checkpoint }
-import ./scenes { add_customer, signed_in, with_server }
+import tasks
+import server/scenarios {
+  TestClient, anonymous, as_user, becomes_true, checkpoint, consistently, day, move_clock,
+  power_loss, start, wait,
+}
+import ./scenes {
+  accept_invitation, add_customer, add_instrument, add_technician, send_address, good_run, hired,
+  joined, mailed_code, send_run, signed_in, with_server,
+}
 
 with scenarios
 
@@ -35,5 +42,183 @@ test "customers are listed a page at a time" {
     last = lab.get("/api/customers?limit=2&from={first.text_at("next")}")
     expect first.int_at("items.size") == 2 and last.int_at("items.size") == 1
     expect last.text_at("items.0.email") == "cy@example.com" and last.json_at("next") == "null"
+  })
+}
+
+fn log_in(name: Str, password: Str) -> scenarios.Reply {
+  anonymous().post("/login", "email={name}@example.com&password={password}", :form)
+}
+
+fn choose_password(code: Str, password: Str) -> scenarios.Reply {
+  anonymous().post("/password", "code={code}&password={password}", :form)
+}
+
+fn ask_for_link(name: Str) {
+  _ = anonymous().post("/forgot", "email={name}@example.com", :form)
+}
+
+test "a corrected address shuts out whoever got the mistyped invitation" {
+  with_server(() => {
+    manager = signed_in("manager")
+    ((tess, _), (anne, id)) = (hired(manager, "tess"), joined(manager, "anne"))
+    gauge = add_instrument(tess, id, "gauge")
+    _ = send_run(tess, gauge, "job-1", good_run)
+    expect anne.get("/api/certificates/1").status() == 200
+    asked = checkpoint()
+    ask_for_link("anne")
+    link = mailed_code("anne", asked)
+
+    since = checkpoint()
+    for client in [tess, anne] { expect send_address(client, id, "ann").status() == 403 }
+    reply = send_address(manager, id, "ann")
+    expect reply.status() == 200 and reply.text_at("email") == "ann@example.com"
+    expect reply.body == manager.get("/api/customers").json_at("items.0")
+      and reply.text_at("id") == id
+    expect anne.get("/api/certificates/1").status() == 401
+    expect choose_password(link, "another+password").status() == 403
+    for name in ["anne", "ann"] { expect log_in(name, "anne+password").status() == 401 }
+
+    ann = accept_invitation("ann", since)
+    expect ann.get("/api/instruments/{gauge}/certificates").int_at("items.0.number") == 1
+    expect send_address(manager, id, "tess").status() == 409
+    for name in ["ann", "ANN"] { expect send_address(manager, id, name).body == reply.body }
+    expect consistently(1m, () => since.outgoing_calls("MAIL").size == 1)
+    expect ann.get("/api/certificates/1").status() == 200
+  })
+}
+
+test "a change of address needs a customer, and an address that's well formed and free" {
+  with_server(() => {
+    manager = signed_in("manager")
+    (ann, id) = joined(manager, "ann")
+    _ = add_customer(manager, "bo")
+    tess_id = add_technician(manager, "tess").text_at("id")
+    for name in ["bo", "BO", "tess", "manager"] {
+      expect send_address(manager, id, name).status() == 409
+    }
+
+    for body in [
+      `{"email":"ann"}`,
+      `{"email":""}`,
+      `{"email":"a b@example.com"}`,
+      `{"email":null}`,
+      `{}`,
+    ] {
+      expect manager.patch("/api/customers/{id}", body).status() == 400
+    }
+
+    for other in [tess_id, "nobody"] { expect send_address(manager, other, "cy").status() == 404 }
+    expect ann.get("/api/certificates").status() == 200
+  })
+}
+
+test "the new address's invitation lasts a week, even if the first had expired" {
+  days = each(6, 8)
+  with_server(() => {
+    id = add_customer(signed_in("manager"), "anne").text_at("id")
+    wait(1m)
+    move_clock(day * 60)
+    (manager, since) = (signed_in("manager"), checkpoint())
+    _ = send_address(manager, id, "ann")
+    code = mailed_code("ann", since)
+    expect send_address(manager, id, "ann").status() == 200
+    move_clock(day * days)
+    expect choose_password(code, "ann+password").status() == if days < 7 { 303 } else { 403 }
+  })
+}
+
+test "a sign-in or a new password that races with the change doesn't outlast it" {
+  with_server(() => {
+    manager = signed_in("manager")
+    (_, id) = joined(manager, "anne")
+    since = checkpoint()
+    ask_for_link("anne")
+    link = mailed_code("anne", since)
+    replies = simulate(only: [], () => tasks.map_index(3, i => match i {
+      0 => log_in("anne", "anne+password")
+      1 => choose_password(link, "another+password")
+      else => send_address(manager, id, "ann")
+    }))
+
+    expect replies[2].status() == 200
+    if replies[0].status() == 303 {
+      expect as_user("anne").with_login(replies[0]).get("/api/certificates").status() == 401
+    }
+
+    for name in ["anne", "ann"] { expect log_in(name, "another+password").status() == 401 }
+  })
+}
+
+test "an invitation that's on its way to the old address arrives useless" {
+  with_server(() => {
+    (manager, since) = (signed_in("manager"), checkpoint())
+    scenarios.set_peer("smtp", :slow(5s))
+    id = add_customer(manager, "anne").text_at("id")
+    wait(2s)
+    expect send_address(manager, id, "ann").status() == 200
+    wait(1m)
+    expect choose_password(mailed_code("anne", since), "anne+password").status() == 403
+    expect accept_invitation("ann", since).get("/api/certificates").status() == 200
+  })
+}
+
+type Mailbox = ann | anne | annie
+type Step = move_to(Mailbox) | use_latest_link | ask_for_link | lose_power
+type Steps = List<Step> where it.size <= 10
+
+// What people have been given since the address last changed.
+type WaysIn { links: List<Text> = [], passwords: List<Text> = [], sessions: List<TestClient> = [] }
+
+fn WaysIn.expect_ended(self) {
+  for link in @links {
+    expect choose_password(link, "a+thief's+password").status() == 403
+  }
+
+  for session in @sessions { expect session.get("/api/certificates").status() == 401 }
+  for password in @passwords {
+    for mailbox in Mailbox.all { expect log_in(mailbox.name, password).status() == 401 }
+  }
+}
+
+// The address may also come back to an earlier one.
+test "whatever came before a change of address, no way in outlasts it" (steps: Steps) {
+  set_time_limit(5m)
+  with_server(() => {
+    manager = signed_in("manager")
+    began = checkpoint()
+    id = add_customer(manager, "anne").text_at("id")
+    var present = Mailbox.anne, open = WaysIn { links: [mailed_code("anne", began)] }
+    var ended = List<WaysIn>()
+    for at, step in steps + [:move_to(:ann), :move_to(:anne)] {
+      since = checkpoint()
+      match step {
+        :move_to(mailbox) => {
+          expect send_address(manager, id, mailbox.name).status() == 200
+          if mailbox == present { continue }
+          ended.push(replace(edit open, WaysIn {}))
+          ended[ended.size - 1].expect_ended()
+          present = mailbox
+          open.links.push(mailed_code(present.name, since))
+        }
+        :use_latest_link => {
+          password = "password+number+{at}"
+          expect choose_password(open.links.pop() else continue, password).status() == 303
+          open.passwords.push(password)
+          open.sessions.push(as_user("{at}").with_login(log_in(present.name, password)))
+          open.links.clear()
+        }
+        :ask_for_link => {
+          move_clock(11m)  // Links are mailed at least ten minutes apart.
+          ask_for_link(present.name)
+          open.links.push(mailed_code(present.name, since))
+        }
+        :lose_power => {
+          power_loss()
+          start([])
+        }
+      }
+    }
+
+    for ways in ended { ways.expect_ended() }
   })
 }

@@ -4,7 +4,9 @@ import server/access_test { Customer }
 import server/request_search
 import server/scenarios { checkpoint, anonymous }
 import server/two_worlds
-import ./scenes { add_instrument, good_run, hired, joined, send_run, signed_in, with_server }
+import ./scenes {
+  add_instrument, send_address, good_run, hired, joined, send_run, signed_in, with_server,
+}
 
 with scenarios
 
@@ -53,7 +55,7 @@ fn set_up_customer(name: Str) -> Customer {
       "PATCH /api/instruments/:id",
       "/api/instruments/:id/runs/*",
     ],
-    refused: [(technician, "/api/technicians/*")],
+    refused: [(technician, "/api/technicians/*"), (technician, "PATCH /api/customers/:id")],
     leavers: [(spare, spare.new_request("POST", "/logout", ""))],
   }
 }
@@ -80,6 +82,7 @@ test "a customer can't tell that another has been issued a certificate" {
     for outsider in [bo, anonymous()] {
       _ = outsider.delete("/api/technicians/{ann_id}")
       _ = outsider.post("/api/customers/{ann_id}/reminders", "")
+      _ = send_address(outsider, ann_id, "eve")
     }
 
     worlds.also_get([

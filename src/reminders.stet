@@ -87,7 +87,7 @@ pub fn has_mail_waiting(tx: Tx, customer_id: Str) -> Bool {
   Mails {}.count_for(tx, customer_id) > 0
 }
 
-type Outcome = delivered | superseded | given_up(reason: Text)
+type Outcome = delivered | superseded | given_up(address: Text, reason: Text)
 
 // Fails if the reminder is worth another try.
 fn send(job: jobs.Job<Reminder>) -> Outcome {
@@ -103,14 +103,14 @@ fn send(job: jobs.Job<Reminder>) -> Outcome {
 
   account = database.members().get(row.owner) else panic("each customer has an account")
   address = smtp.Address.parse_international(account.name)
-    else return :given_up("the address can't be mailed")
+    else return :given_up(account.name, "the address can't be mailed")
   verdict = mail.try_send(job.idempotency_key, mail_for(number, issued.certificate, address))
-  if verdict is :give_up(e, _) { return :given_up("{e}") }
+  if verdict is :give_up(e, _) { return :given_up(account.name, "{e}") }
 
   // A reminder is worth trying until the due date.
   if verdict is :retry(e) | :busy(e) | :outcome_unknown(e)
       and Clock.now() - job.added_at >= 24h * notice_days {
-    return :given_up("{e}")
+    return :given_up(account.name, "{e}")
   }
 
   jobs.require_sent(verdict)
@@ -136,15 +136,24 @@ fn mail_for(number: Int, certificate: Certificate, address: smtp.Address) -> smt
 }
 
 // This runs in the change that ends the reminder's job.
-fn record(edit state: State, edit _tx: Tx, reminder: Reminder, outcome: Outcome) {
-  claim if outcome is :given_up(_) { state.undelivered.row(reminder.number) is not none }
+fn record(edit state: State, edit tx: Tx, reminder: Reminder, outcome: Outcome) {
+  claim if outcome is :given_up(_, _) {
+    state.undelivered.row(reminder.number) is not none or add_mail(number: reminder.number) called
+  }
 
-  if outcome is :given_up(reason) { give_up(edit state, reminder.number, reason) }
+  :given_up(address, reason) = outcome else return
+  customer_id = customer_of(state, reminder.number)
+
+  // If the address has changed since that try began, the new one hasn't had its chance.
+  if tx.members.get(customer_id)?.name == some(address) {
+    state.undelivered.put(reminder.number, Private(customer_id, reason))
+  } else {
+    add_mail(edit tx, customer_id, reminder.number)
+  }
 }
 
-fn give_up(edit state: State, number: Int, reason: Str) {
-  row = state.certificates.get(number) else panic("a reminder is for a certificate")
-  state.undelivered.put(number, Private(row.owner, Text(reason)))
+fn customer_of(state: State, number: Int) -> Text {
+  state.certificates.get(number)?.owner else panic("a reminder is for a certificate")
 }
 
 // Earlier versions let the queue give up, and it forgets such a job after 30 days.
@@ -156,7 +165,8 @@ pub fn list_given_up_jobs() {
   database.change(rules.no_caller(), (state, tx) => {
     for job in given_up {
       Mails {}.cancel(edit tx, job)
-      give_up(edit state, job.value.number, job.last_error)
+      number = job.value.number
+      state.undelivered.put(number, Private(customer_of(state, number), job.last_error))
     }
   })
 }

@@ -6,7 +6,9 @@ import server/scenarios {
 }
 import ./due
 import ./main
-import ./scenes { add_instrument, good_run, hired, joined, send_run, signed_in, with_server }
+import ./scenes {
+  add_instrument, good_run, hired, joined, send_address, send_run, signed_in, with_server,
+}
 
 // Issues a certificate to Ann that's due on 2028-03-01, in 366 days.
 fn certify_gauge() -> (scenarios.TestClient, Text) {
@@ -243,6 +245,51 @@ test "a reminder that an earlier version gave up is listed until it's tried agai
     wait(1m)
     start([])
     expect listed(lab).is_empty() and mails(since) == 1
+  })
+}
+
+test "a new address gets the reminders that are still listed, and the later ones" with scenarios {
+  with_server(() => {
+    (first_session, gauge) = certify_gauge()
+    ann_id = first_session.get("/api/customers").text_at("items.0.id")
+    _ = send_run(first_session, add_instrument(first_session, ann_id, "meter"), "job-1", good_run)
+    _ = reject_reminders()
+    since = checkpoint()
+    wait(day * 60, jumps: 10)
+    lab = signed_in("manager")
+    expect listed(lab) == [1, 2]
+    _ = send_run(lab, gauge, "job-2", good_run)
+    expect send_address(lab, ann_id, "ann").status() == 200
+    expect consistently(20s, () => mails(since) == 0) and listed(lab) == [2]
+
+    expect send_address(lab, ann_id, "office").status() == 200
+    wait(1m)
+    expect listed(lab).is_empty()
+    move_clock(day * 360)
+    wait(1m)
+    sent = since.outgoing_calls("MAIL office@example.com").map(call => last_as_reply([call]))
+    expect mails(since) == 3
+    for link in ["/password?code=", "/certificates/2", "/certificates/3"] {
+      expect sent.count(message => message.contains(link)) == 1
+    }
+  })
+}
+
+test "a reminder that's being rejected as its address changes goes to the new one" with scenarios {
+  with_server(() => {
+    (lab, ann_id) = lose_reminder()
+    since = checkpoint()
+    rejection = scenarios.Behavior { response: :status(550), path: "ann@example.com" }
+    scenarios.set_peer_behavior("smtp", rejection, optional: true)
+    simulate(only: [], () => {
+      expect lab.post("/api/customers/{ann_id}/reminders", "").status() == 202
+      expect send_address(lab, ann_id, "office").status() == 200
+    })
+
+    wait(1m)
+    sent = since.outgoing_calls("MAIL office@example.com").map(call => last_as_reply([call]))
+    expect listed(lab).is_empty()
+      and sent.count(message => message.contains("/certificates/1")) == 1
   })
 }
 
