@@ -12,11 +12,12 @@ SPEC.md left open.
     LAB_NAME='True Measure' MAIL_FROM=lab@example.com SITE_URL=http://127.0.0.1:8080 SMTP=log \
       MANAGER_EMAIL=manager@example.com MANAGER_PASSWORD='a long password' tmp/main
 
-`SMTP` is the HOST:PORT of a mail relay that offers TLS and needs no login, or `log` to print mail
-instead. `SITE_URL` is where links in mail lead. The two `MANAGER_` settings create the first account.
-`HOST`, `PORT`, `DATA` (the folder for the data, by default data/) and `TZ` (the lab's time zone) are
-optional. For use from other machines, put it behind a proxy that provides TLS, and list its names in
-`HOSTS`.
+`SMTP` is the HOST:PORT of a mail relay that offers TLS, or `log` to print mail instead. If the relay
+needs a login, set `SMTP_LOGIN` to `user:password@HOST`, with the same HOST and no port. A malformed one
+stops the server at its start. `SITE_URL` is where links in mail lead. The two `MANAGER_` settings create
+the first account. `HOST`, `PORT`, `DATA` (the folder for the data, by default data/) and `TZ` (the lab's
+time zone) are optional. For use from other machines, put it behind a proxy that provides TLS, and list
+its names in `HOSTS`.
 
 Then sign in, add a customer and an instrument, and upload a run:
 

@@ -66,12 +66,13 @@ fn main() {
 
   // Check the settings first, since opening the data may upgrade it, and that can't be undone.
   http_config.validate(host)
+  _ = lab.mail_relay()
   with saved_state.Store = database.open(saved_state.Options { members: accounts_options }),
       issuing.Turn = semaphore.Semaphore.new(1) {
     members.add_admin_from_env("MANAGER_EMAIL", "MANAGER_PASSWORD", database, manager_role)
     reminders.list_given_up_jobs()
     cores.each(config.core_count(port), _ => {
-      with mail.Transport = mail.relay("SMTP"), settings.Given = settings.give(copy this_lab) {
+      with mail.Transport = lab.mail_relay(), settings.Given = settings.give(copy this_lab) {
         http.serve(
           host,
           port,

@@ -1,0 +1,21 @@
+import server/scenarios { becomes_true, checkpoint, day, move_clock, start }
+import ./scenes { add_instrument, good_run, joined, send_run, signed_in, with_server }
+
+test "a login needs a user, a password and a host" {
+  expect is_login(each("u:p@h", "lab@example.com:p:w@rd@relay.example.com"))
+  expect not is_login(each("p", "u:p", "u@h", ":p@h", "u:@h", "u:p@", "u@example.com:p"))
+}
+
+// This relay takes any login. test/relay.py has one that checks it.
+test "invitations and reminders are sent with a login, which is never logged" with scenarios {
+  with_server(() => {
+    (host, _) = scenarios.mail_relay_address("smtp").cut(':')
+    since = checkpoint()
+    start(["SMTP_LOGIN=lab:relay secret@{host}"])
+    lab = signed_in("manager")
+    _ = send_run(lab, add_instrument(lab, joined(lab, "ann").1, "gauge"), "job-1", good_run)
+    move_clock(day * 352)
+    expect becomes_true(20s, () => since.outgoing_calls("MAIL ann@example.com").size == 2)
+    expect not since.was_logged("relay secret")
+  })
+}
