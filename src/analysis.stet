@@ -91,9 +91,17 @@ pub fn analyze(points: [Point], minimum: MinPoints) -> Analysis {
   analysis
 }
 
+// Whether these points have the values that are written in `kept`.
+spec fn Analysis.lists(self, points: [Point]) -> Bool {
+  points.size == @kept.size and every i, point in points {
+    run_file.read_value(@kept[i].reference) == some(point.reference)
+      and run_file.read_value(@kept[i].reading) == some(point.reading)
+  }
+}
+
 // The points that were kept, with their exact values, and the line through them.
 fn Analysis.exact(self) -> (List<Point>, Line) {
-  claim result.1.fits(result.0)
+  claim @lists(result.0) and result.1.fits(result.0)
 
   points = @kept.map(point => Point {
     line: point.line,
@@ -107,6 +115,10 @@ fn Analysis.exact(self) -> (List<Point>, Line) {
 
 // Whether the kept points fit their line so badly that one of them may be mistyped.
 pub fn Analysis.is_scatter_wide(self) -> Bool {
+  claim any listed: List<Point>, fitted: Line {
+    @lists(listed) and fitted.fits(listed) and fitted.has_scatter_verdict(listed, result)
+  }
+
   (points, line) = @exact()
   line.is_scatter_wide(points)
 }

@@ -206,9 +206,7 @@ fn span_of(points: [Point]) -> Integer {
 pub fn Line.is_scatter_wide(self, points: [Point]) -> Bool {
   proved require @fits(points)
 
-  claim any span: Integer {
-    is_span(points, span.value()) and result == @has_scatter_over(points, span.value(), 20)
-  }
+  claim @has_scatter_verdict(points, result)
 
   span = span_of(points)
   limit = span.mul(span).mul(@spread).mul_int(@count).mul_int(@count - 2)

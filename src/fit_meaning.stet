@@ -158,3 +158,11 @@ spec fn Line.has_scatter_over(self, points: [Point], top: Int, bottom: Int) -> B
   line.squared_misses(points) * bottom * bottom
     > top * top * line.scale * line.scale * (points.size - 2)
 }
+
+// Whether `is_wide` says if the scatter is more than a twentieth of the readings' span.
+pub spec fn Line.has_scatter_verdict(self, points: [Point], is_wide: Bool) -> Bool {
+  opaque
+  any span: Integer {
+    is_span(points, span.value()) and is_wide == @has_scatter_over(points, span.value(), 20)
+  }
+}
