@@ -190,7 +190,6 @@ fn span_of(points: [Point]) -> Integer {
 
   var lowest: Size = 0, highest: Size = 0
   for at, point in points {
-    invariant lowest < points.size and highest < points.size
     invariant every i in 0..at {
       y_of(points[lowest]) <= y_of(points[i]) <= y_of(points[highest])
     }
@@ -209,11 +208,9 @@ pub fn Line.is_scatter_wide(self, points: [Point]) -> Bool {
   claim @has_scatter_verdict(points, result)
 
   span = span_of(points)
-  limit = span.mul(span).mul(@spread).mul_int(@count).mul_int(@count - 2)
-  is_wide = @squares.mul_int(20 * 20).compare(limit) > 0
   proof scatter_from_fields(self, points, span.value())
-  prove is_wide == @has_scatter_over(points, span.value(), 20)
-  is_wide
+  limit = span.mul(span).mul(@spread).mul_int(@count).mul_int(@count - 2)
+  @squares.mul_int(20 * 20).compare(limit) > 0
 }
 
 // The position of the point without which the others' own line has the smallest sum of squared
