@@ -64,6 +64,7 @@ None.
 - A reminder is given up at once if the relay rejects the address or the message, as with 550 or 552,
   and after 14 days of any other failure. It's then listed as undelivered until it's tried again or its
   instrument gets a newer certificate. One that's given up again is listed again.
+- A reminder that an earlier version gave up is listed too, if that was within 30 days of the upgrade.
 - Trying a customer's reminders again never repeats one that was delivered, even to an old address.
 - Each customer has one account, and an account is never both a customer's and a technician's. An
   invitation lasts a week. Until it's accepted, adding the address again sends a new one, and replaces

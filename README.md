@@ -19,7 +19,10 @@ the first account. `HOST`, `PORT`, `DATA` (the folder for the data, by default d
 time zone) are optional. For use from other machines, put it behind a proxy that provides TLS, and list
 its names in `HOSTS`.
 
-Then sign in, add a customer and an instrument, and upload a run:
+**Restoring an old backup gives numbers out again.** The certificates that were issued since are
+forgotten, and the next uploads get their numbers.
+
+Once it's running, sign in, add a customer and an instrument, and upload a run:
 
     lab() { path=$1; shift; curl -sS -b tmp/cookies -c tmp/cookies "http://127.0.0.1:8080$path" "$@"; }
     id_in() { cut -d '"' -f 4; }
@@ -85,6 +88,10 @@ Proved of what's saved:
 - A certificate has the SHA-256 of the uploaded file, and the results for the points that were read
   from it, under its instrument's minimum: the fit, the kept points, each round in order, and the
   reason for stopping.
+- It's marked as confirmed if, and only if, the scatter of the kept points, as it lists them, is more
+  than a twentieth of their readings' span, compared exactly. An upload saves one with that mark only if
+  it has `confirm_scatter=true`. That other runs aren't refused, and which line a refusal names, is only
+  tested.
 - It belongs to its instrument's customer, and has that customer's name and that instrument's details
   as they are when it's saved.
 - Its due date is the first weekday on or after the day that's its interval after its day of issue,
@@ -96,26 +103,34 @@ Proved of what's saved:
   picks the time gives nine hours into the 14th day before, in the zone that it's given. That it's
   given the lab's zone, and that this exact time is the one that's saved, is only tested.
 - A reminder leaves the schedule only in a change that calls for that certificate's mail to be
-  queued. What's in the job, and everything from there to the mailbox, is only tested.
+  queued. A try counts as delivered only if the relay took its mail, and as superseded only if a newer
+  certificate was found. The step that records a given-up one lists it, or calls for its mail to be
+  queued again. What's in the job, that the queue keeps it until then, when it's given up, and what the
+  list's route shows are only tested.
 
 Proved of who sees what:
 - A customer's record is opened only for that customer or the lab's staff, apart from the rules on
   saved data, which show it to nobody. Looking up someone else's gets the very refusal that a missing
   one does. That each route asks for the right person, and gives nothing away by other means, is only
   tested.
+- The one function with which staff can change an account's address also removes its password. That
+  this ends the sessions and the mailed links is the library's work, and is only tested.
 
 Checked on every change, and not proved: only staff change customers, instruments and certificates,
-and an instrument stays with its customer. A reminder isn't dropped before its time, or without a mail
-waiting for its customer.
+and an instrument stays with its customer. A reminder isn't dropped before its time, and leaves neither
+the schedule nor the undelivered ones without a mail waiting for its customer.
 
 Only tested:
 - Reading the file into points, and so that none of its readings is lost before the fit.
 - The critical values, against the published table and a separate reference in test/run.py, which
   covers nearly every size of run. That reference and NIST's certified Norris results also check the fit
-  from end to end.
+  from end to end, and that reference checks the refusal of mistyped runs.
 - What documents, pages, JSON and mail say, and that the stored run file is the one that was uploaded.
-- That each instrument's latest certificate gets one reminder, on its day and to its own customer.
-  That's compared with a model, for several customers and instruments.
+- That each instrument's latest certificate gets one reminder, on its day and to its own customer,
+  or else is listed as undelivered until it's tried again. That's compared with a model, for several
+  customers and instruments.
+- That no session, password or link outlasts a change of address, for drawn histories and in races.
+- That the relay gets its login, and that a malformed one stops the server without being shown.
 - That a customer gets the same replies whether or not another has just been issued a certificate.
 - That certificates, their files and reminders survive crashes, full disks and uploads at the same
   time, and that reminders outlast an outage of the mail relay.
