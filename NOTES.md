@@ -17,21 +17,37 @@ None.
 7. A customer is reminded before each instrument falls due, even if the server restarts, as long as
    the relay takes the mail.
 8. A certificate belongs to its instrument's customer. It has that customer's name, and that
-   instrument's details, interval and minimum, as they are when it's issued.
+   instrument's details, interval, minimum and accuracy, as they are when it's issued.
 9. No new certificate has too wide a scatter, unless it was confirmed and says so. That's a scatter of
    more than a twentieth of the span of the kept readings, compared exactly.
 10. Once a customer's address is changed, nothing that was sent to the old one, and no session or
     password from before, opens their certificates.
 11. An instrument's latest reminder is always waiting, delivered or listed as undelivered.
+12. No certificate says pass unless every level's error, with its uncertainty added, is within
+    tolerance, and so is every reading in the file, even a removed one.
+13. A preview stores nothing and uses no number. It gives the results that a new upload of that file
+    would get at that moment.
 
 ## Other rules
 - All customers share one series of numbers, so the gaps between a customer's own show how many the
   lab issued to others.
 - Each instrument has its own minimum number of points, which is 5 unless the lab says otherwise, and
   never under 3. A run with fewer points is refused.
-- An uncertainty comes from the scatter alone, and has no floor. A coarse gauge whose readings all lie
-  on the line but one loses that one as an outlier, and is certified with an uncertainty of zero. The
-  certificate says that resolution and the reference standard's own uncertainty aren't included.
+- The uncertainties of the slope and the offset come from the scatter alone, and have no floor. A coarse
+  gauge whose readings all lie on the line but one loses that one as an outlier, and both are then zero.
+  The certificate says that they don't include resolution or the reference standard's own uncertainty.
+- An accuracy's numbers are strings, written as a run's values are, with no spaces around them. Its
+  tolerance and resolution are above zero, and its percentage and its standard's uncertainty aren't
+  below. An instrument that has no accuracy has no such member in its JSON.
+- Each different reference value is a level, however it's written. It uses its n kept readings, or its
+  removed ones if it has no others. Its error is their mean less the reference, its U is
+  2 × √(scatter²/n + resolution²/12 + standard_uncertainty²), and its T is the tolerance plus the
+  percentage of |reference|. Any of its readings that's more than T from the reference is outside.
+- A level passes if |error| + U ≤ T and no reading is outside, and fails if |error| − U > T, compared
+  exactly. A certificate fails if any level does, and passes if all do. Anything else is inconclusive.
+- A certificate is issued whatever its verdict, with its usual due date and reminder. Without an
+  accuracy it has no verdict: the list page says "not assessed", and its own page and mail say nothing.
+- A preview doesn't look at how full the instrument's storage is, since it stores nothing.
 - Only a due date on a Saturday or a Sunday moves, to the Monday, even if that's in the next month.
   Public holidays count as weekdays.
 - If an instrument or its customer's name is changed while one of its runs is being uploaded, that
@@ -57,7 +73,8 @@ None.
 - Once only the minimum number of points remains, they aren't tested, and the certificate says that
   they may include an outlier.
 - A certificate shows each value to the second significant digit of its uncertainty, or to whole
-  units if that's finer. The JSON isn't rounded in that way.
+  units if that's finer. A level's error goes by its U, and its T isn't rounded in that way. Nor is the
+  JSON, and no verdict is worked out from rounded values.
 - Only an instrument's latest certificate gets a reminder, and it gets one, 14 days before it's due.
   That goes out nine hours into the lab's day, or as soon after as the server is running, even if the
   due date has passed by then. A crash just as the relay takes the mail can make it arrive twice.
