@@ -1,5 +1,6 @@
 // Sample runs, and a certificate for one.
 import time { Date }
+import ./accuracy { Accuracy }
 import ./analysis
 import ./run_file { Point }
 import ./state { Certificate, Instrument }
@@ -17,6 +18,15 @@ pub const norris = """
   0.3,0.6 556.8,557.6 339.1,339.3 887.2,888.0 999.0,998.5 779.0,778.9 11.1,10.2 118.3,117.6
   229.2,228.9 669.1,668.4 448.9,449.2 0.5,0.2
   """
+
+pub fn accuracy_of(tolerance: Str) -> Accuracy {
+  Accuracy {
+    tolerance,
+    resolution: "0.01",
+    standard: "Deadweight tester DW-2",
+    standard_uncertainty: "0.005",
+  }
+}
 
 pub fn certificate_for(pairs: Str) -> Certificate {
   Certificate {

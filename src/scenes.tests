@@ -55,6 +55,13 @@ pub fn add_instrument(lab: TestClient, customer_id: Str, name: Str) -> Text {
   lab.post("/api/customers/{customer_id}/instruments", body).text_at("id")
 }
 
+pub const usual_accuracy = `{"tolerance":"0.1","resolution":"0.01","standard":"Deadweight tester DW-2","standard_uncertainty":"0.005"}`
+
+// `members` is a JSON object of those to change, or null.
+pub fn send_accuracy(lab: TestClient, instrument_id: Str, members: Str) -> Reply {
+  lab.patch("/api/instruments/{instrument_id}", "\{\"accuracy\":{members}}")
+}
+
 // Eight points whose line is reading = reference.
 pub const good_run =
   "reference,reading\n0,0.01\n0,-0.01\n1,1.01\n1,0.99\n2,2.01\n2,1.99\n3,3.01\n3,2.99\n"

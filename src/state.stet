@@ -5,6 +5,7 @@ import server/attachments
 import server/private_rows { Private }
 import server/saved_state { Tx }
 import server/store
+import ./accuracy { Accuracy }
 import ./analysis { Analysis }
 import ./due { Months }
 import ./grubbs { MinPoints }
@@ -29,6 +30,7 @@ pub data Instrument {
   unit: Label,
   interval_months: Months,
   min_points: MinPoints = 5,
+  accuracy: Accuracy? = none,
 }
 
 pub Instrument is Json

@@ -1,6 +1,6 @@
 // These tests break each rule in `State.rules` on purpose. The routes never do, so nothing else
 // would notice if a rule were weakened or removed.
-import ./samples { certificate_for }
+import ./samples { accuracy_of, certificate_for }
 
 // Two weeks before the sample certificate is due.
 const remind_at = time.Date { year: 2028, month: 2, day: 16 }.start_of_day() + 9h
@@ -81,6 +81,7 @@ test "a certificate has its instrument's customer and current details" {
   expect not may_issue("bo", "gauge", _ => {})
   expect not may_issue("ann", "nothing", _ => {})
   expect not may_issue("ann", "gauge", it => { it.instrument.serial = "8" })
+  expect not may_issue("ann", "gauge", it => { it.instrument.accuracy = accuracy_of("0.1") })
 }
 
 test "a certificate has its customer's current name" {
