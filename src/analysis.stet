@@ -99,16 +99,20 @@ spec fn Analysis.lists(self, points: [Point]) -> Bool {
   }
 }
 
+// The point, with its exact values.
+pub fn Reading.exact(self) -> Point {
+  Point {
+    line: @line,
+    reference: run_file.read_value(@reference) else panic("it was read from the run's file"),
+    reading: run_file.read_value(@reading) else panic("it was read from the run's file"),
+  }
+}
+
 // The points that were kept, with their exact values, and the line through them.
-fn Analysis.exact(self) -> (List<Point>, Line) {
+pub fn Analysis.exact(self) -> (List<Point>, Line) {
   claim @lists(result.0) and result.1.fits(result.0)
 
-  points = @kept.map(point => Point {
-    line: point.line,
-    reference: run_file.read_value(point.reference) else panic("it was read from the run's file"),
-    reading: run_file.read_value(point.reading) else panic("it was read from the run's file"),
-  })
-
+  points = @kept.map(point => point.exact())
   line = fit.line_through(points) else panic("the kept points have a line")
   (points, line)
 }

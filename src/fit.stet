@@ -3,6 +3,7 @@
 // It's worked out in whole numbers, and only the answers are rounded. With floats, points that lie
 // exactly on a line would have residuals of rounding noise, in which Grubbs' test finds outliers.
 import big { Integer }
+import ./fractions { Fraction, Ratio, ratio, root_of_ratio }
 import ./run_file { Point, units_in_one }
 
 part fit_meaning, proofs/fit
@@ -67,23 +68,6 @@ pub fn line_through(points: [Point]) -> Line? {
   Line { count, sum_xx, spread, slope, offset, squares }
 }
 
-fn ratio(top: Integer, bottom: Integer) -> F64 {
-  claim every exact: Fraction {
-    if exact.equals(top.value(), bottom.value()) { exact.rounds_to(result) }
-  }
-
-  top.divide_to_float(bottom)
-    else panic("values of 30 digits keep each ratio within a float's range")
-}
-
-fn root_of_ratio(top: Integer, bottom: Integer) -> F64 {
-  claim every exact: Fraction {
-    if exact.equals(top.value(), bottom.value()) { exact.has_root(result) }
-  }
-
-  ratio(top, bottom).sqrt()
-}
-
 pub fn Line.fit(self) -> Fit {
   claim every points: List<Point> {
     if @fits(points) { @is_reported_by(points, result) }
@@ -117,6 +101,12 @@ pub fn Line.fit(self) -> Fit {
   }
 
   fit
+}
+
+// The square of the scatter, exactly.
+pub fn Line.variance(self) -> Ratio {
+  unit = units_in_one()
+  Ratio.of(@squares, @spread.mul_int(@count).mul_int(@count - 2).mul(unit.mul(unit)))
 }
 
 // The point's residual, times `spread`.

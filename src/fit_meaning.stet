@@ -51,32 +51,6 @@ pub proof fn no_line_is_closer(fitted: Line, points: [Point], other: AnyLine) {
   compare_lines(points, line, other)
 }
 
-spec data Fraction { top: Int, bottom: Int }
-
-spec fn Fraction.of(top: Int, bottom: Int) -> Fraction { Fraction { top, bottom } }
-
-spec fn Fraction.times(self, by: Fraction) -> Fraction {
-  Fraction.of(@top * by.top, @bottom * by.bottom)
-}
-
-spec fn Fraction.equals(self, top: Int, bottom: Int) -> Bool {
-  bottom > 0 and @bottom > 0 and top * @bottom == @top * bottom
-}
-
-// Whether `found` is what one division gives for this fraction. That the division gives the nearest
-// float is only tested.
-spec fn Fraction.rounds_to(self, found: F64) -> Bool {
-  opaque
-  any top: Integer, bottom: Integer {
-    @equals(top.value(), bottom.value()) and identical(top.divide_to_float(bottom), some(found))
-  }
-}
-
-spec fn Fraction.has_root(self, found: F64) -> Bool {
-  opaque
-  any square: F64 { @rounds_to(square) and identical(found, square.sqrt()) }
-}
-
 // The squares of the scatter and of the two uncertainties, in the run's own unit.
 spec data Variances { readings: Fraction, slope: Fraction, offset: Fraction }
 

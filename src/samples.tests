@@ -19,6 +19,13 @@ pub const norris = """
   229.2,228.9 669.1,668.4 448.9,449.2 0.5,0.2
   """
 
+// A gauge that reads a little high, and more so as the pressure rises.
+pub const run_g =
+  "0,0.02 0,0.01 2.5,2.53 2.5,2.52 5,5.03 5,5.04 7.5,7.55 7.5,7.54 10,10.05 10,10.06"
+
+// A gauge that's exact, except that it sticks at 4.
+pub const sticking = "0,0 1,1 2,2 3,3 4,3.6 5,5 6,6 7,7 8,8"
+
 pub fn accuracy_of(tolerance: Str) -> Accuracy {
   Accuracy {
     tolerance,

@@ -1,0 +1,118 @@
+// Whether an instrument is within its tolerance, at each reference value and as a whole.
+//
+// Nothing is rounded before it's compared. U is a square root, so it's compared by its square.
+import big { Integer }
+import json { Json }
+import ./accuracy { Accuracy }
+import ./analysis { Analysis }
+import ./fractions { Ratio }
+import ./run_file { Point, units_in_one }
+
+pub type Verdict = pass | inconclusive | fail
+pub Verdict is Json
+
+// The results at one reference value. `count` readings were used, `uncertainty` is U, at k = 2, and
+// `tolerance` is T.
+pub data Level {
+  reference: Text,
+  count: Int,
+  from_removed: Bool,
+  error: F64,
+  uncertainty: F64,
+  tolerance: F64,
+  lines_outside: List<Int>,
+  verdict: Verdict,
+}
+
+pub Level is Json
+
+// What's the same at each level: the accuracy's numbers, and the square of the fit's scatter.
+data Terms {
+  tolerance: Ratio,
+  percent: Ratio,
+  resolution: Ratio,
+  standard_uncertainty: Ratio,
+  variance: Ratio,
+}
+
+// A run's levels, lowest reference first.
+pub fn levels_of(results: Analysis, accuracy: Accuracy) -> List<Level> {
+  (kept, line) = results.exact()
+  terms = Terms {
+    tolerance: number_in(accuracy.tolerance),
+    percent: number_in(accuracy.tolerance_percent),
+    resolution: number_in(accuracy.resolution),
+    standard_uncertainty: number_in(accuracy.standard_uncertainty),
+    variance: line.variance(),
+  }
+
+  removed = results.removed.map(outlier => outlier.point.exact())
+  kept_at = kept.group_by(point => point.reference.units)
+  removed_at = removed.group_by(point => point.reference.units)
+
+  var references = (kept + removed).map(point => point.reference.units)
+  references.sort_with((a, b) => a.compare(b) < 0)
+  references.dedup()
+  references.map(x => level_at(x, kept_at.get(x) else [], removed_at.get(x) else [], terms))
+}
+
+fn number_in(text: Str) -> Ratio {
+  value = run_file.read_value(text) else panic("an accuracy's types allow only numbers")
+  Ratio.of(value.units, units_in_one())
+}
+
+// `kept` and `removed` are all the points whose reference is `x`.
+fn level_at(x: Integer, kept: [Point], removed: [Point], terms: Terms) -> Level {
+  (unit, points) = (units_in_one(), kept + removed)
+  first = points.min_by(point => point.line) else panic("some point has this reference")
+  reference = Ratio.of(x, unit)
+
+  // If every reading here was an outlier, the gauge may stick at this reference.
+  used = if kept.is_empty() { removed } else { kept }
+  var total = Integer.from_int(0)
+  for point in used { total = total.add(point.reading.units) }
+
+  error = Ratio.of(total, unit).div_int(used.size).sub(reference)
+  tolerance = terms.tolerance.add(terms.percent.div_int(100).mul(reference.abs()))
+  uncertainty_squared = terms.variance.div_int(used.size)
+    .add(terms.resolution.squared().div_int(12))
+    .add(terms.standard_uncertainty.squared())
+    .mul_int(4)
+  outside = points.filter(point => {
+    Ratio.of(point.reading.units, unit).sub(reference).abs().is_over(tolerance)
+  })
+
+  Level {
+    reference: first.reference.text,
+    count: used.size,
+    from_removed: kept.is_empty(),
+    error: error.to_float(),
+    uncertainty: uncertainty_squared.root(),
+    tolerance: tolerance.to_float(),
+    lines_outside: outside.map(point => point.line).sorted(),
+    verdict: decide(error.abs(), uncertainty_squared, tolerance, not outside.is_empty()),
+  }
+}
+
+fn decide(
+  error_size: Ratio,
+  uncertainty_squared: Ratio,
+  tolerance: Ratio,
+  any_outside: Bool,
+) -> Verdict {
+  gap_squared = error_size.sub(tolerance).squared()
+  if error_size.is_over(tolerance) {
+    if gap_squared.is_over(uncertainty_squared) { :fail } else { :inconclusive }
+  } else if any_outside or uncertainty_squared.is_over(gap_squared) {
+    :inconclusive
+  } else {
+    :pass
+  }
+}
+
+// The verdict on a whole run, or none if it has no levels.
+pub fn verdict_of(levels: [Level]) -> Verdict? {
+  if levels.is_empty() { return none }
+  if levels.any(level => level.verdict is :fail) { return :fail }
+  if levels.all(level => level.verdict is :pass) { :pass } else { :inconclusive }
+}
