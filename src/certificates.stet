@@ -9,6 +9,7 @@ import server/private_rows { Private }
 import server/verbs { Verbs }
 import ./access { Viewer }
 import ./document
+import ./levels { Verdict }
 import ./pages
 import ./paging { Listing, Wanted }
 import ./state { Certificate, Issued, State, database }
@@ -30,7 +31,7 @@ pub fn view(number: Int, instrument_id: Str, certificate: Certificate) -> Certif
   CertificateView { number, instrument_id, contents: format.Flat(certificate) }
 }
 
-data Summary is Json {
+data Summary {
   number: Int,
   customer: Text,
   instrument: Text,
@@ -38,7 +39,10 @@ data Summary is Json {
   issued: time.Date,
   due: time.Date,
   is_latest: Bool,
+  verdict: Verdict?,
 }
+
+Summary is Json { writes_null = true }
 
 fn summary(state: State, viewer: Viewer, number: Int, row: Private<Issued>) -> Summary? {
   Issued { instrument_id, certificate, .. } = try viewer.open(row)
@@ -50,6 +54,7 @@ fn summary(state: State, viewer: Viewer, number: Int, row: Private<Issued>) -> S
     issued: certificate.issued,
     due: certificate.due,
     is_latest: state.is_latest(instrument_id, number),
+    verdict: certificate.verdict,
   }
 }
 

@@ -10,13 +10,14 @@ import server/http { Request, Response, Staff }
 import server/private_rows { Private }
 import server/verbs { Verbs }
 import ./access { Viewer }
-import ./analysis
+import ./analysis { Analysis }
 import ./certificates
 import ./document
 import ./due
 import ./lab { Lab }
+import ./levels { Level, Verdict }
 import ./reminders
-import ./state { Certificate, Customer, Issued, Label, State, database, gives_notice }
+import ./state { Certificate, Customer, Instrument, Issued, Label, State, database, gives_notice }
 
 // A document has its number in it, and is on disk before the change that takes that number. So
 // uploads take turns from choosing a number until it's saved.
@@ -66,12 +67,7 @@ fn upload(
   run_sha256 = codec.hex(sha256.sha256(file.bytes))
   if earlier_reply(viewer, id, run, run_sha256) is some(reply) { return reply }
 
-  results = request.compute(() => analysis.analyze_file(file.bytes, instrument.min_points))
-
-  prove results.is_for(file.bytes, instrument.min_points)
-  is_wide = results.is_scatter_wide()
-  if is_wide and not options.confirm_scatter { fail wide_scatter(results.line_to_check()) }
-
+  results = request.compute(() => results_for(file.bytes, instrument, options))
   semaphore.with_permit(Turn, () => {
     // A twin of this request may have had its turn meanwhile.
     if earlier_reply(viewer, id, run, run_sha256) is some(reply) { return reply }
@@ -88,8 +84,10 @@ fn upload(
       issued,
       due: due.due_date(issued, instrument.interval_months)
         else panic("it isn't near the year 9999"),
-      analysis: results,
-      scatter_confirmed: is_wide,
+      analysis: results.analysis,
+      scatter_confirmed: results.scatter_confirmed,
+      verdict: results.verdict,
+      levels: results.levels,
     }
 
     remind_at = reminders.time_for(certificate.due, lab.zone)
@@ -98,6 +96,24 @@ fn upload(
     http.json_of(201, certificates.view(number, id, certificate))
   }) catch tasks.CancelReason(_) {
     fail error.unavailable("too many runs are waiting")
+  }
+}
+
+// The part of a certificate that's worked out from its run's file.
+data Results { analysis: Analysis, scatter_confirmed: Bool, verdict: Verdict?, levels: List<Level> }
+
+// Fails with 422 if the file can't be certified.
+fn results_for(file: [u8], instrument: Instrument, options: UploadOptions) -> Results {
+  analyzed = analysis.analyze_file(file, instrument.min_points)
+  is_wide = analyzed.is_scatter_wide()
+  if is_wide and not options.confirm_scatter { fail wide_scatter(analyzed.line_to_check()) }
+
+  judged = levels.levels_of(analyzed, instrument.accuracy)
+  Results {
+    analysis: analyzed,
+    scatter_confirmed: is_wide,
+    verdict: levels.verdict_of(judged),
+    levels: judged,
   }
 }
 

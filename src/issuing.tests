@@ -1,7 +1,9 @@
 import tasks
 import server/scenarios { kill, move_clock, start }
+import ./samples { run_g, sticking }
 import ./scenes {
-  add_customer, add_instrument, file_of, good_run, send_run, signed_in, with_server,
+  add_customer, add_instrument, file_of, good_run, send_accuracy, send_run, signed_in,
+  usual_accuracy, with_server,
 }
 
 with scenarios
@@ -169,5 +171,74 @@ test "a wide scatter is certified once it's confirmed, and the certificate says 
       again = send_run(lab, gauge, run, file)
       expect again.status() == 200 and again.body == reply.body
     }
+  })
+}
+
+test "a certificate has its verdict and levels, and keeps the accuracy that it was issued under" {
+  with_server(() => {
+    (lab, gauge) = lab_with_gauge()
+    _ = send_accuracy(lab, gauge, usual_accuracy)
+    first = send_run(lab, gauge, "job-1", file_of(run_g))
+    expect first.status() == 201 and first.text_at("verdict") == "pass"
+    expect first.int_at("levels.size") == 5 and first.json_at("levels.4.error") == "0.055"
+    document = lab.get("/certificates/1/document").body
+
+    changes = [
+      (`{"tolerance":"0.06"}`, "inconclusive"),
+      (`{"tolerance":"0.04"}`, "fail"),
+      (`{"tolerance_percent":"0.4"}`, "pass"),
+    ]
+    for at, (members, verdict) in changes {
+      _ = send_accuracy(lab, gauge, members)
+      expect send_run(lab, gauge, "job-{at + 2}", file_of(run_g)).text_at("verdict") == verdict
+    }
+
+    _ = send_accuracy(lab, gauge, "null")
+    plain = send_run(lab, gauge, "job-5", file_of(run_g))
+    expect plain.status() == 201 and plain.json_at("verdict") == "null"
+    expect plain.json_at("levels") == "[]"
+
+    kill()
+    start([])
+    again = send_run(lab, gauge, "job-1", file_of(run_g))
+    expect again.status() == 200 and again.body == first.body
+    expect lab.get("/api/certificates/1").body == first.body
+    expect lab.get("/certificates/1/document").body == document
+    for path in ["/api/certificates", "/api/instruments/{gauge}/certificates"] {
+      listed = lab.get(path)
+      expect List.filled_by(5, at => listed.json_at("items.{at}.verdict")).join(" ")
+        == `null "pass" "fail" "inconclusive" "pass"`
+    }
+  })
+}
+
+test "an instrument that fails gets its certificate, with the usual due date" {
+  with_server(() => {
+    (lab, gauge) = lab_with_gauge()
+    _ = send_accuracy(lab, gauge, usual_accuracy)
+    reply = send_run(lab, gauge, "job-1", file_of(sticking))
+    expect reply.status() == 201 and reply.text_at("verdict") == "fail"
+    expect reply.text_at("due") == "2028-03-01"
+    expect reply.json_at("levels.4")
+      == `{"reference":"4","count":1,"from_removed":true,"error":-0.4,"uncertainty":0.011547005383792516,"tolerance":0.1,"lines_outside":[6],"verdict":"fail"}`
+  })
+}
+
+test "an upload that's overtaken by a tighter tolerance doesn't pass under the old one" {
+  with_server(() => {
+    (lab, gauge) = lab_with_gauge()
+    _ = send_accuracy(lab, gauge, usual_accuracy)
+    slow_run = file_of(List.filled(100, Text(run_g)).join(" "))
+    replies = simulate(only: [], () => tasks.map_index(2, i => {
+      if i == 0 { return send_run(lab, gauge, "job-1", slow_run) }
+      expect send_accuracy(lab, gauge, `{"tolerance":"0.04"}`).status() == 200
+      send_run(lab, gauge, "job-2", file_of(run_g))
+    }))
+
+    if replies[0].status() != 201 {
+      expect replies[0].status() == 503 and send_run(lab, gauge, "job-1", slow_run).status() == 201
+    }
+
+    expect lab.get("/api/certificates/2").text_at("verdict") == "fail"
   })
 }

@@ -35,8 +35,9 @@ data Terms {
   variance: Ratio,
 }
 
-// A run's levels, lowest reference first.
-pub fn levels_of(results: Analysis, accuracy: Accuracy) -> List<Level> {
+// A run's levels, lowest reference first. Without an accuracy it has none.
+pub fn levels_of(results: Analysis, stated: Accuracy?) -> List<Level> {
+  accuracy = stated else return []
   (kept, line) = results.exact()
   terms = Terms {
     tolerance: number_in(accuracy.tolerance),

@@ -5,7 +5,8 @@ import server/request_search
 import server/scenarios { checkpoint, anonymous }
 import server/two_worlds
 import ./scenes {
-  add_instrument, send_address, good_run, hired, joined, send_run, signed_in, with_server,
+  add_instrument, send_address, good_run, hired, joined, send_accuracy, send_run, signed_in,
+  usual_accuracy, with_server,
 }
 
 with scenarios
@@ -43,6 +44,7 @@ fn set_up_customer(name: Str) -> Customer {
   manager = signed_in("manager")
   ((technician, _), (customer, id)) = (hired(manager, "{name}-tech"), joined(manager, name))
   gauge = add_instrument(technician, id, "{name} gauge")
+  _ = send_accuracy(technician, gauge, usual_accuracy.replace("DW-2", name))
   _ = send_run(technician, gauge, "{name}-job", good_run.replace("\n", ",{name} note\n"))
   spare = signed_in(name)
   Customer {

@@ -9,6 +9,7 @@ import ./accuracy { Accuracy }
 import ./analysis { Analysis }
 import ./due { Months }
 import ./grubbs { MinPoints }
+import ./levels { Level, Verdict }
 import ./reminders as reminding
 
 // A member's role. Each includes the ones below it, and a customer's is 0.
@@ -54,9 +55,12 @@ pub data Certificate {
   analysis: Analysis,
   // Whether the scatter was wide, and the technician confirmed the readings.
   scatter_confirmed: Bool = false,
+  // It has neither of these unless its instrument had an accuracy.
+  verdict: Verdict? = none,
+  levels: List<Level> = [],
 }
 
-pub Certificate is Json
+pub Certificate is Json { writes_null = true }
 
 pub fn Certificate.has_right_due_date(self) -> Bool {
   due.due_date(@issued, @instrument.interval_months) == some(@due)
