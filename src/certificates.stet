@@ -98,7 +98,7 @@ fn list_page(caller: MaybeStaff<Text>, request: Request, wanted: Wanted) -> Resp
   } else {
     """
       <table>
-        <tr><th>Number</th><th>Customer</th><th>Instrument</th><th>Serial number</th><th>Issued</th><th>Next due</th></tr>
+        <tr><th>Number</th><th>Customer</th><th>Instrument</th><th>Serial number</th><th>Issued</th><th>Verdict</th><th>Next due</th></tr>
         {rows}
       </table>
       """
@@ -116,9 +116,15 @@ fn list_page(caller: MaybeStaff<Text>, request: Request, wanted: Wanted) -> Resp
 
 fn list_row(item: Summary) -> Html {
   due = if item.is_latest { "{item.due}" } else { "superseded" }
+  verdict: Html = if item.verdict is some(given) {
+    document.verdict_word(given)
+  } else {
+    "not assessed"
+  }
+
   """
     <tr><td><a href="/certificates/{item.number}">{item.number}</a></td><td>{item.customer}</td>
-    <td>{item.instrument}</td><td>{item.serial}</td><td>{item.issued}</td><td>{due}</td></tr>
+    <td>{item.instrument}</td><td>{item.serial}</td><td>{item.issued}</td><td>{verdict}</td><td>{due}</td></tr>
     """
 }
 

@@ -1,5 +1,9 @@
 import server/scenarios { anonymous }
-import ./scenes { add_instrument, good_run, joined, send_run, signed_in, with_server }
+import ./samples { run_g }
+import ./scenes {
+  add_instrument, file_of, good_run, joined, send_accuracy, send_run, signed_in, usual_accuracy,
+  with_server,
+}
 
 with scenarios
 
@@ -55,5 +59,31 @@ test "certificates are listed newest first, a page at a time" {
 
     expect ann.get("/api/instruments/{gauge}/certificates").int_at("items.size") == 2
     expect ann.get("/?limit=2").contains("Older") and not ann.get("/").contains("Older")
+  })
+}
+
+test "a customer sees each verdict in their list, on its page and in its document" {
+  with_server(() => {
+    lab = signed_in("manager")
+    (ann, ann_id) = joined(lab, "ann")
+    gauge = add_instrument(lab, ann_id, "gauge")
+    _ = send_run(lab, gauge, "job-1", file_of(run_g))
+    expect ["/", "/certificates/1"].all(path => not ann.get(path).body.contains("pass"))
+
+    for at, (tolerance, verdict) in [("0.1", "pass"), ("0.06", "inconclusive"), ("0.04", "fail")] {
+      _ = send_accuracy(lab, gauge, usual_accuracy.replace("0.1", tolerance))
+      _ = send_run(lab, gauge, "job-{at + 2}", file_of(run_g))
+      for path in ["/certificates/{at + 2}", "/certificates/{at + 2}/document"] {
+        shown = ann.get(path)
+        expect shown.contains("Verdict: {verdict}")
+          and shown.contains("<td>0.055</td><td>0.014</td>")
+        expect shown.contains("Deadweight tester DW-2")
+      }
+    }
+
+    rows = ann.get("/").body.split_text("<tr>").list()[2..]
+    expected = [">fail</strong>", ">inconclusive<", ">pass<", ">not assessed<"]
+    expect rows.size == 4
+    for at, row in rows { expect row.contains(expected[at]) }
   })
 }

@@ -1,4 +1,4 @@
-import ./samples { certificate_for, norris }
+import ./samples { accuracy_of, certificate_for, certificate_under, norris, run_g, sticking }
 
 test "a value is rounded at the second digit of its uncertainty" {
   expect rounded(1.00211681, 0.00042979) == "1.00212"
@@ -47,4 +47,36 @@ test "the document has each round's G beside its critical value, and each kept p
 
 test "the document warns when testing was cut short" {
   expect render(1, certificate_for("0,0 1,1 2,9 3,3 4,4")).contains("may include an outlier")
+}
+
+test "the document gives the verdict first, and then the accuracy, the levels and the rule" {
+  accuracy = Accuracy { ..accuracy_of("0.04"), tolerance_percent: "0.4", standard: "DW-2 <b>" }
+  text = render(1, certificate_under(accuracy, run_g))
+  expect text.contains("</h1><p class='outcome'><strong>Verdict: pass</strong>")
+  expect text.contains("<td>0.04 ppb, plus 0.4% of |reference|</td>")
+  expect text.contains("<th>Resolution</th><td>0.01 ppb</td>")
+  expect text.contains("<td>DW-2 &lt;b&gt;</td>")
+    and text.contains("(k = 1)</th><td>0.005 ppb</td>")
+  expect text.contains("<th>Error</th><th>U (k = 2)</th><th>Tolerance</th>")
+  expect text.contains(
+    "<tr><td>7.5</td><td>2</td><td>0.045</td><td>0.014</td><td>0.07</td><td></td><td>pass</td></tr>"
+  )
+  expect text.contains("A level passes if")
+  expect text.contains(
+    "uncertainties of the slope and the offset (k = 1) come\nfrom that scatter alone"
+  )
+}
+
+test "a failure stands out, and its level shows the readings that were removed or outside" {
+  text = render(1, certificate_under(accuracy_of("0.1"), sticking))
+  expect text.contains("</h1><p class='outcome alarm'><strong>Verdict: fail</strong>")
+  expect text.contains(
+    "<td>4</td><td>1 (removed)</td><td>-0.400</td><td>0.012</td><td>0.1</td><td>6</td><td><strong class='alarm'>fail"
+  )
+  expect render(1, certificate_under(accuracy_of("0.04"), run_g)).contains("<td>10, 11</td>")
+}
+
+test "without an accuracy, the document suggests no verdict" {
+  text = render(1, certificate_for(run_g)).lower_ascii()
+  expect ["pass", "fail", "verdict", "tolerance"].all(word => not text.contains(word))
 }

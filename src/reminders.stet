@@ -15,6 +15,7 @@ import server/saved_state { Tx }
 import server/store
 import server/verbs { Verbs }
 import ./access
+import ./document
 import ./lab { Lab }
 import ./state { Certificate, State, database, gives_notice }
 
@@ -119,6 +120,11 @@ fn send(job: jobs.Job<Reminder>) -> Outcome {
 
 fn mail_for(number: Int, certificate: Certificate, address: smtp.Address) -> smtp.Mail {
   (lab, instrument) = (settings.Given<Lab>.get(), certificate.instrument)
+  verdict = match certificate.verdict {
+    some(given) => "Verdict on {certificate.issued}: {given.name}. {document.meaning(given)}\n\n"
+    none => ""
+  }
+
   smtp.Mail {
     sender: smtp.Mailbox { name: lab.name, address: lab.address },
     to: [smtp.Mailbox { name: "", address }],
@@ -128,7 +134,7 @@ fn mail_for(number: Int, certificate: Certificate, address: smtp.Address) -> smt
 
       Your {instrument.name}, serial number {instrument.serial}, is due for calibration on {certificate.due}.
 
-      Its certificate is at {lab.site}/certificates/{number}
+      {verdict}Its certificate is at {lab.site}/certificates/{number}
 
       {lab.name}
       """,

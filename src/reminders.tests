@@ -6,8 +6,10 @@ import server/scenarios {
 }
 import ./due
 import ./main
+import ./samples { sticking }
 import ./scenes {
-  add_instrument, good_run, hired, joined, send_address, send_run, signed_in, with_server,
+  add_instrument, file_of, good_run, hired, joined, send_accuracy, send_address, send_run,
+  signed_in, usual_accuracy, with_server,
 }
 
 // Issues a certificate to Ann that's due on 2028-03-01, in 366 days.
@@ -31,11 +33,33 @@ test "the customer is reminded once, two weeks before the due date" with scenari
     sent = last_as_reply(since.outgoing_calls("MAIL ann@example.com"))
     expect sent.header("subject") == "Calibration due on 2028-03-01: gauge"
     expect sent.contains("S-gauge") and sent.contains("https://lab.example.com/certificates/1")
+    expect not sent.contains("Verdict") and not sent.contains("pass")
 
     power_loss()
     start([])
     move_clock(day * 30)
     expect consistently(20s, () => mails(since) == 1)
+  })
+}
+
+test "a reminder gives the verdict of its certificate" with scenarios {
+  (tolerance, expected) = each(
+    ("0.1", "fail. The instrument failed"),
+    ("0.4", "inconclusive. The readings didn't settle"),
+    ("0.5", "pass. The instrument passed"),
+  )
+  with_server(() => {
+    lab = signed_in("manager")
+    gauge = add_instrument(lab, joined(lab, "ann").1, "gauge")
+    _ = send_accuracy(lab, gauge, usual_accuracy.replace("0.1", tolerance))
+    _ = send_run(lab, gauge, "job-1", file_of(sticking))
+    _ = send_accuracy(lab, gauge, "null")
+    since = checkpoint()
+    move_clock(day * 352)
+    expect becomes_true(20s, () => mails(since) == 1)
+    sent = last_as_reply(since.outgoing_calls("MAIL ann@example.com"))
+    expect sent.contains("Verdict on 2027-03-01: {expected}")
+    expect sent.contains("pass") == (tolerance == "0.5")
   })
 }
 

@@ -2,6 +2,7 @@
 import time { Date }
 import ./accuracy { Accuracy }
 import ./analysis
+import ./levels
 import ./run_file { Point }
 import ./state { Certificate, Instrument }
 
@@ -47,4 +48,12 @@ pub fn certificate_for(pairs: Str) -> Certificate {
     due: Date { year: 2028, month: 3, day: 1 },
     analysis: analysis.analyze(points_of(pairs), 5),
   }
+}
+
+pub fn certificate_under(accuracy: Accuracy, pairs: Str) -> Certificate {
+  var certificate = certificate_for(pairs)
+  certificate.instrument.accuracy = accuracy
+  certificate.levels = levels.levels_of(certificate.analysis, accuracy)
+  certificate.verdict = levels.verdict_of(certificate.levels)
+  certificate
 }

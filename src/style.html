@@ -10,5 +10,10 @@
   input { font: inherit; margin: .2rem 0 1rem; padding: .3rem; width: min(22rem, 90%) }
   button { font: inherit; padding: .3rem 1rem }
   [role=alert] { color: #a01818 }
+  .outcome { border: 1px solid; padding: .6rem 1rem }
+  .outcome strong { font-size: 1.3rem }
+  .outcome.alarm { border-width: 6px }
+  .alarm { color: #a01818; font-weight: 700 }
+  strong.alarm, .alarm strong { text-transform: uppercase }
   @media print { nav { display: none } body { font-size: 11pt; margin: 0 } }
 </style>
