@@ -1,6 +1,7 @@
-// Uploading a run, which issues its certificate.
+// Uploading a run, which issues its certificate, and previewing one, which doesn't.
 import codec
 import error
+import json { Json }
 import semaphore
 import settings
 import sha256
@@ -26,6 +27,9 @@ pub locked port Turn = semaphore.Semaphore
 pub fn add_routes(edit router: http.Router<Text>) {
   router.with(http.Options { max_body: 2_000_000, time_limit: 60s }, group => {
     group.write("PUT /api/instruments/:id/runs/:run", upload)
+
+    // The compiler checks that a `read` route saves nothing.
+    group.read("POST /api/instruments/:id/preview", preview)
   })
 }
 
@@ -99,8 +103,20 @@ fn upload(
   }
 }
 
+fn preview(
+  caller: Staff<Text>,
+  request: Request,
+  id: Str,
+  options: UploadOptions,
+  file: http.Body,
+) -> Results {
+  instrument = access.staff_viewer(caller).found(database.state().instruments.get(id))
+  request.compute(() => results_for(file.bytes, instrument, options))
+}
+
 // The part of a certificate that's worked out from its run's file.
 data Results { analysis: Analysis, scatter_confirmed: Bool, verdict: Verdict?, levels: List<Level> }
+Results is Json { writes_null = true }
 
 // Fails with 422 if the file can't be certified.
 fn results_for(file: [u8], instrument: Instrument, options: UploadOptions) -> Results {

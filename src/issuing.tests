@@ -1,9 +1,9 @@
 import tasks
-import server/scenarios { kill, move_clock, start }
+import server/scenarios { anonymous, kill, move_clock, set_disk_fault, start }
 import ./samples { run_g, sticking }
 import ./scenes {
-  add_customer, add_instrument, file_of, good_run, send_accuracy, send_run, signed_in,
-  usual_accuracy, with_server,
+  add_customer, add_instrument, file_of, good_run, hired, joined, send_accuracy, send_preview,
+  send_run, signed_in, usual_accuracy, with_server,
 }
 
 with scenarios
@@ -240,5 +240,103 @@ test "an upload that's overtaken by a tighter tolerance doesn't pass under the o
     }
 
     expect lab.get("/api/certificates/2").text_at("verdict") == "fail"
+  })
+}
+
+fn has_same_results(preview: scenarios.Reply, certificate: scenarios.Reply) -> Bool {
+  ["analysis", "scatter_confirmed", "verdict", "levels"].all(
+    name => preview.json_at(name) == certificate.json_at(name)
+  )
+}
+
+test "a preview gives an upload's results, stores nothing and uses no number" {
+  with_server(() => {
+    (lab, gauge) = lab_with_gauge()
+    plain = send_preview(lab, gauge, file_of(run_g))
+    expect plain.json_at("verdict") == "null" and plain.json_at("levels") == "[]"
+
+    _ = send_accuracy(lab, gauge, usual_accuracy)
+    set_disk_fault(:full, optional: true)  // Nothing should run into this.
+    preview = send_preview(lab, gauge, file_of(run_g))
+    set_disk_fault(:ok)
+    expect preview.status() == 200 and preview.text_at("verdict") == "pass"
+    expect lab.get("/api/certificates").int_at("items.size") == 0
+
+    issued = send_run(lab, gauge, "job-1", file_of(run_g))
+    expect issued.int_at("number") == 1 and has_same_results(preview, issued)
+
+    // It goes by the instrument as it is now, and not by that file's certificate.
+    _ = send_accuracy(lab, gauge, `{"tolerance":"0.04"}`)
+    expect send_preview(lab, gauge, file_of(run_g)).text_at("verdict") == "fail"
+  })
+}
+
+test "a preview of a wide scatter needs confirming too" {
+  with_server(() => {
+    (lab, gauge) = lab_with_gauge()
+    _ = send_accuracy(lab, gauge, usual_accuracy)
+    file = file_of(mistyped_reading)
+    expect is_refused_for_line(send_preview(lab, gauge, file), 7)
+    expect send_preview(lab, gauge, file, "?confirm_scatter=maybe").status() == 400
+
+    preview = send_preview(lab, gauge, file, "?confirm_scatter=true")
+    expect preview.status() == 200 and preview.json_at("scatter_confirmed") == "true"
+    expect preview.text_at("verdict") == "fail" and preview.text_at("levels.5.verdict") == "fail"
+    for at in 0..5 {
+      expect preview.text_at("levels.{at}.verdict") == "inconclusive"
+    }
+
+    expect has_same_results(preview, send_run(lab, gauge, "job-1?confirm_scatter=true", file))
+  })
+}
+
+test "a preview refuses the files that an upload does, in the same words" {
+  with_server(() => {
+    (lab, gauge) = lab_with_gauge()
+    _ = lab.patch("/api/instruments/{gauge}", `{"min_points":6}`)
+    refused: List<(Text, Int)> = [
+      ("", 422),
+      ("x,y\n1,1\n", 422),
+      (good_run + "4,OL\n", 422),
+      (file_of("0,0 1,1 2,2 3,3 4,4"), 422),
+      (file_of("1,1 1,1 1,1 1,1 1,1 1,1"), 422),
+      (file_of(mistyped_reading), 422),
+      (good_run + "1,1\n".repeat(2000), 422),
+      (good_run + "\n".repeat(2_000_000), 413),
+    ]
+    for (file, status) in refused {
+      (preview, sent) = (send_preview(lab, gauge, file), send_run(lab, gauge, "job-1", file))
+      expect preview.status() == status and sent.status() == status and preview.body == sent.body
+    }
+
+    // That's over the limit on other routes' bodies.
+    expect send_preview(lab, gauge, good_run + "\n".repeat(100_000)).status() == 200
+  })
+}
+
+test "only staff get a preview, and only for an instrument that exists" {
+  with_server(() => {
+    manager = signed_in("manager")
+    ((ann, ann_id), (tess, _)) = (joined(manager, "ann"), hired(manager, "tess"))
+    gauge = add_instrument(manager, ann_id, "gauge")
+    expect send_preview(tess, gauge, good_run).status() == 200
+    expect send_preview(tess, "nothing", good_run).status() == 404
+    expect send_preview(ann, gauge, good_run).status() == 403
+    expect send_preview(anonymous(), gauge, good_run).status() == 401
+  })
+}
+
+test "previews that arrive among uploads take none of their numbers" {
+  with_server(() => {
+    (lab, gauge) = lab_with_gauge()
+    _ = send_accuracy(lab, gauge, usual_accuracy)
+    file = file_of(sticking)
+    replies = simulate(only: [], () => tasks.map_index(4, i => {
+      if i < 2 { send_preview(lab, gauge, file) } else { send_run(lab, gauge, "job-{i}", file) }
+    }))
+
+    expect replies[2..].map(reply => reply.int_at("number")).sorted() == [1, 2]
+    expect has_same_results(replies[0], replies[2]) and has_same_results(replies[1], replies[3])
+    expect lab.get("/api/certificates").int_at("items.size") == 2
   })
 }

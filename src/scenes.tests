@@ -73,6 +73,10 @@ pub fn send_run(lab: TestClient, instrument_id: Str, run: Str, file: Str) -> Rep
   lab.put("/api/instruments/{instrument_id}/runs/{run}", file, :text)
 }
 
+pub fn send_preview(lab: TestClient, instrument_id: Str, file: Str, query: Str = "") -> Reply {
+  lab.post("/api/instruments/{instrument_id}/preview{query}", file, :text)
+}
+
 // Follows an invitation that was sent after `since`, and signs in.
 pub fn accept_invitation(name: Str, since: scenarios.Checkpoint) -> TestClient {
   form = "code={mailed_code(name, since)}&password={name}+password"
