@@ -2,6 +2,7 @@
 """Tries the built server on real sockets and files: its answers against a reference that shares
 nothing with it, its largest runs, many uploads at once, and a kill."""
 import calendar
+import collections
 import datetime
 import http.client
 import json
@@ -46,9 +47,12 @@ def call(method, path, body, status, may_retry=False):
     return json.loads(text) if path.startswith("/api/") else text
 
 
+def file_of(points):
+    return "reference,reading\n" + "".join(f"{x},{y}\n" for x, y in points)
+
+
 def upload(instrument, name, points, status=201, may_retry=False):
-    file = "reference,reading\n" + "".join(f"{x},{y}\n" for x, y in points)
-    return call("PUT", f"/api/instruments/{instrument}/runs/{name}", file, status, may_retry)
+    return call("PUT", f"/api/instruments/{instrument}/runs/{name}", file_of(points), status, may_retry)
 
 
 def chance_of(g, n):
@@ -100,6 +104,37 @@ def line_to_check(kept):
     return min((squares(rest), line) for line, rest in others.items() if len({x for x, _ in rest}) > 1)[1]
 
 
+def levels_for(points, removed, accuracy):
+    """The levels, from the ticket's words. U is exact if it's a fraction, and else good to 200 places."""
+    number = {name: Fraction(text) for name, text in accuracy.items() if name != "standard"}
+    rows = [(line, Fraction(x), Fraction(y)) for line, (x, y) in enumerate(points, 2)]
+    kept = [(x, y) for line, x, y in rows if line not in removed]
+    mean_x, mean_y = (sum(column) / len(kept) for column in zip(*kept))
+    slope = sum((x - mean_x) * (y - mean_y) for x, y in kept) / sum((x - mean_x) ** 2 for x, _ in kept)
+    variance = sum((y - mean_y - slope * (x - mean_x)) ** 2 for x, y in kept) / (len(kept) - 2)
+    readings, levels = {}, []
+    for line, x, y in rows:
+        readings.setdefault(x, {})[line] = y
+    for x, here in sorted(readings.items()):
+        used = [y for line, y in here.items() if line not in removed] or list(here.values())
+        error = sum(used) / len(used) - x
+        square = variance / len(used) + number["resolution"] ** 2 / 12 + number["standard_uncertainty"] ** 2
+        u = 2 * Fraction(math.isqrt(square.numerator * square.denominator * 10**400), square.denominator * 10**200)
+        t = number["tolerance"] + number["tolerance_percent"] / 100 * abs(x)
+        outside = [line for line, y in here.items() if abs(y - x) > t]
+        levels.append({
+            "reference": points[min(here) - 2][0],
+            "count": len(used),
+            "from_removed": all(line in removed for line in here),
+            "error": float(error),
+            "uncertainty": float(u),
+            "tolerance": float(t),
+            "lines_outside": outside,
+            "verdict": "pass" if abs(error) + u <= t and not outside else "fail" if abs(error) - u > t else "inconclusive",
+        })
+    return levels
+
+
 def due_date(issued, months):
     year, month = divmod(issued.year * 12 + issued.month - 1 + months, 12)
     date = datetime.date(year, month + 1, min(issued.day, calendar.monthrange(year, month + 1)[1]))
@@ -147,10 +182,69 @@ def compare_slips_with_reference(instrument):
     assert 50 < refusals < 150, refusals
 
 
-def send_largest_wide_run(instrument):
+def preview_and_upload(instrument, name, points, accuracy):
+    """Checks that both give the reference's levels and verdict, and returns the certificate."""
+    call("PATCH", f"/api/instruments/{instrument}", {"min_points": 3, "accuracy": accuracy}, 200)
+    began = time.monotonic()
+    preview = call("POST", f"/api/instruments/{instrument}/preview?confirm_scatter=true", file_of(points), 200)
+    got = upload(instrument, f"{name}?confirm_scatter=true", points)
+    if len(points) == 2000:
+        print(f"The run {name} took {time.monotonic() - began:.2f} s to preview and then to certify.")
+    assert preview == {name: got[name] for name in ("analysis", "scatter_confirmed", "verdict", "levels")}, points
+
+    expected = levels_for(points, {outlier["point"]["line"] for outlier in got["analysis"]["removed"]}, accuracy)
+    assert len(got["levels"]) == len(expected), (points, accuracy)
+    for level, wanted in zip(got["levels"], expected):
+        found = level | {name: float(level[name]) for name in ("error", "tolerance")}
+        assert math.isclose(found.pop("uncertainty"), wanted.pop("uncertainty"), rel_tol=1e-15), (points, accuracy)
+        assert found == wanted, (points, accuracy, found, wanted)
+    verdicts = {level["verdict"] for level in expected}
+    assert got["verdict"] == ("fail" if "fail" in verdicts else "pass" if verdicts == {"pass"} else "inconclusive")
+    return got
+
+
+def compare_levels_with_reference(instrument):
+    """Unsorted runs with outliers, whose references are written in several ways. Values are whole
+    hundredths, and some runs have no scatter, so that many land exactly on a limit."""
+    rng, seen = random.Random(5), collections.Counter()
+    for run in range(300):
+        bias, noise, points = rng.randint(-8, 8), rng.choice([0, 0, 1, 3]), []
+        for x in [0, 1] + [rng.randint(-4, 4) for _ in range(rng.randint(3, 20))]:
+            error = bias + rng.randint(-noise, noise) + rng.choice([0] * 25 + [-40, -6, 6, 40])
+            points.append((rng.choice([f"{x}", f"{x}.0", f"{x}0e-1"]), f"{100 * x + error}e-2"))
+        rng.shuffle(points)
+        resolution, standard_uncertainty = rng.choice([("0.06", "0.01"), ("0.01", "0.005"), ("0.001", "0")])
+        got = preview_and_upload(instrument, f"levels-{run}", points, {
+            "tolerance": f"{rng.randint(1, 14)}e-2",
+            "tolerance_percent": rng.choice(["0", "0", "1", "0.25"]),
+            "resolution": resolution,
+            "standard": "DW-2",
+            "standard_uncertainty": standard_uncertainty,
+        })
+        seen[got["verdict"]] += 1
+        seen["from_removed"] += any(level["from_removed"] for level in got["levels"])
+    assert len(seen) == 4 and min(seen.values()) > 20, seen
+
+
+def judge_largest_runs(instrument):
+    """The most levels with the most digits, under the largest accuracy and the smallest."""
+    most, least = "9" * 30 + "." + "9" * 30, "1e-30"
+    for name, points, size in [("loose", largest_wide_run(), most), ("tight", largest_wide_run(), least), ("outliers", largest_run(), least)]:
+        accuracy = dict.fromkeys(["tolerance", "tolerance_percent", "resolution", "standard_uncertainty"], size)
+        got = preview_and_upload(instrument, name, points, accuracy | {"standard": "s" * 200})
+        assert len(got["levels"]) == 2000
+        for path in ["", "/document"]:
+            assert f"Verdict: {got['verdict']}" in call("GET", f"/certificates/{got['number']}{path}", None, 200)
+
+
+def largest_wide_run():
     """The most points with the most digits, and no outlier among them."""
     rng = random.Random(4)
-    points = [[f"{rng.randrange(10**30)}.{rng.randrange(10**30):030}" for _ in range(2)] for _ in range(2000)]
+    return [[f"{rng.randrange(10**30)}.{rng.randrange(10**30):030}" for _ in range(2)] for _ in range(2000)]
+
+
+def send_largest_wide_run(instrument):
+    points = largest_wide_run()
     began = time.monotonic()
     assert upload(instrument, "wide", points, 422)["error"] == "wide_scatter"
     assert len(upload(instrument, "wide?confirm_scatter=true", points)["analysis"]["kept"]) == 2000
@@ -220,6 +314,8 @@ try:
     overtake_upload(gauge)
     compare_slips_with_reference(gauge)
     send_largest_wide_run(gauge)
+    compare_levels_with_reference(gauge)
+    judge_largest_runs(gauge)
     server.terminate()
     assert server.wait(30) == 0, "the server didn't stop cleanly"
 finally:
