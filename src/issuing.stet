@@ -43,6 +43,12 @@ type Draft { certificate: Certificate, customer: Customer, file: [u8], remind_at
   // It has that file's hash, and its results under the instrument's minimum.
   claim @certificate.run_sha256 == codec.hex_of(sha256.sha256_of(@file))
   claim @certificate.analysis.is_for(@file, @certificate.instrument.min_points)
+  // Its levels and its verdict are those of these results, under the instrument's accuracy.
+  claim identical(
+    @certificate.levels,
+    levels.levels_of(@certificate.analysis, @certificate.instrument.accuracy),
+  )
+  claim @certificate.verdict == levels.verdict_of(@certificate.levels)
 
 data UploadOptions is http.Query { confirm_scatter: Bool = false }
 
@@ -72,6 +78,9 @@ fn upload(
   if earlier_reply(viewer, id, run, run_sha256) is some(reply) { return reply }
 
   results = request.compute(() => results_for(file.bytes, instrument, options))
+
+  prove results.are_for(file.bytes, instrument)
+  prove options.confirm_scatter or not results.scatter_confirmed
   semaphore.with_permit(Turn, () => {
     // A twin of this request may have had its turn meanwhile.
     if earlier_reply(viewer, id, run, run_sha256) is some(reply) { return reply }
@@ -118,8 +127,18 @@ fn preview(
 data Results { analysis: Analysis, scatter_confirmed: Bool, verdict: Verdict?, levels: List<Level> }
 Results is Json { writes_null = true }
 
+spec fn Results.are_for(self, file: [u8], instrument: Instrument) -> Bool {
+  @analysis.is_for(file, instrument.min_points)
+    and @scatter_confirmed == @analysis.is_scatter_wide()
+    and identical(@levels, levels.levels_of(@analysis, instrument.accuracy))
+    and @verdict == levels.verdict_of(@levels)
+}
+
 // Fails with 422 if the file can't be certified.
 fn results_for(file: [u8], instrument: Instrument, options: UploadOptions) -> Results {
+  claim if succeeds { result.are_for(file, instrument) }
+  claim if succeeds { options.confirm_scatter or not result.scatter_confirmed }
+
   analyzed = analysis.analyze_file(file, instrument.min_points)
   is_wide = analyzed.is_scatter_wide()
   if is_wide and not options.confirm_scatter { fail wide_scatter(analyzed.line_to_check()) }
