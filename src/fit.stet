@@ -105,8 +105,21 @@ pub fn Line.fit(self) -> Fit {
 
 // The square of the scatter, exactly.
 pub fn Line.variance(self) -> Ratio {
+  claim every points: List<Point> {
+    if @fits(points) { @has_variance(points, result.exact()) }
+  }
+
   unit = units_in_one()
-  Ratio.of(@squares, @spread.mul_int(@count).mul_int(@count - 2).mul(unit.mul(unit)))
+  divisor = @spread.mul_int(@count).mul_int(@count - 2)
+  variance = Ratio.of(@squares, divisor.mul(unit.mul(unit)))
+  prove unit.value() == one()
+  prove every points: List<Point> {
+    if @fits(points) { @has_variance(points, variance.exact()) }
+  } by {
+    variances_from_fields(self, points, divisor.value())
+  }
+
+  variance
 }
 
 // The point's residual, times `spread`.

@@ -1,8 +1,8 @@
 // What the claims in fit.stet mean, in the textbook's terms. None of this is built.
 part of fit
 
-spec fn x_of(point: Point) -> Int { point.reference.units.value() }
-spec fn y_of(point: Point) -> Int { point.reading.units.value() }
+pub spec fn x_of(point: Point) -> Int { point.reference.units.value() }
+pub spec fn y_of(point: Point) -> Int { point.reading.units.value() }
 
 // Three points and two different references are the least that give a line an uncertainty.
 pub spec fn has_line(points: [Point]) -> Bool {
@@ -54,7 +54,7 @@ pub proof fn no_line_is_closer(fitted: Line, points: [Point], other: AnyLine) {
 // The squares of the scatter and of the two uncertainties, in the run's own unit.
 spec data Variances { readings: Fraction, slope: Fraction, offset: Fraction }
 
-spec fn one() -> Int { big.power(10, run_file.max_digits) }
+pub spec fn one() -> Int { big.power(10, run_file.max_digits) }
 
 // The textbook's s² = Σr² / (n − 2), u²(slope) = s² / Σ(x − mean)², u²(offset) = u²(slope) × Σx² /
 // n.
@@ -78,6 +78,12 @@ pub spec fn Line.is_reported_by(self, points: [Point], fit: Fit) -> Bool {
     and variances.slope.has_root(fit.slope.uncertainty)
     and variances.offset.has_root(fit.offset.uncertainty)
     and variances.readings.has_root(fit.scatter)
+}
+
+// Whether `variance` is the square of these points' scatter about this line.
+pub spec fn Line.has_variance(self, points: [Point], variance: Fraction) -> Bool {
+  opaque
+  @exact().variances(points).readings.equals(variance.top, variance.bottom)
 }
 
 pub spec fn Line.has_residual(self, point: Point, residual: F64) -> Bool {

@@ -4,14 +4,21 @@ import big { Integer }
 
 // It's never reduced, since no formula here has more than a few steps.
 pub type Ratio { top: Integer, bottom: Integer }
+  claim @bottom.value() > 0
+
+pub spec fn Ratio.exact(self) -> Fraction { Fraction.of(@top.value(), @bottom.value()) }
 
 pub fn Ratio.of(top: Integer, bottom: Integer) -> Ratio {
   require bottom.compare(Integer.from_int(0)) > 0
+
+  claim result.exact() == Fraction.of(top.value(), bottom.value())
 
   Ratio { top, bottom }
 }
 
 pub fn Ratio.add(self, other: Ratio) -> Ratio {
+  claim result.exact() == @exact().plus(other.exact())
+
   Ratio {
     top: @top.mul(other.bottom).add(other.top.mul(@bottom)),
     bottom: @bottom.mul(other.bottom),
@@ -19,6 +26,8 @@ pub fn Ratio.add(self, other: Ratio) -> Ratio {
 }
 
 pub fn Ratio.sub(self, other: Ratio) -> Ratio {
+  claim result.exact() == @exact().minus(other.exact())
+
   Ratio {
     top: @top.mul(other.bottom).sub(other.top.mul(@bottom)),
     bottom: @bottom.mul(other.bottom),
@@ -26,30 +35,54 @@ pub fn Ratio.sub(self, other: Ratio) -> Ratio {
 }
 
 pub fn Ratio.mul(self, other: Ratio) -> Ratio {
+  claim result.exact() == @exact().times(other.exact())
+
   Ratio { top: @top.mul(other.top), bottom: @bottom.mul(other.bottom) }
 }
 
 pub fn Ratio.mul_int(self, factor: Int) -> Ratio {
+  claim result.exact() == @exact().times(Fraction.of(factor, 1))
+
   Ratio { top: @top.mul_int(factor), bottom: @bottom }
 }
 
 pub fn Ratio.div_int(self, divisor: Int) -> Ratio {
   require divisor > 0
 
+  claim result.exact() == @exact().over(divisor)
+
   Ratio { top: @top, bottom: @bottom.mul_int(divisor) }
 }
 
-pub fn Ratio.squared(self) -> Ratio { @mul(self) }
+pub fn Ratio.squared(self) -> Ratio {
+  claim result.exact() == @exact().squared()
 
-pub fn Ratio.abs(self) -> Ratio { Ratio { top: @top.abs(), bottom: @bottom } }
+  @mul(self)
+}
+
+pub fn Ratio.abs(self) -> Ratio {
+  claim result.exact() == @exact().abs()
+
+  Ratio { top: @top.abs(), bottom: @bottom }
+}
 
 pub fn Ratio.is_over(self, other: Ratio) -> Bool {
+  claim result == not @exact().is_at_most(other.exact())
+
   @top.mul(other.bottom).compare(other.top.mul(@bottom)) > 0
 }
 
-pub fn Ratio.to_float(self) -> F64 { ratio(@top, @bottom) }
+pub fn Ratio.to_float(self) -> F64 {
+  claim @exact().rounds_to(result)
 
-pub fn Ratio.root(self) -> F64 { root_of_ratio(@top, @bottom) }
+  ratio(@top, @bottom)
+}
+
+pub fn Ratio.root(self) -> F64 {
+  claim @exact().has_root(result)
+
+  root_of_ratio(@top, @bottom)
+}
 
 pub fn ratio(top: Integer, bottom: Integer) -> F64 {
   claim every exact: Fraction {
@@ -74,6 +107,24 @@ pub spec fn Fraction.of(top: Int, bottom: Int) -> Fraction { Fraction { top, bot
 
 pub spec fn Fraction.times(self, by: Fraction) -> Fraction {
   Fraction.of(@top * by.top, @bottom * by.bottom)
+}
+
+pub spec fn Fraction.squared(self) -> Fraction { @times(self) }
+pub spec fn Fraction.over(self, divisor: Int) -> Fraction { Fraction.of(@top, @bottom * divisor) }
+
+pub spec fn Fraction.plus(self, other: Fraction) -> Fraction {
+  Fraction.of(@top * other.bottom + other.top * @bottom, @bottom * other.bottom)
+}
+
+pub spec fn Fraction.minus(self, other: Fraction) -> Fraction {
+  Fraction.of(@top * other.bottom - other.top * @bottom, @bottom * other.bottom)
+}
+
+// These two are for fractions whose bottoms are above zero.
+pub spec fn Fraction.abs(self) -> Fraction { Fraction.of(@top.abs(), @bottom) }
+
+pub spec fn Fraction.is_at_most(self, other: Fraction) -> Bool {
+  @top * other.bottom <= other.top * @bottom
 }
 
 pub spec fn Fraction.equals(self, top: Int, bottom: Int) -> Bool {

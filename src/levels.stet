@@ -5,8 +5,11 @@ import big { Integer }
 import json { Json }
 import ./accuracy { Accuracy }
 import ./analysis { Analysis }
-import ./fractions { Ratio }
+import ./fit { Line, one, x_of, y_of }
+import ./fractions { Fraction, Ratio }
 import ./run_file { Point, units_in_one }
+
+part levels_meaning
 
 pub type Verdict = pass | inconclusive | fail
 pub Verdict is Json
@@ -64,6 +67,8 @@ fn number_in(text: Str) -> Ratio {
 
 // `kept` and `removed` are all the points whose reference is `x`.
 fn level_at(x: Integer, kept: [Point], removed: [Point], terms: Terms) -> Level {
+  claim result.reports(x.value(), kept, removed, terms)
+
   (unit, points) = (units_in_one(), kept + removed)
   first = points.min_by(point => point.line) else panic("some point has this reference")
   reference = Ratio.of(x, unit)
@@ -71,7 +76,11 @@ fn level_at(x: Integer, kept: [Point], removed: [Point], terms: Terms) -> Level 
   // If every reading here was an outlier, the gauge may stick at this reference.
   used = if kept.is_empty() { removed } else { kept }
   var total = Integer.from_int(0)
-  for point in used { total = total.add(point.reading.units) }
+  for at, point in used {
+    invariant total.value() == used[..at].sum(each => y_of(each))
+
+    total = total.add(point.reading.units)
+  }
 
   error = Ratio.of(total, unit).div_int(used.size).sub(reference)
   tolerance = terms.tolerance.add(terms.percent.div_int(100).mul(reference.abs()))
@@ -79,10 +88,14 @@ fn level_at(x: Integer, kept: [Point], removed: [Point], terms: Terms) -> Level 
     .add(terms.resolution.squared().div_int(12))
     .add(terms.standard_uncertainty.squared())
     .mul_int(4)
-  outside = points.filter(point => {
-    Ratio.of(point.reading.units, unit).sub(reference).abs().is_over(tolerance)
-  })
+  outside = points.filter(point => is_outside(point, reference, tolerance)).map(point => point.line)
 
+  prove reference.exact() == amount(x.value())
+  prove error.exact() == error_at(x.value(), used)
+  prove tolerance.exact() == terms.tolerance_at(x.value())
+  prove uncertainty_squared.exact() == terms.uncertainty_squared(used.size)
+  prove identical(outside, lines_beyond(points, amount(x.value()), terms.tolerance_at(x.value())))
+  prove is_first_written(first.reference.text, points)
   Level {
     reference: first.reference.text,
     count: used.size,
@@ -90,9 +103,15 @@ fn level_at(x: Integer, kept: [Point], removed: [Point], terms: Terms) -> Level 
     error: error.to_float(),
     uncertainty: uncertainty_squared.root(),
     tolerance: tolerance.to_float(),
-    lines_outside: outside.map(point => point.line).sorted(),
+    lines_outside: outside.sorted(),
     verdict: decide(error.abs(), uncertainty_squared, tolerance, not outside.is_empty()),
   }
+}
+
+fn is_outside(point: Point, reference: Ratio, tolerance: Ratio) -> Bool {
+  claim result == not is_near(point, reference.exact(), tolerance.exact())
+
+  Ratio.of(point.reading.units, units_in_one()).sub(reference).abs().is_over(tolerance)
 }
 
 fn decide(
@@ -101,6 +120,12 @@ fn decide(
   tolerance: Ratio,
   any_outside: Bool,
 ) -> Verdict {
+  spec size = error_size.exact()
+  spec square = uncertainty_squared.exact()
+  spec limit = tolerance.exact()
+  claim (result is :pass) == (is_surely_within(size, square, limit) and not any_outside)
+  claim (result is :fail) == is_surely_beyond(size, square, limit)
+
   gap_squared = error_size.sub(tolerance).squared()
   if error_size.is_over(tolerance) {
     if gap_squared.is_over(uncertainty_squared) { :fail } else { :inconclusive }
@@ -113,6 +138,11 @@ fn decide(
 
 // The verdict on a whole run, or none if it has no levels.
 pub fn verdict_of(levels: [Level]) -> Verdict? {
+  claim (result is none) == (levels.size == 0)
+  claim (result is some(:fail)) == any level in levels { level.verdict is :fail }
+  claim (result is some(:pass))
+    == (levels.size > 0 and every level in levels { level.verdict is :pass })
+
   if levels.is_empty() { return none }
   if levels.any(level => level.verdict is :fail) { return :fail }
   if levels.all(level => level.verdict is :pass) { :pass } else { :inconclusive }

@@ -1,0 +1,73 @@
+// What the claims in levels.stet mean, in the lab's terms. None of this is built.
+part of levels
+
+// Below, x is a reference in `Value.units`, and each Fraction is in the instrument's unit.
+spec fn amount(units: Int) -> Fraction { Fraction.of(units, one()) }
+
+// The mean of these readings, less the reference.
+spec fn error_at(x: Int, used: [Point]) -> Fraction {
+  amount(used.sum(point => y_of(point))).over(used.size).minus(amount(x))
+}
+
+// T = tolerance + percent / 100 × |reference|
+spec fn Terms.tolerance_at(self, x: Int) -> Fraction {
+  @tolerance.exact().plus(@percent.exact().over(100).times(amount(x).abs()))
+}
+
+// U² = 2² × (scatter² / n + resolution² / 12 + standard_uncertainty²)
+spec fn Terms.uncertainty_squared(self, n: Int) -> Fraction {
+  @variance.exact()
+    .over(n)
+    .plus(@resolution.exact().squared().over(12))
+    .plus(@standard_uncertainty.exact().squared())
+    .times(Fraction.of(4, 1))
+}
+
+// Whether the point's reading is no more than `limit` from the reference.
+spec fn is_near(point: Point, reference: Fraction, limit: Fraction) -> Bool {
+  opaque
+  amount(y_of(point)).minus(reference).abs().is_at_most(limit)
+}
+
+spec fn lines_beyond(points: [Point], reference: Fraction, limit: Fraction) -> List<Int> {
+  points.filter(point => not is_near(point, reference, limit)).map(point => point.line)
+}
+
+// Whether size + √square ≤ limit.
+spec fn is_surely_within(size: Fraction, square: Fraction, limit: Fraction) -> Bool {
+  opaque
+  size.is_at_most(limit) and square.is_at_most(size.minus(limit).squared())
+}
+
+// Whether size − √square > limit.
+spec fn is_surely_beyond(size: Fraction, square: Fraction, limit: Fraction) -> Bool {
+  opaque
+  not size.is_at_most(limit) and not size.minus(limit).squared().is_at_most(square)
+}
+
+spec fn is_first_written(reference: Text, points: [Point]) -> Bool {
+  any first in points {
+    first.reference.text == reference and every point in points { first.line <= point.line }
+  }
+}
+
+// Whether this is the level for these points, which are those at the reference x.
+spec fn Level.reports(self, x: Int, kept: [Point], removed: [Point], terms: Terms) -> Bool {
+  opaque
+  used = if kept.size == 0 { removed } else { kept }
+  (error, square) = (error_at(x, used), terms.uncertainty_squared(used.size))
+  limit = terms.tolerance_at(x)
+  points = kept + removed
+  @count == used.size
+    and @count > 0
+    and @from_removed == (kept.size == 0)
+    and error.rounds_to(@error)
+    and square.has_root(@uncertainty)
+    and limit.rounds_to(@tolerance)
+    and is_first_written(@reference, points)
+    and @lines_outside.is_sorted()
+    and is_permutation(@lines_outside, lines_beyond(points, amount(x), limit))
+    and (@verdict is :pass)
+      == (is_surely_within(error.abs(), square, limit) and @lines_outside.size == 0)
+    and (@verdict is :fail) == is_surely_beyond(error.abs(), square, limit)
+}
