@@ -91,16 +91,26 @@ pub fn analyze(points: [Point], minimum: MinPoints) -> Analysis {
   analysis
 }
 
-// Whether these points have the values that are written in `kept`.
-spec fn Analysis.lists(self, points: [Point]) -> Bool {
-  points.size == @kept.size and every i, point in points {
-    run_file.read_value(@kept[i].reference) == some(point.reference)
-      and run_file.read_value(@kept[i].reading) == some(point.reading)
-  }
+// Whether the point has this line, and the values that are written here.
+spec fn Reading.lists(self, point: Point) -> Bool {
+  @line == point.line
+    and run_file.read_value(@reference) == some(point.reference)
+    and run_file.read_value(@reading) == some(point.reading)
+}
+
+// Whether these points are the ones in `kept`.
+pub spec fn Analysis.lists(self, points: [Point]) -> Bool {
+  points.size == @kept.size and every i, point in points { @kept[i].lists(point) }
+}
+
+pub spec fn Analysis.lists_as_removed(self, points: [Point]) -> Bool {
+  points.size == @removed.size and every i, point in points { @removed[i].point.lists(point) }
 }
 
 // The point, with its exact values.
 pub fn Reading.exact(self) -> Point {
+  claim @lists(result)
+
   Point {
     line: @line,
     reference: run_file.read_value(@reference) else panic("it was read from the run's file"),

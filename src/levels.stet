@@ -9,7 +9,7 @@ import ./fit { Line, one, x_of, y_of }
 import ./fractions { Fraction, Ratio }
 import ./run_file { Point, units_in_one }
 
-part levels_meaning
+part levels_meaning, proofs/levels
 
 pub type Verdict = pass | inconclusive | fail
 pub Verdict is Json
@@ -40,6 +40,9 @@ data Terms {
 
 // A run's levels, lowest reference first. Without an accuracy it has none.
 pub fn levels_of(results: Analysis, stated: Accuracy?) -> List<Level> {
+  claim (result.size == 0) == (stated is none)
+  claim if stated is some(given) { are_levels_of(result, results, given) }
+
   accuracy = stated else return []
   (kept, line) = results.exact()
   terms = Terms {
@@ -51,16 +54,54 @@ pub fn levels_of(results: Analysis, stated: Accuracy?) -> List<Level> {
   }
 
   removed = results.removed.map(outlier => outlier.point.exact())
+  levels = levels_among(kept, removed, terms)
+  prove results.lists_as_removed(removed) and terms.are_for(accuracy, kept)
+  levels
+}
+
+fn levels_among(kept: [Point], removed: [Point], terms: Terms) -> List<Level> {
+  claim are_levels(result, kept, removed, terms)
+  claim (result.size == 0) == (kept.size + removed.size == 0)
+
   kept_at = kept.group_by(point => point.reference.units)
   removed_at = removed.group_by(point => point.reference.units)
+  references = references_in(kept + removed)
+  var levels = List<Level>()
+  for at, x in references {
+    invariant levels.size == at
+    invariant every i in 0..at { levels[i].is_at(references[i].value(), kept, removed, terms) }
 
-  var references = (kept + removed).map(point => point.reference.units)
+    (kept_here, removed_here): ([Point], [Point]) =
+      (kept_at.get(x) else [], removed_at.get(x) else [])
+    proof equal_points_at(kept, x)
+    proof equal_points_at(removed, x)
+    prove identical(kept_here, points_at(kept, x.value()))
+    prove identical(removed_here, points_at(removed, x.value()))
+    levels.push(level_at(x, kept_here, removed_here, terms))
+  }
+
+  levels
+}
+
+// Each different reference, lowest first.
+fn references_in(points: [Point]) -> List<Integer> {
+  claim are_references(result, points)
+
+  var references = points.map(point => point.reference.units)
   references.sort_with((a, b) => a.compare(b) < 0)
+  spec sorted = references
+  prove every j in 0..sorted.size {
+    every i in 0..j { sorted[i].value() <= sorted[j].value() }
+  }
+
   references.dedup()
-  references.map(x => level_at(x, kept_at.get(x) else [], removed_at.get(x) else [], terms))
+  proof deduped_rises(sorted)
+  references
 }
 
 fn number_in(text: Str) -> Ratio {
+  claim is_written_as(result, text)
+
   value = run_file.read_value(text) else panic("an accuracy's types allow only numbers")
   Ratio.of(value.units, units_in_one())
 }

@@ -71,3 +71,57 @@ spec fn Level.reports(self, x: Int, kept: [Point], removed: [Point], terms: Term
       == (is_surely_within(error.abs(), square, limit) and @lines_outside.size == 0)
     and (@verdict is :fail) == is_surely_beyond(error.abs(), square, limit)
 }
+
+spec fn points_at(points: [Point], x: Int) -> List<Point> {
+  points.filter(point => x_of(point) == x)
+}
+
+spec fn Level.is_at(self, x: Int, kept: [Point], removed: [Point], terms: Terms) -> Bool {
+  @reports(x, points_at(kept, x), points_at(removed, x), terms)
+}
+
+spec fn rises(numbers: [Integer]) -> Bool {
+  every j in 0..numbers.size {
+    every i in 0..j { numbers[i].value() < numbers[j].value() }
+  }
+}
+
+spec fn are_references(references: [Integer], points: [Point]) -> Bool {
+  rises(references) and every point in points { references.has(point.reference.units) }
+}
+
+// Whether there's one level for each reference of these points, lowest first. A level has a
+// reading, so there are no others.
+spec fn are_levels(levels: [Level], kept: [Point], removed: [Point], terms: Terms) -> Bool {
+  opaque
+  any references: List<Integer> {
+    are_references(references, kept + removed)
+      and levels.size == references.size
+      and every i in 0..levels.size { levels[i].is_at(references[i].value(), kept, removed, terms) }
+  }
+}
+
+spec fn is_written_as(number: Ratio, text: Str) -> Bool {
+  run_file.read_value(text) is some(value) and number.exact() == amount(value.units.value())
+}
+
+spec fn Terms.are_for(self, accuracy: Accuracy, kept: [Point]) -> Bool {
+  is_written_as(@tolerance, accuracy.tolerance)
+    and is_written_as(@percent, accuracy.tolerance_percent)
+    and is_written_as(@resolution, accuracy.resolution)
+    and is_written_as(@standard_uncertainty, accuracy.standard_uncertainty)
+    and any line: Line {
+      line.fits(kept) and line.has_variance(kept, @variance.exact())
+    }
+}
+
+// Whether these are the levels of the points that `results` lists, under this accuracy.
+spec fn are_levels_of(levels: [Level], results: Analysis, accuracy: Accuracy) -> Bool {
+  opaque
+  any kept: List<Point>, removed: List<Point>, terms: Terms {
+    results.lists(kept)
+      and results.lists_as_removed(removed)
+      and terms.are_for(accuracy, kept)
+      and are_levels(levels, kept, removed, terms)
+  }
+}
