@@ -49,6 +49,11 @@ type Draft { certificate: Certificate, customer: Customer, file: [u8], remind_at
     levels.levels_of(@certificate.analysis, @certificate.instrument.accuracy),
   )
   claim @certificate.verdict == levels.verdict_of(@certificate.levels)
+  // It never says pass of an instrument that may be outside its tolerance.
+  claim if @certificate.verdict is some(:pass) {
+    @certificate.instrument.accuracy is some(accuracy)
+      and levels.is_within_tolerance(@certificate.analysis, accuracy)
+  }
 
 data UploadOptions is http.Query { confirm_scatter: Bool = false }
 

@@ -42,6 +42,9 @@ data Terms {
 pub fn levels_of(results: Analysis, stated: Accuracy?) -> List<Level> {
   claim (result.size == 0) == (stated is none)
   claim if stated is some(given) { are_levels_of(result, results, given) }
+  claim if stated is some(given) and every level in result { level.verdict is :pass } {
+    is_within_tolerance(results, given)
+  }
 
   accuracy = stated else return []
   (kept, line) = results.exact()
@@ -56,6 +59,12 @@ pub fn levels_of(results: Analysis, stated: Accuracy?) -> List<Level> {
   removed = results.removed.map(outlier => outlier.point.exact())
   levels = levels_among(kept, removed, terms)
   prove results.lists_as_removed(removed) and terms.are_for(accuracy, kept)
+  prove every point in kept + removed {
+    if every level in levels { level.verdict is :pass } { terms.allows(point, kept, removed) }
+  } by {
+    passed_levels_allow(levels, point, kept, removed, terms)
+  }
+
   levels
 }
 

@@ -125,3 +125,41 @@ spec fn are_levels_of(levels: [Level], results: Analysis, accuracy: Accuracy) ->
       and are_levels(levels, kept, removed, terms)
   }
 }
+
+// Whether the point's reading is within tolerance. This is in whole numbers, so that it shares no
+// arithmetic with the verdict.
+spec fn Terms.allows_reading(self, point: Point) -> Bool {
+  opaque
+  (x, y) = (x_of(point), y_of(point))
+  allowed = 100 * one() * @tolerance.exact().top + @percent.exact().top * x.abs()
+  -allowed <= 100 * one() * (y - x) <= allowed
+}
+
+// Whether the error at x is still within tolerance when anything up to U is added to its size.
+spec fn Terms.allows_error(self, x: Int, used: [Point]) -> Bool {
+  opaque
+  every added: Fraction {
+    if added.bottom > 0 and added.squared().is_at_most(@uncertainty_squared(used.size)) {
+      error_at(x, used).abs().plus(added).is_at_most(@tolerance_at(x))
+    }
+  }
+}
+
+spec fn Terms.allows(self, point: Point, kept: [Point], removed: [Point]) -> Bool {
+  opaque
+  x = x_of(point)
+  used = if points_at(kept, x).size == 0 { points_at(removed, x) } else { points_at(kept, x) }
+  @allows_reading(point) and @allows_error(x, used)
+}
+
+// What a customer takes a pass to mean: every reading is within tolerance, even a removed one, and
+// so is the error at its reference, with the uncertainty added.
+pub spec fn is_within_tolerance(results: Analysis, accuracy: Accuracy) -> Bool {
+  opaque
+  any kept: List<Point>, removed: List<Point>, terms: Terms {
+    results.lists(kept)
+      and results.lists_as_removed(removed)
+      and terms.are_for(accuracy, kept)
+      and every point in kept + removed { terms.allows(point, kept, removed) }
+  }
+}
