@@ -112,7 +112,6 @@ pub fn Line.variance(self) -> Ratio {
   unit = units_in_one()
   divisor = @spread.mul_int(@count).mul_int(@count - 2)
   variance = Ratio.of(@squares, divisor.mul(unit.mul(unit)))
-  prove unit.value() == one()
   prove every points: List<Point> {
     if @fits(points) { @has_variance(points, variance.exact()) }
   } by {

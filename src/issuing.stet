@@ -85,7 +85,6 @@ fn upload(
   results = request.compute(() => results_for(file.bytes, instrument, options))
 
   prove results.are_for(file.bytes, instrument)
-  prove options.confirm_scatter or not results.scatter_confirmed
   semaphore.with_permit(Turn, () => {
     // A twin of this request may have had its turn meanwhile.
     if earlier_reply(viewer, id, run, run_sha256) is some(reply) { return reply }

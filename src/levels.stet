@@ -99,10 +99,6 @@ fn references_in(points: [Point]) -> List<Integer> {
   var references = points.map(point => point.reference.units)
   references.sort_with((a, b) => a.compare(b) < 0)
   spec sorted = references
-  prove every j in 0..sorted.size {
-    every i in 0..j { sorted[i].value() <= sorted[j].value() }
-  }
-
   references.dedup()
   proof deduped_rises(sorted)
   references

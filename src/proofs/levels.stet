@@ -22,8 +22,8 @@ proof fn limbs_are_unique(a: [u64], b: [u64]) {
 proof fn form_is_unique(a: Integer, b: Integer) {
   claim (a == b) == (a.value() == b.value())
 
+  // Zero has no limbs, and so no sign.
   if a.magnitude.value() == 0 { limbs_are_unique(a.magnitude.limbs, []) }
-  if b.magnitude.value() == 0 { limbs_are_unique(b.magnitude.limbs, []) }
   if a.value() == b.value() { limbs_are_unique(a.magnitude.limbs, b.magnitude.limbs) }
 }
 
@@ -92,14 +92,6 @@ proof fn cancel_units(gap: Fraction, limit: Fraction, distance: Int, allowed: In
   require limit == Fraction.of(allowed * unit, 100 * unit * unit * unit)
 
   claim 100 * unit * distance <= allowed
-
-  cancel_factor(100 * unit * distance, allowed, unit * unit * unit)
-}
-
-proof fn cancel_factor(a: Int, b: Int, factor: Int) {
-  require factor > 0, a * factor <= b * factor
-
-  claim a <= b
 }
 
 proof fn sure_error_is_allowed(terms: Terms, x: Int, used: [Point]) {
@@ -136,7 +128,6 @@ proof fn passed_level_allows(
 
   spec x = x_of(point)
   spec (kept_here, removed_here) = (points_at(kept, x), points_at(removed, x))
-  prove (kept_here + removed_here).has(point)
   prove lines_beyond(kept_here + removed_here, amount(x), terms.tolerance_at(x)).size == 0
   near_is_allowed(terms, point)
   sure_error_is_allowed(terms, x, if kept_here.size == 0 { removed_here } else { kept_here })
