@@ -2,9 +2,10 @@
 
 An HTTP service for a calibration lab. A technician uploads a run of paired readings. The service
 fits a line by least squares, removes outliers one at a time by Grubbs' test, and issues a numbered
-certificate with the fit, its standard uncertainties and the next due date. Customers sign in to view
-their certificates, and get a mail two weeks before each due date. NOTES.md has the choices that
-SPEC.md left open.
+certificate with the fit, its standard uncertainties and the next due date. If the instrument has an
+accuracy, the certificate also says whether it's within its tolerance. Customers sign in to view their
+certificates, and get a mail two weeks before each due date. NOTES.md has the choices that SPEC.md left
+open.
 
 ## Running it
 
@@ -44,15 +45,32 @@ once it has stopped, a run whose scatter is more than a twentieth of the span of
 right and the gauge is bad, upload the run with `?confirm_scatter=true`. Its page and document then say
 so, and its JSON has `scatter_confirmed: true`, which is false on every other certificate.
 
+To get a verdict, give the instrument an accuracy. A certificate can't be withdrawn, so preview the run:
+
+    lab /api/instruments/$gauge -X PATCH --json '{"accuracy": {"tolerance": "0.1", "resolution": "0.01",
+      "standard": "Deadweight tester DW-2", "standard_uncertainty": "0.005"}}'
+    lab /api/instruments/$gauge/preview --data-binary @tmp/run.csv
+
+That's `inconclusive`, since line 7 is outside the tolerance even though it was removed. An accuracy may
+also have a `tolerance_percent`, of |reference|, which is added to `tolerance`. A PATCH changes only the
+members that it gives, and `"accuracy": null` removes it.
+
+A certificate's `verdict` is `pass`, `inconclusive` or `fail`, by the rule in NOTES.md. Its `levels` have
+one entry for each reference value, lowest first, with `reference`, `count`, `from_removed`, `error`,
+`uncertainty` (at k = 2), `tolerance`, `lines_outside` and `verdict`. Its page, its document, its reminder
+and each list of certificates give the verdict too. One that was issued without an accuracy has a null
+`verdict` and no levels.
+
 | Who | Route | What it does |
 |-|-|-|
 | Manager | `POST`, `GET /api/technicians` | Invites a technician by `email`, or lists them |
 | | `DELETE /api/technicians/:id` | Removes one |
 | | `PATCH /api/customers/:id` | Changes a customer's `email`. That ends their sessions, password and mailed links, invites the new address, and tries their undelivered reminders again |
 | Manager and technicians | `POST`, `GET /api/customers` | Invites a customer, or lists them |
-| | `POST`, `GET /api/customers/:id/instruments` | Adds an instrument, which may set `min_points`, or lists them |
+| | `POST`, `GET /api/customers/:id/instruments` | Adds an instrument, which may set `min_points` and `accuracy`, or lists them |
 | | `PATCH /api/instruments/:id` | Changes it, for later certificates |
 | | `PUT /api/instruments/:id/runs/:run` | Uploads a CSV file under a name of your choice, and issues its certificate |
+| | `POST /api/instruments/:id/preview` | Takes a file and `confirm_scatter` as an upload does, and answers with its `analysis`, `scatter_confirmed`, `verdict` and `levels`. It stores nothing |
 | | `GET /api/reminders/undelivered` | Lists all the reminders that were given up, with `number`, `customer_id`, `due` and `reason`, lowest number first |
 | | `POST /api/customers/:id/reminders` | Answers 202, and tries that customer's undelivered reminders again |
 | Those, and a customer for their own | `GET /`, `/certificates/:number` | The pages |
@@ -92,8 +110,15 @@ Proved of what's saved:
   than a twentieth of their readings' span, compared exactly. An upload saves one with that mark only if
   it has `confirm_scatter=true`. That other runs aren't refused, and which line a refusal names, is only
   tested.
+- It has a verdict just if it has an accuracy. It then has one level for each different reference among
+  the points that it lists, kept or removed, lowest first. Each has the reference as it was first
+  written, and the count, the lines outside and the verdict that the rule in NOTES.md gives, compared
+  exactly. The error and T are one division of the exact fraction, and U is the square root of one. The
+  certificate fails just if a level does, and passes just if they all do.
+- It says pass only if every reading that it lists, kept or removed, is within tolerance, and so is each
+  level's error with its U added. Reading a number's text into its value is only tested.
 - It belongs to its instrument's customer, and has that customer's name and that instrument's details
-  as they are when it's saved.
+  and accuracy as they are when it's saved.
 - Its due date is the first weekday on or after the day that's its interval after its day of issue,
   or that month's last day if the month is too short. That's at least 28 days away. That the day of
   issue is today, in the lab's zone, is only tested.
@@ -116,6 +141,8 @@ Proved of who sees what:
 - The one function with which staff can change an account's address also removes its password. That
   this ends the sessions and the mailed links is the library's work, and is only tested.
 
+The compiler checks that a preview saves nothing.
+
 Checked on every change, and not proved: only staff change customers, instruments and certificates,
 and an instrument stays with its customer. A reminder isn't dropped before its time, and leaves neither
 the schedule nor the undelivered ones without a mail waiting for its customer.
@@ -124,7 +151,11 @@ Only tested:
 - Reading the file into points, and so that none of its readings is lost before the fit.
 - The critical values, against the published table and a separate reference in test/run.py, which
   covers nearly every size of run. That reference and NIST's certified Norris results also check the fit
-  from end to end, and that reference checks the refusal of mistyped runs.
+  from end to end, and that reference checks the refusal of mistyped runs, and the levels.
+- That a bad accuracy is refused, and that a PATCH changes only the members that it gives.
+- That a preview gives an upload's results and refusals. Both get them from one function.
+- That a certificate from before verdicts has none, and keeps its document. test/upgrade.py starts the
+  server on data that the version before wrote.
 - What documents, pages, JSON and mail say, and that the stored run file is the one that was uploaded.
 - That each instrument's latest certificate gets one reminder, on its day and to its own customer,
   or else is listed as undelivered until it's tried again. That's compared with a model, for several
