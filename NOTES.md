@@ -1,7 +1,11 @@
 # Notes
 
 ## Open questions about the spec
-None.
+- May a buyer be told what the seller's certificate says? The usual reminder has its customer's name,
+  its verdict and a link to it, but it stays the seller's. Rule 6 comes first, so the buyer's reminder
+  leaves those out, even if the verdict was fail.
+- Should a buyer be reminded if the seller already was? The ticket says that a delivered reminder isn't
+  sent again. So after a move in the last 14 days before the due date, the lab has to tell the buyer.
 
 ## Rules that must always hold
 1. No two certificates share a number, and a later one always has a higher number. They count from 1,
@@ -15,9 +19,9 @@ None.
    then forward to a weekday.
 6. A customer sees only their own certificates, and only the lab can issue one.
 7. A customer is reminded before each instrument falls due, even if the server restarts, as long as
-   the relay takes the mail.
-8. A certificate belongs to its instrument's customer. It has that customer's name, and that
-   instrument's details, interval, minimum and accuracy, as they are when it's issued.
+   the relay takes the mail. That's whoever has the instrument when the mail is sent.
+8. A certificate belongs for good to whoever was its instrument's customer when it was issued. It has
+   that customer's name, and that instrument's details, interval, minimum and accuracy, as they were then.
 9. No new certificate has too wide a scatter, unless it was confirmed and says so. That's a scatter of
    more than a twentieth of the span of the kept readings, compared exactly.
 10. Once a customer's address is changed, nothing that was sent to the old one, and no session or
@@ -27,6 +31,9 @@ None.
     tolerance, and so is every reading in the file, even a removed one.
 13. A preview stores nothing and uses no number. It gives the results that a new upload of that file
     would get at that moment.
+14. An instrument has exactly one customer at any time, and only a move by staff changes which.
+15. After a move, the seller gets no reminder for that instrument, unless it was already being handed
+    to the relay.
 
 ## Other rules
 - All customers share one series of numbers, so the gaps between a customer's own show how many the
@@ -50,8 +57,8 @@ None.
 - A preview doesn't look at how full the instrument's storage is, since it stores nothing.
 - Only a due date on a Saturday or a Sunday moves, to the Monday, even if that's in the next month.
   Public holidays count as weekdays.
-- If an instrument or its customer's name is changed while one of its runs is being uploaded, that
-  upload may get 503. It issues nothing, and can be sent again.
+- If an instrument is changed or moved, or its customer's name is changed, while one of its runs is
+  being uploaded, that upload may get 503. It issues nothing, and can be sent again.
 - Sending the same file under the same run name gets the same certificate, with 200, whether or not
   it has `confirm_scatter`. A different file under that name gets 409. Each instrument has its own run
   names.
@@ -89,3 +96,15 @@ None.
 - A change of address makes the customer an invited one again, with the same id, instruments and
   certificates. Their present address, in any case of its letters, changes nothing. Another account's
   gets 409, even if that's only invited, and a malformed one gets 400.
+- A moved instrument keeps its id, details, accuracy, run names and due date. The buyer may be only
+  invited, or an earlier customer. A move to its present customer changes nothing.
+- An instrument's list of certificates opens for staff and its present customer, who sees only their
+  own in it.
+- A seller isn't told of the certificates that others get later, so their own last one isn't shown to
+  them as superseded. It is to staff, and to the seller if they get the instrument back.
+- A reminder of someone else's certificate has only its due date. It has the recipient's own name, and
+  the instrument's present name and serial number.
+- A move tries the instrument's undelivered reminder again at once, to the buyer, and it's listed under
+  their id if it's given up again. One that's still being retried goes to the buyer at its next try,
+  and its 14 days don't start again. One that the relay takes for the seller, even during the move,
+  isn't sent again.
