@@ -3,7 +3,6 @@ import error
 import format
 import json { Json }
 import server/http { Created, Reply, Request, Response, Staff }
-import server/private_rows { Private }
 import server/verbs { Verbs }
 import ./access
 import ./paging { Listing, Wanted }
@@ -14,6 +13,7 @@ pub fn add_routes(edit router: http.Router<Text>) {
   router.write("POST /api/customers/:id/instruments", add)
   router.read("GET /api/customers/:id/instruments", list)
   router.write("PATCH /api/instruments/:id", change)
+  router.write("POST /api/instruments/:id/move", move)
 }
 
 data InstrumentView is Json { id: Text, details: format.Flat<Instrument> }
@@ -26,7 +26,7 @@ fn add(caller: Staff<Text>, request: Request, id: Str, instrument: Instrument) -
   database.write(request, caller, (state, tx) => {
     if not state.customers.has(id) { fail error.not_found() }
     instrument_id = tx.new_id()
-    state.instruments.insert(instrument_id, Private(id, instrument))
+    state.add_instrument(instrument_id, id, instrument)
     Created(view(instrument_id, instrument)).respond()
   })
 }
@@ -54,7 +54,21 @@ fn change(
 
     // allow(mass-assignment): staff set every field of an Instrument, and its owner isn't one.
     instrument = patch.applied_to(access.staff_viewer(caller).found(stored))
-    state.instruments.put(id, Private(stored.owner, instrument))
+    state.change_instrument(id, instrument)
+    http.json_of(200, view(id, instrument))
+  })
+}
+
+data Move is Json { customer_id: Text }
+
+// The certificates that were already issued stay the seller's.
+pub fn move(caller: Staff<Text>, request: Request, id: Str, to: Move) -> Response {
+  database.write(request, caller, (state, _) => {
+    stored = error.found(state.instruments.get(id))
+    if not state.customers.has(to.customer_id) { fail error.not_found() }
+
+    instrument = access.staff_viewer(caller).found(stored)
+    if stored.owner != to.customer_id { state.move_instrument(id, to.customer_id, instrument) }
     http.json_of(200, view(id, instrument))
   })
 }

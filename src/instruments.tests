@@ -1,6 +1,9 @@
-import server/scenarios
+import tasks
+import server/scenarios { TestClient, anonymous, power_loss, start }
+import ./samples { run_g }
 import ./scenes {
-  add_customer, add_instrument, send_accuracy, signed_in, usual_accuracy, with_server,
+  Market, add_customer, add_instrument, file_of, good_run, open_market, send_accuracy, send_move,
+  send_run, signed_in, usual_accuracy, with_server,
 }
 
 with scenarios
@@ -89,5 +92,131 @@ test "an accuracy with a missing or bad member is refused, and changes nothing" 
     body = "\{{details},\"accuracy\":{no_standard}}"
     expect lab.post("/api/customers/{ann}/instruments", body).status() == 400
     expect lab.get("/api/customers/{ann}/instruments").body == before
+  })
+}
+
+// The ids of the customers whose lists have an instrument, once for each that they have.
+fn holders(lab: TestClient) -> List<Text> {
+  customers = lab.get("/api/customers")
+  List
+    .filled_by(customers.int_at("items.size"), at => customers.text_at("items.{at}.id"))
+    .flat_map(
+      id => List.filled(lab.get("/api/customers/{id}/instruments").int_at("items.size"), id)
+    )
+}
+
+test "a moved instrument is the buyer's, with the same id, details and accuracy" {
+  with_server(() => {
+    Market { lab, gauge, ann, bob, bob_id, cy, .. } = open_market()
+    before = lab.patch("/api/instruments/{gauge}", `{}`)
+    moved = send_move(lab, gauge, bob_id)
+    expect moved.status() == 200 and moved.body == before.body
+    expect moved.text_at("id") == gauge and moved.text_at("accuracy.tolerance") == "0.1"
+
+    for _ in 0..2 {
+      expect holders(lab) == [bob_id]
+      expect lab.get("/api/customers/{bob_id}/instruments").json_at("items.0") == before.body
+      path = "/api/instruments/{gauge}/certificates"
+      expect bob.get(path).status() == 200 and bob.get(path).int_at("items.size") == 0
+      expect ann.get(path).status() == 404 and cy.get(path).status() == 404
+      power_loss()
+      start([])
+    }
+
+    expect lab.patch("/api/instruments/{gauge}", `{"serial":"8"}`).status() == 200
+    expect holders(lab) == [bob_id]
+  })
+}
+
+test "a moved instrument keeps its run names, and its next certificate is the buyer's" {
+  with_server(() => {
+    Market { lab, gauge, bob_id, .. } = open_market()
+    first = send_run(lab, gauge, "job-1", file_of(run_g))
+    _ = send_move(lab, gauge, bob_id)
+    again = send_run(lab, gauge, "job-1", file_of(run_g))
+    expect again.status() == 200 and again.body == first.body
+    expect again.int_at("number") == 1 and again.text_at("customer") == "ann Ltd"
+    expect send_run(lab, gauge, "job-1", good_run).status() == 409
+
+    second = send_run(lab, gauge, "job-2", file_of(run_g))
+    expect second.status() == 201 and second.int_at("number") == 2
+    expect second.text_at("customer") == "bob Ltd"
+    listed = lab.get("/api/instruments/{gauge}/certificates")
+    expect listed.int_at("items.size") == 2
+    expect listed.int_at("items.0.number") == 2 and listed.json_at("items.0.is_latest") == "true"
+    expect listed.int_at("items.1.number") == 1 and listed.json_at("items.1.is_latest") == "false"
+  })
+}
+
+test "an instrument moves on, back, to its present customer, and to one who's only invited" {
+  with_server(() => {
+    Market { lab, gauge, ann_id, bob_id, cy_id, .. } = open_market()
+    before = lab.patch("/api/instruments/{gauge}", `{}`)
+    for id in [bob_id, cy_id, ann_id, ann_id, add_customer(lab, "di").text_at("id")] {
+      moved = send_move(lab, gauge, id)
+      expect moved.status() == 200 and moved.body == before.body and holders(lab) == [id]
+    }
+  })
+}
+
+test "a move needs staff, an instrument and a customer's id, and a PATCH can't make one" {
+  with_server(() => {
+    Market { lab, gauge, ann, ann_id, bob, bob_id, .. } = open_market()
+    tess_id = signed_in("manager").get("/api/technicians").text_at("items.0.id")
+    refused = [
+      (ann, gauge, bob_id, 403),
+      (bob, gauge, bob_id, 403),
+      (anonymous(), gauge, bob_id, 401),
+      (lab, "nothing", bob_id, 404),
+      (lab, gauge, "nobody", 404),
+      (lab, gauge, "", 404),
+      (lab, gauge, "x".repeat(65_000), 404),
+      (lab, gauge, tess_id, 404),
+    ]
+    for (client, id, customer_id, status) in refused {
+      expect send_move(client, id, customer_id).status() == status and holders(lab) == [ann_id]
+    }
+
+    path = "/api/instruments/{gauge}"
+    for body in [`{}`, `{"customer_id": 7}`, `{"customer_id": null}`, `[]`, ""] {
+      expect lab.post("{path}/move", body).status() == 400 and holders(lab) == [ann_id]
+    }
+
+    expect lab.patch(path, "\{\"customer_id\":\"{bob_id}\"}").status() == 400
+    expect holders(lab) == [ann_id]
+  })
+}
+
+test "moves and a change at the same time leave one customer, and lose no change" {
+  with_server(() => {
+    Market { lab, gauge, bob_id, cy_id, .. } = open_market()
+    replies = simulate(only: [], () => tasks.map_index(3, i => match i {
+      0 => send_move(lab, gauge, bob_id)
+      1 => lab.patch("/api/instruments/{gauge}", `{"serial":"8"}`)
+      else => send_move(lab, gauge, cy_id)
+    }))
+
+    expect replies.all(reply => reply.status() == 200)
+    [holder] = holders(lab) else panic("it has one customer")
+    expect holder == bob_id or holder == cy_id
+    expect lab.get("/api/customers/{holder}/instruments").text_at("items.0.serial") == "8"
+  })
+}
+
+test "an upload that's overtaken by a move isn't issued to the seller" {
+  with_server(() => {
+    Market { lab, gauge, bob_id, .. } = open_market()
+    slow_run = file_of(List.filled(100, Text(run_g)).join(" "))
+    replies = simulate(only: [], () => tasks.map_index(2, i => {
+      if i == 0 { return send_run(lab, gauge, "job-1", slow_run) }
+      expect send_move(lab, gauge, bob_id).status() == 200
+      send_run(lab, gauge, "job-2", file_of(run_g))
+    }))
+
+    if replies[0].status() != 201 {
+      expect replies[0].status() == 503 and send_run(lab, gauge, "job-1", slow_run).status() == 201
+    }
+
+    expect lab.get("/api/certificates/2").text_at("customer") == "bob Ltd"
   })
 }

@@ -32,6 +32,9 @@ claim never uses state.State.issue except [issuing.Draft.issue]
 // A reminder leaves the schedule only where its mail is queued.
 claim never uses state.State.unschedule except [reminders.queue]
 
+// An instrument changes hands only in the staff's route for that.
+claim never uses state.State.move_instrument except [instruments.move]
+
 // An address changes only where its account's password and sessions are ended.
 claim never uses members.set_name except [customers.move_account]
 

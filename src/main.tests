@@ -5,8 +5,8 @@ import server/request_search
 import server/scenarios { checkpoint, anonymous }
 import server/two_worlds
 import ./scenes {
-  add_instrument, send_address, good_run, hired, joined, send_accuracy, send_preview, send_run,
-  signed_in, usual_accuracy, with_server,
+  add_instrument, send_address, good_run, hired, joined, send_accuracy, send_move, send_preview,
+  send_run, signed_in, usual_accuracy, with_server,
 }
 
 with scenarios
@@ -47,6 +47,7 @@ fn set_up_customer(name: Str) -> Customer {
   _ = send_accuracy(technician, gauge, usual_accuracy.replace("DW-2", name))
   _ = send_preview(technician, gauge, good_run, "?confirm_scatter=true")
   _ = send_run(technician, gauge, "{name}-job", good_run.replace("\n", ",{name} note\n"))
+  _ = send_move(technician, gauge, id)
   spare = signed_in(name)
   Customer {
     people: [customer],
@@ -58,6 +59,7 @@ fn set_up_customer(name: Str) -> Customer {
       "PATCH /api/instruments/:id",
       "/api/instruments/:id/runs/*",
       "/api/instruments/:id/preview",
+      "/api/instruments/:id/move",
     ],
     refused: [(technician, "/api/technicians/*"), (technician, "PATCH /api/customers/:id")],
     leavers: [(spare, spare.new_request("POST", "/logout", ""))],
@@ -88,6 +90,7 @@ test "a customer can't tell that another has been issued a certificate" {
       _ = outsider.post("/api/customers/{ann_id}/reminders", "")
       _ = send_address(outsider, ann_id, "eve")
       _ = send_preview(outsider, gauge, good_run)
+      _ = send_move(outsider, gauge, bo_id)
     }
 
     worlds.also_get([

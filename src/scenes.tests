@@ -62,6 +62,32 @@ pub fn send_accuracy(lab: TestClient, instrument_id: Str, members: Str) -> Reply
   lab.patch("/api/instruments/{instrument_id}", "\{\"accuracy\":{members}}")
 }
 
+pub fn send_move(lab: TestClient, instrument_id: Str, customer_id: Str) -> Reply {
+  body = json.object().put("customer_id", customer_id).finish()
+  lab.post("/api/instruments/{instrument_id}/move", body)
+}
+
+// Ann, Bob and Cy have joined, and Ann has a gauge with the usual accuracy. `lab` is a technician.
+pub data Market {
+  lab: TestClient,
+  gauge: Text,
+  ann: TestClient,
+  ann_id: Text,
+  bob: TestClient,
+  bob_id: Text,
+  cy: TestClient,
+  cy_id: Text,
+}
+
+pub fn open_market() -> Market {
+  (lab, _) = hired(signed_in("manager"), "tess")
+  ((ann, ann_id), (bob, bob_id), (cy, cy_id)) =
+    (joined(lab, "ann"), joined(lab, "bob"), joined(lab, "cy"))
+  gauge = add_instrument(lab, ann_id, "gauge")
+  expect send_accuracy(lab, gauge, usual_accuracy).status() == 200
+  Market { lab, gauge, ann, ann_id, bob, bob_id, cy, cy_id }
+}
+
 // Eight points whose line is reading = reference.
 pub const good_run =
   "reference,reading\n0,0.01\n0,-0.01\n1,1.01\n1,0.99\n2,2.01\n2,1.99\n3,3.01\n3,2.99\n"

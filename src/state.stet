@@ -115,7 +115,8 @@ pub UndeliveredIndexes is store.Indexes<Int, Private<Text>> {
 // Each `Private` row is owned by the customer that it's about.
 pub type State {
   pub customers: store.Table<Text, Private<Customer>> = store.Table(),  // by the member's id
-  pub instruments: store.Table<Text, Private<Instrument>, store.InMemory, InstrumentIndexes> =
+  // Only `move_instrument` changes a row's owner.
+  pub readonly instruments: store.Table<Text, Private<Instrument>, store.InMemory, InstrumentIndexes> =
     store.Table(),
   // By number. Only `issue` adds to it.
   pub readonly certificates: store.Table<Int, Private<Issued>, store.InMemory, CertificateIndexes> =
@@ -129,6 +130,20 @@ pub type State {
 }
 
 pub State is store.Tables
+
+pub fn State.add_instrument(edit self, id: Str, customer_id: Str, instrument: Instrument) {
+  @instruments.insert(id, Private(customer_id, instrument))
+}
+
+pub fn State.change_instrument(edit self, id: Str, instrument: Instrument) {
+  stored = @instruments.get(id) else panic("the caller found it")
+  @instruments.put(id, Private(stored.owner, instrument))
+}
+
+// `instrument` is the row's present contents, which this module can't read.
+pub fn State.move_instrument(edit self, id: Str, buyer_id: Str, instrument: Instrument) {
+  @instruments.put(id, Private(buyer_id, instrument))
+}
 
 pub fn State.next_number(self) -> Int { @last_number + 1 }
 
@@ -172,11 +187,20 @@ pub State is saved_state.Stored {
       and certificates.all_changes(before.certificates, (_, _, _) => is_by_lab)
     tx.guard_rule("only the lab changes its records", only_lab_edits)
 
-    same_owners = instruments.all_changes(before.instruments, (_, was, now) => {
-      was is none or was?.owner == now?.owner
+    are_owned = instruments.all_changes(before.instruments, (_, was, now) => {
+      now is some(row) and (was?.owner == some(row.owner) or customers.has(row.owner))
     })
 
-    tx.guard_rule("an instrument stays with its customer", same_owners)
+    tx.guard_rule("an instrument is never removed, and goes only to a customer", are_owned)
+
+    are_intact = instruments.all_changes(before.instruments, (_, was, now) => {
+      (some(sold), some(bought)) = (was, now) else return true
+      sold.owner == bought.owner
+        or sold.read(private_rows.read_as(sold.owner))
+          == bought.read(private_rows.read_as(bought.owner))
+    })
+
+    tx.guard_rule("an instrument that changes hands keeps its details", are_intact)
 
     are_fixed = certificates.all_old_rows(before.certificates, _ => false)
     kept_fixed = tx.keeps_rule("a certificate is never changed or removed", are_fixed)

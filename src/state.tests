@@ -6,10 +6,11 @@ import ./samples { accuracy_of, certificate_for }
 const remind_at = time.Date { year: 2028, month: 2, day: 16 }.start_of_day() + 9h
 
 // Returns whether the rules let someone with this role make the edit, starting from a State in
-// which Ann has a gauge, with certificate 1.
+// which Ann has a gauge, with certificate 1, and Cy has nothing.
 fn is_allowed(role: Int, make_edit: fn(edit State)) -> Bool {
   var before = State {}
   before.customers.insert("ann", Private("ann", Customer { name: "Ann & <Co>" }))
+  before.customers.insert("cy", Private("cy", Customer { name: "Cy Ltd" }))
   before.instruments.insert("gauge", gauge_of("ann"))
   _ = before.issue(issued_for("job-1"), remind_at)
   var after = copy before, tx = saved_state.fake_tx("someone", Moment.epoch(), role)
@@ -48,9 +49,17 @@ test "only the lab adds a customer, an instrument or a certificate" {
     == (role != 0)
 }
 
-test "an instrument stays with its customer" {
+test "an instrument is never removed, and goes only to a customer" {
   expect not is_allowed(manager_role, state => state.instruments.put("gauge", gauge_of("bo")))
+  expect not is_allowed(manager_role, state => state.instruments.insert("new", gauge_of("bo")))
   expect not is_allowed(manager_role, state => state.instruments.remove("gauge"))
+}
+
+test "only the lab moves an instrument, and it keeps its details" {
+  (role, serial) = (each(0, technician_role, manager_role), each("7", "8"))
+  instrument = Instrument { ..sample().instrument, serial }
+  expect is_allowed(role, state => state.move_instrument("gauge", "cy", instrument))
+    == (role != 0 and serial == "7")
 }
 
 test "a certificate is never changed or removed" {
