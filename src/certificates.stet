@@ -44,6 +44,16 @@ data Summary {
 
 Summary is Json { writes_null = true }
 
+// A seller isn't told of the certificates that others got later.
+fn is_latest_for(state: State, viewer: Viewer, instrument_id: Str, number: Int) -> Bool {
+  if viewer.customer_id() is some(id) and state.instruments.get(instrument_id)?.owner != some(id) {
+    own = state.certificates.all_with_key(it => it.holding, (id, instrument_id))
+    return own.after(number).count() == 0
+  }
+
+  state.is_latest(instrument_id, number)
+}
+
 fn summary(state: State, viewer: Viewer, number: Int, row: Private<Issued>) -> Summary? {
   Issued { instrument_id, certificate, .. } = try viewer.open(row)
   Summary {
@@ -53,7 +63,7 @@ fn summary(state: State, viewer: Viewer, number: Int, row: Private<Issued>) -> S
     serial: certificate.instrument.serial,
     issued: certificate.issued,
     due: certificate.due,
-    is_latest: state.is_latest(instrument_id, number),
+    is_latest: is_latest_for(state, viewer, instrument_id, number),
     verdict: certificate.verdict,
   }
 }
@@ -139,7 +149,8 @@ fn show_json(caller: MaybeStaff<Text>, request: Request, number: Int) -> Certifi
 
 fn show_page(caller: MaybeStaff<Text>, request: Request, number: Int) -> Response {
   issued = find(caller, request, number)
-  notice: Html = if database.state().is_latest(issued.instrument_id, number) {
+  viewer = access.viewer_for(caller)
+  notice: Html = if is_latest_for(database.state(), viewer, issued.instrument_id, number) {
     ""
   } else {
     "<p role='alert'>This instrument has a later certificate.</p>"

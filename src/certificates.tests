@@ -1,8 +1,8 @@
 import server/scenarios { anonymous }
 import ./samples { run_g }
 import ./scenes {
-  add_instrument, file_of, good_run, joined, send_accuracy, send_run, signed_in, usual_accuracy,
-  with_server,
+  Market, add_instrument, file_of, good_run, joined, open_market, send_accuracy, send_move,
+  send_run, signed_in, usual_accuracy, with_server,
 }
 
 with scenarios
@@ -85,5 +85,62 @@ test "a customer sees each verdict in their list, on its page and in its documen
     expected = [">fail</strong>", ">inconclusive<", ">pass<", ">not assessed<"]
     expect rows.size == 4
     for at, row in rows { expect row.contains(expected[at]) }
+  })
+}
+
+// Each certificate in a list, as its number with a star if it's the latest. It reads a page for
+// each.
+fn listed_for(client: scenarios.TestClient, path: Str) -> Text {
+  var found = List<Text>(), page = client.get("{path}?limit=1")
+  loop {
+    star = if page.json_at("items.0.is_latest") == "true" { "*" } else { "" }
+    found.push("{page.int_at("items.0.number")}{star}")
+    if page.json_at("next") == "null" { return found.join(" ") }
+    page = client.get("{path}?limit=1&from={page.text_at("next")}")
+  }
+}
+
+test "certificates from before a move stay the seller's, and later ones are the buyer's" {
+  with_server(() => {
+    Market { lab, gauge, ann, bob, bob_id, .. } = open_market()
+    for run in ["job-1", "job-2"] { _ = send_run(lab, gauge, run, good_run) }
+    _ = send_move(lab, gauge, bob_id)
+    gauges = "/api/instruments/{gauge}/certificates"
+    for path in [gauges, "/api/certificates"] {
+      expect bob.get("{path}?limit=1").body == `{"items":[],"next":null}`
+    }
+
+    _ = send_run(lab, gauge, "job-3", good_run)
+    for (number, owner, other) in [(2, ann, bob), (3, bob, ann)] {
+      page = "/certificates/{number}"
+      for path in [page, "{page}/run", "{page}/document", "/api{page}"] {
+        expect owner.get(path).status() == 200 and other.get(path).status() == 404
+      }
+    }
+
+    expect listed_for(lab, gauges) == "3* 2 1" and listed_for(bob, gauges) == "3*"
+    expect ann.get(gauges).status() == 404
+  })
+}
+
+test "a seller sees another's certificate supersede theirs only once they have the instrument back" {
+  with_server(() => {
+    Market { lab, gauge, ann, ann_id, bob, bob_id, .. } = open_market()
+    for run in ["job-1", "job-2"] { _ = send_run(lab, gauge, run, good_run) }
+    _ = send_move(lab, gauge, bob_id)
+    _ = send_run(lab, gauge, "job-3", good_run)
+    notice = "has a later certificate"
+    expect listed_for(ann, "/api/certificates") == "2* 1"
+    expect ann.get("/certificates/1").contains(notice)
+    expect not ann.get("/certificates/2").contains(notice)
+    expect lab.get("/certificates/2").contains(notice)
+
+    _ = send_move(lab, gauge, ann_id)
+    expect listed_for(ann, "/api/certificates") == "2 1"
+    expect ann.get("/certificates/2").contains(notice)
+
+    _ = send_run(lab, gauge, "job-4", good_run)
+    expect listed_for(ann, "/api/instruments/{gauge}/certificates") == "4* 2 1"
+    expect listed_for(bob, "/api/certificates") == "3*"
   })
 }

@@ -5,8 +5,8 @@ import server/request_search
 import server/scenarios { checkpoint, anonymous }
 import server/two_worlds
 import ./scenes {
-  add_instrument, send_address, good_run, hired, joined, send_accuracy, send_move, send_preview,
-  send_run, signed_in, usual_accuracy, with_server,
+  Market, add_instrument, open_market, send_address, good_run, hired, joined, send_accuracy,
+  send_move, send_preview, send_run, signed_in, usual_accuracy, with_server,
 }
 
 with scenarios
@@ -102,6 +102,22 @@ test "a customer can't tell that another has been issued a certificate" {
       "/certificates/3/document",
       "/api/instruments/{gauge}/certificates",
     ])
+  })
+}
+
+test "a seller can't tell that the buyer has been issued a certificate" {
+  set_time_limit(5m)
+  two_worlds.run(with_server, worlds => {
+    Market { lab, gauge, ann, ann_id, bob, bob_id, .. } = open_market()
+    _ = send_run(lab, gauge, "job-1", good_run)
+    _ = send_move(lab, gauge, bob_id)
+    _ = worlds.secretly(owner: bob, outsiders: [ann], () => send_run(lab, gauge, "job-2", good_run))
+    _ = ann.delete("/api/technicians/{bob_id}")
+    _ = ann.post("/api/customers/{bob_id}/reminders", "")
+    _ = send_address(ann, bob_id, "eve")
+    _ = send_preview(ann, gauge, good_run)
+    _ = send_move(ann, gauge, ann_id)
+    worlds.also_get(["/certificates/1", "/certificates/2", "/api/instruments/{gauge}/certificates"])
   })
 }
 

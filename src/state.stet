@@ -77,10 +77,11 @@ pub data Issued {
   document: attachments.File,
 }
 
-// `run` is an instrument's id and a run's name.
+// `holding` is a customer's id and an instrument's. `run` is an instrument's id and a run's name.
 pub data CertificateIndexes {
   customer: store.Index<Text>,
   instrument: store.Index<Text>,
+  holding: store.Index<(Text, Text)>,
   run: store.Index<(Text, Text)>,
 }
 
@@ -89,6 +90,7 @@ pub CertificateIndexes is store.Indexes<Int, Private<Issued>> {
     issued = row.read_for_index(@run)
     @customer.add(row.owner)
     @instrument.add(issued.instrument_id)
+    @holding.add((row.owner, issued.instrument_id))
     @run.add_unique((issued.instrument_id, issued.certificate.run))
   }
 }
