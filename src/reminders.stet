@@ -17,7 +17,7 @@ import server/verbs { Verbs }
 import ./access
 import ./document
 import ./lab { Lab }
-import ./state { Certificate, State, database, gives_notice }
+import ./state { Certificate, Instrument, Issued, State, database, gives_notice }
 
 // Two whole weeks, so that a reminder arrives on a weekday too.
 const notice_days = 14
@@ -73,9 +73,8 @@ fn queue(edit state: State, edit tx: Tx, number: Int) {
   claim before State.unschedule(_, dropped) { dropped == number }
   claim add_mail(number: number) called
 
-  row = state.certificates.get(number) else panic("a reminder is for a certificate")
   state.unschedule(number)
-  add_mail(edit tx, row.owner, number)
+  add_mail(edit tx, customer_of(state, number), number)
 }
 
 pub fn add_mail(edit tx: Tx, customer_id: Str, number: Int) {
@@ -98,14 +97,17 @@ fn send(job: jobs.Job<Reminder>) -> Outcome {
   }
 
   (state, number) = (database.state(), job.value.number)
-  row = state.certificates.get(number) else panic("a reminder is for a certificate")
-  issued = access.recipient_viewer(row.owner).found(row)
-  if not state.is_latest(issued.instrument_id, number) { return :superseded }
+  if not state.is_latest(issued_as(state, number).instrument_id, number) { return :superseded }
 
-  account = database.members().get(row.owner) else panic("each customer has an account")
+  // Each try finds its recipient afresh, since the instrument may have been moved.
+  notice = notice_for(state, number)
+  account = database.members().get(notice.customer_id) else panic("each customer has an account")
   address = smtp.Address.parse_international(account.name)
     else return :given_up(account.name, "the address can't be mailed")
-  verdict = mail.try_send(job.idempotency_key, mail_for(number, issued.certificate, address))
+
+  // Many mailboxes hide a mail whose key they've seen, and a buyer's isn't the seller's mail.
+  suffix = if notice.certificate is none { "-{notice.customer_id}" } else { "" }
+  verdict = mail.try_send("{job.idempotency_key}{suffix}", mail_for(number, notice, address))
   if verdict is :give_up(e, _) { return :given_up(account.name, "{e}") }
 
   // A reminder is worth trying until the due date.
@@ -118,25 +120,54 @@ fn send(job: jobs.Job<Reminder>) -> Outcome {
   :delivered
 }
 
-fn mail_for(number: Int, certificate: Certificate, address: smtp.Address) -> smtp.Mail {
-  (lab, instrument) = (settings.Given<Lab>.get(), certificate.instrument)
-  verdict = match certificate.verdict {
-    some(given) => "Verdict on {certificate.issued}: {given.name}. {document.meaning(given)}\n\n"
-    none => ""
+// Whom a reminder is for, and all that it may tell them.
+data Notice {
+  customer_id: Text,
+  customer: Text,
+  instrument: Instrument,
+  due: time.Date,
+  certificate: Certificate?,  // none if it's an earlier customer's
+}
+
+fn notice_for(state: State, number: Int) -> Notice {
+  Issued { instrument_id, certificate, .. } = issued_as(state, number)
+  customer_id = customer_of(state, number)
+  if state.certificates.get(number)?.owner == some(customer_id) {
+    Certificate { customer, instrument, due, .. } = certificate
+    return Notice { customer_id, customer, instrument, due, certificate }
+  }
+
+  buyer = access.recipient_viewer(customer_id)
+  Notice {
+    customer_id,
+    customer: buyer.found(state.customers.get(customer_id)).name,
+    instrument: buyer.found(state.instruments.get(instrument_id)),
+    due: certificate.due,
+    certificate: none,
+  }
+}
+
+fn mail_for(number: Int, notice: Notice, address: smtp.Address) -> smtp.Mail {
+  (lab, instrument) = (settings.Given<Lab>.get(), notice.instrument)
+  var details = ""
+  if notice.certificate is some(certificate) {
+    if certificate.verdict is some(given) {
+      details.add("Verdict on {certificate.issued}: {given.name}. {document.meaning(given)}\n\n")
+    }
+
+    details.add("Its certificate is at {lab.site}/certificates/{number}\n\n")
   }
 
   smtp.Mail {
     sender: smtp.Mailbox { name: lab.name, address: lab.address },
     to: [smtp.Mailbox { name: "", address }],
-    subject: "Calibration due on {certificate.due}: {instrument.name}",
+    subject: "Calibration due on {notice.due}: {instrument.name}",
     text: """
-      Dear {certificate.customer},
+      Dear {notice.customer},
 
-      Your {instrument.name}, serial number {instrument.serial}, is due for calibration on {certificate.due}.
+      Your {instrument.name}, serial number {instrument.serial}, is due for calibration on {notice.due}.
 
-      {verdict}Its certificate is at {lab.site}/certificates/{number}
-
-      {lab.name}
+      {details}{lab.name}
       """,
   }
 }
@@ -150,7 +181,8 @@ fn record(edit state: State, edit tx: Tx, reminder: Reminder, outcome: Outcome) 
   :given_up(address, reason) = outcome else return
   customer_id = customer_of(state, reminder.number)
 
-  // If the address has changed since that try began, the new one hasn't had its chance.
+  // If the customer or their address has changed since that try began, the new one hasn't had its
+  // chance.
   if tx.members.get(customer_id)?.name == some(address) {
     state.undelivered.put(reminder.number, Private(customer_id, reason))
   } else {
@@ -158,8 +190,16 @@ fn record(edit state: State, edit tx: Tx, reminder: Reminder, outcome: Outcome) 
   }
 }
 
+// This may be a seller's, so a mail takes from it only what `notice_for` does.
+fn issued_as(state: State, number: Int) -> Issued {
+  row = state.certificates.get(number) else panic("a reminder is for a certificate")
+  access.recipient_viewer(row.owner).found(row)
+}
+
+// Whoever has this certificate's instrument now.
 fn customer_of(state: State, number: Int) -> Text {
-  state.certificates.get(number)?.owner else panic("a reminder is for a certificate")
+  state.instruments.get(issued_as(state, number).instrument_id)?.owner
+    else panic("an instrument is never removed")
 }
 
 // Earlier versions let the queue give up, and it forgets such a job after 30 days.

@@ -6,10 +6,10 @@ import server/scenarios {
 }
 import ./due
 import ./main
-import ./samples { sticking }
+import ./samples { run_g, sticking }
 import ./scenes {
-  add_instrument, file_of, good_run, hired, joined, send_accuracy, send_address, send_run,
-  signed_in, usual_accuracy, with_server,
+  Market, add_customer, add_instrument, file_of, good_run, hired, joined, open_market,
+  send_accuracy, send_address, send_move, send_run, signed_in, usual_accuracy, with_server,
 }
 
 // Issues a certificate to Ann that's due on 2028-03-01, in 366 days.
@@ -329,6 +329,120 @@ test "every undelivered reminder is listed, however many and however old" with s
     _ = reject_reminders()
     wait(day * 4000, jumps: 10)
     expect listed(signed_in("manager")) == List.filled_by(120, i => i + 1)
+  })
+}
+
+// The one mail that's been sent, which has to be to this person.
+fn only_mail(since: Checkpoint, name: Str) -> scenarios.Reply {
+  sent = since.outgoing_calls("MAIL {name}@example.com")
+  expect sent.size == 1 and mails(since) == 1
+  last_as_reply(sent)
+}
+
+test "a buyer is reminded of their own certificate as usual, and the seller isn't" with scenarios {
+  with_server(() => {
+    Market { lab, gauge, bob_id, .. } = open_market()
+    _ = send_move(lab, gauge, bob_id)
+    issued = send_run(lab, gauge, "job-1", file_of(run_g))
+    expect issued.int_at("number") == 1 and issued.text_at("verdict") == "pass"
+    expect issued.text_at("customer") == "bob Ltd" and issued.text_at("due") == "2028-03-01"
+    since = checkpoint()
+    move_clock(day * 352 - 1h)
+    expect consistently(20s, () => mails(since) == 0)
+    move_clock(1h)
+    expect becomes_true(20s, () => mails(since) == 1)
+    wait(day * 30, jumps: 10)
+    expect only_mail(since, "bob").body.trim().lines() == [
+      "Dear bob Ltd,",
+      "",
+      "Your gauge, serial number S-gauge, is due for calibration on 2028-03-01.",
+      "",
+      "Verdict on 2027-03-01: pass. The instrument passed: it was within its tolerance at every level.",
+      "",
+      "Its certificate is at https://lab.example.com/certificates/1",
+      "",
+      "True Measure",
+    ]
+  })
+}
+
+// The gauge's new name and interval show what's taken from the certificate, and what isn't.
+test "a buyer, even an invited one, is told the due date and nothing else of the seller's certificate"
+    with scenarios {
+  with_server(() => {
+    Market { lab, gauge, .. } = open_market()
+    _ = send_run(lab, gauge, "job-1", file_of(run_g))
+    _ = send_move(lab, gauge, add_customer(lab, "di").text_at("id"))
+    _ = lab.patch("/api/instruments/{gauge}", `{"name":"dial","serial":"8","interval_months":1}`)
+    wait(1m)
+    since = checkpoint()
+    move_clock(day * 352 - 1h)
+    expect consistently(20s, () => mails(since) == 0)
+    move_clock(1h)
+    expect becomes_true(20s, () => mails(since) == 1)
+    wait(day * 30, jumps: 10)
+    sent = only_mail(since, "di")
+    expect sent.header("subject") == "Calibration due on 2028-03-01: dial"
+    expect sent.body.trim().lines() == [
+      "Dear di Ltd,",
+      "",
+      "Your dial, serial number 8, is due for calibration on 2028-03-01.",
+      "",
+      "True Measure",
+    ]
+  })
+}
+
+test "a reminder that's being retried goes to the buyer" with scenarios {
+  fault: scenarios.PeerResponse = each(:down, :status(451))
+  with_server(() => {
+    Market { lab, gauge, bob_id, .. } = open_market()
+    _ = send_run(lab, gauge, "job-1", file_of(run_g))
+    set_peer("smtp", fault)
+    move_clock(day * 352)
+    wait(day, jumps: 10)
+    since = checkpoint()
+    expect send_move(signed_in("tess"), gauge, bob_id).status() == 200
+    set_peer("smtp", :ok)
+    wait(1h, jumps: 10)
+    expect only_mail(since, "bob").contains("Dear bob Ltd")
+  })
+}
+
+test "a reminder that the relay took, or is taking, for the seller isn't sent again"
+    with scenarios {
+  delay = each(3s, 1m)
+  with_server(() => {
+    Market { lab, gauge, bob_id, .. } = open_market()
+    _ = send_run(lab, gauge, "job-1", file_of(run_g))
+    move_clock(day * 352 - 1h)
+    (tess, since) = (signed_in("tess"), checkpoint())
+    set_peer("smtp", :slow(5s))
+    move_clock(1h)
+    wait(delay)
+    expect send_move(tess, gauge, bob_id).status() == 200
+    wait(1h, jumps: 10)
+    expect only_mail(since, "ann").contains("/certificates/1") and listed(tess).is_empty()
+  })
+}
+
+test "a buyer's reminder can't be taken for a copy of one that the relay lost for the seller"
+    with scenarios {
+  with_server(() => {
+    Market { lab, gauge, bob_id, .. } = open_market()
+    _ = send_run(lab, gauge, "job-1", file_of(run_g))
+    since = checkpoint()
+    set_peer("smtp", :drop)
+    move_clock(day * 352)
+    wait(1m)
+    expect send_move(signed_in("tess"), gauge, bob_id).status() == 200
+    wait(1h, jumps: 10)
+    ids = ["ann", "bob"].map(name => {
+      tries = since.outgoing_calls("MAIL {name}@example.com")
+      Set.of(tries.map(call => last_as_reply([call]).header("message-id")))
+    })
+
+    expect ids[0].size == 1 and ids[1].size == 1 and ids[0] != ids[1]
   })
 }
 

@@ -163,6 +163,14 @@ pub fn State.issue(edit self, take row: Private<Issued>, remind_at: Moment) -> I
 
 pub fn State.unschedule(edit self, number: Int) { @reminders.remove(number) }
 
+// Whoever has this certificate's instrument now. Only the rules may use this, since it reads any
+// row.
+fn State.customer_to_remind(self, number: Int) -> Text? {
+  row = try @certificates.get(number)
+  issued = try row.read(private_rows.read_as(row.owner))
+  @instruments.get(issued.instrument_id)?.owner
+}
+
 // The certificates' numbers are just 1, 2, 3 and so on. `State.rules` proves that this stays true.
 spec fn State.is_numbered_from_one(self) -> Bool {
   @last_number >= 0 and every number: Int {
@@ -287,7 +295,7 @@ pub State is saved_state.Stored {
 
     are_queued = reminders.all_changes(before.reminders, (number, _, now) => {
       now is not none
-        or (certificates.get(number) is some(row) and reminding.has_mail_waiting(tx, row.owner))
+        or (after.customer_to_remind(number) is some(id) and reminding.has_mail_waiting(tx, id))
     })
 
     tx.guard_rule(

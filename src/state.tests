@@ -133,10 +133,10 @@ test "a reminder is set for shortly before its certificate's due date" {
 }
 
 // Returns whether the rules let certificate 1's reminder leave the schedule at this time, in a
-// change that queues a mail for `recipient`.
-fn may_unschedule(now: Moment, recipient: Str?) -> Bool {
+// change that queues a mail for `recipient`. It's Ann's certificate, and `holder` has the gauge.
+fn may_unschedule(now: Moment, recipient: Str?, holder: Str = "ann") -> Bool {
   var before = State {}
-  before.instruments.insert("gauge", gauge_of("ann"))
+  before.instruments.insert("gauge", gauge_of(holder))
   _ = before.issue(issued_for("job-1"), remind_at)
   var after = copy before, tx = saved_state.fake_tx("", now)
   after.unschedule(1)
@@ -150,6 +150,8 @@ test "a reminder leaves the schedule only at its time, with a mail queued for it
   expect not may_unschedule(remind_at - 1s, "ann")
   expect not may_unschedule(remind_at, "bo")
   expect not may_unschedule(remind_at, none)
+  expect may_unschedule(remind_at, "bo", holder: "bo")
+  expect not may_unschedule(remind_at, "ann", holder: "bo")
 }
 
 test "an undelivered reminder leaves the list only with a mail queued for its customer" {
