@@ -6,6 +6,7 @@ import server/http { Created, Reply, Request, Response, Staff }
 import server/verbs { Verbs }
 import ./access
 import ./paging { Listing, Wanted }
+import ./reminders
 import ./state { Instrument, database }
 
 pub fn add_routes(edit router: http.Router<Text>) {
@@ -63,12 +64,16 @@ data Move is Json { customer_id: Text }
 
 // The certificates that were already issued stay the seller's.
 pub fn move(caller: Staff<Text>, request: Request, id: Str, to: Move) -> Response {
-  database.write(request, caller, (state, _) => {
+  database.write(request, caller, (state, tx) => {
     stored = error.found(state.instruments.get(id))
     if not state.customers.has(to.customer_id) { fail error.not_found() }
 
     instrument = access.staff_viewer(caller).found(stored)
-    if stored.owner != to.customer_id { state.move_instrument(id, to.customer_id, instrument) }
+    if stored.owner != to.customer_id {
+      state.move_instrument(id, to.customer_id, instrument)
+      reminders.hand_over(edit state, edit tx, id, to.customer_id)
+    }
+
     http.json_of(200, view(id, instrument))
   })
 }

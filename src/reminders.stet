@@ -253,3 +253,11 @@ pub fn try_again(edit state: State, edit tx: Tx, customer_id: Str) {
     add_mail(edit tx, customer_id, number)
   }
 }
+
+// Queues an instrument's undelivered reminders again, for the customer that it's been moved to.
+pub fn hand_over(edit state: State, edit tx: Tx, instrument_id: Str, buyer_id: Str) {
+  for number in state.undelivered_for(instrument_id) {
+    state.undelivered.remove(number)
+    add_mail(edit tx, buyer_id, number)
+  }
+}

@@ -446,6 +446,127 @@ test "a buyer's reminder can't be taken for a copy of one that the relay lost fo
   })
 }
 
+fn first_listed_under(lab: scenarios.TestClient) -> Text {
+  lab.get("/api/reminders/undelivered").text_at("items.0.customer_id")
+}
+
+test "a move to the present customer leaves their reminder listed, and sends nothing"
+    with scenarios {
+  with_server(() => {
+    Market { lab, gauge, bob_id, .. } = open_market()
+    _ = send_move(lab, gauge, bob_id)
+    _ = send_run(lab, gauge, "job-1", file_of(run_g))
+    (manager, since) = (reject_reminders(), checkpoint())
+    expect listed(manager) == [1] and first_listed_under(manager) == bob_id
+    expect send_move(manager, gauge, bob_id).status() == 200
+    expect consistently(1m, () => mails(since) == 0)
+    expect listed(manager) == [1] and first_listed_under(manager) == bob_id
+  })
+}
+
+test "a move tries that instrument's latest undelivered reminder at once, and no other"
+    with scenarios {
+  with_server(() => {
+    Market { lab, gauge, ann_id, bob_id, .. } = open_market()
+    for id in [gauge, add_instrument(lab, ann_id, "meter")] {
+      _ = send_run(lab, id, "job-1", good_run)
+    }
+
+    _ = send_run(reject_reminders(), gauge, "job-2", good_run)
+    (manager, since) = (reject_reminders(), checkpoint())
+    expect listed(manager) == [2, 3]
+    expect send_move(manager, gauge, bob_id).status() == 200
+    wait(5s)
+    expect only_mail(since, "bob").header("subject") == "Calibration due on 2029-02-16: gauge"
+    expect listed(manager) == [2] and first_listed_under(manager) == ann_id
+
+    later = checkpoint()
+    expect manager.post("/api/customers/{ann_id}/reminders", "").status() == 202
+    wait(1m)
+    expect only_mail(later, "ann").contains("meter")
+  })
+}
+
+test "a reminder that's given up again after a move is listed and retried under the buyer"
+    with scenarios {
+  with_server(() => {
+    Market { lab, gauge, ann_id, bob_id, .. } = open_market()
+    _ = send_run(lab, gauge, "job-1", file_of(run_g))
+    manager = reject_reminders()
+    set_peer("smtp", :status(550))
+    expect send_move(manager, gauge, bob_id).status() == 200
+    wait(1m)
+    set_peer("smtp", :ok)
+    since = checkpoint()
+    expect manager.post("/api/customers/{ann_id}/reminders", "").status() == 202
+    expect consistently(1m, () => mails(since) == 0)
+    expect listed(manager) == [1] and first_listed_under(manager) == bob_id
+
+    expect manager.post("/api/customers/{bob_id}/reminders", "").status() == 202
+    wait(1m)
+    expect only_mail(since, "bob").contains("Dear bob Ltd") and listed(manager).is_empty()
+  })
+}
+
+test "a reminder that's being rejected as its instrument is moved goes to the buyer"
+    with scenarios {
+  with_server(() => {
+    Market { lab, gauge, ann_id, bob_id, .. } = open_market()
+    _ = send_run(lab, gauge, "job-1", file_of(run_g))
+    (manager, since) = (reject_reminders(), checkpoint())
+    rejection = scenarios.Behavior { response: :status(550), path: "ann@example.com" }
+    scenarios.set_peer_behavior("smtp", rejection, optional: true)
+    simulate(only: [], () => {
+      expect manager.post("/api/customers/{ann_id}/reminders", "").status() == 202
+      expect send_move(manager, gauge, bob_id).status() == 200
+    })
+
+    wait(1m)
+    expect only_mail(since, "bob").contains("Dear bob Ltd") and listed(manager).is_empty()
+  })
+}
+
+test "a reminder whose last try for the seller outlasts a move goes to the buyer" with scenarios {
+  with_server(() => {
+    Market { lab, gauge, ann_id, bob_id, .. } = open_market()
+    _ = send_run(lab, gauge, "job-1", file_of(run_g))
+    manager = reject_reminders()
+    set_peer("smtp", :stall)
+    expect manager.post("/api/customers/{ann_id}/reminders", "").status() == 202
+    wait(2s)
+    move_clock(day * 14)
+    since = checkpoint()
+    expect send_move(manager, gauge, bob_id).status() == 200
+    set_peer("smtp", :ok)
+    wait(1h, jumps: 10)
+    expect only_mail(since, "bob").contains("Dear bob Ltd") and listed(manager).is_empty()
+  })
+}
+
+test "whatever fails during a move, the buyer is reminded or the seller's reminder is still listed"
+    with scenarios {
+  set_time_limit(5m)
+  with_server(() => {
+    Market { lab, gauge, ann_id, bob_id, .. } = open_market()
+    _ = send_run(lab, gauge, "job-1", file_of(run_g))
+    (manager, since) = (reject_reminders(), checkpoint())
+    reply = simulate(() => {
+      sent = send_move(manager, gauge, bob_id)
+      wait(5s)
+      sent
+    })
+
+    if manager.get("/api/customers/{bob_id}/instruments").int_at("items.size") == 1 {
+      expect becomes_true(30m, () => not since.outgoing_calls("MAIL bob@example.com").is_empty())
+    } else {
+      expect reply.end is not :status(200)
+      expect listed(manager) == [1] and first_listed_under(manager) == ann_id
+    }
+
+    expect since.outgoing_calls("MAIL ann@example.com").is_empty()
+  })
+}
+
 table Tool | owner: Str | months: Int {
   gauge    | "ann"      | 1
   meter    | "ann"      | 2

@@ -153,6 +153,12 @@ pub fn State.is_latest(self, instrument_id: Str, number: Int) -> Bool {
   @certificates.all_with_key(it => it.instrument, instrument_id).after(number).count() == 0
 }
 
+// The numbers of an instrument's reminders that were given up, even the superseded ones.
+pub fn State.undelivered_for(self, instrument_id: Str) -> List<Int> {
+  numbers = @certificates.all_with_key(it => it.instrument, instrument_id).keys()
+  numbers.filter(number => @undelivered.has(number))
+}
+
 // Saves a certificate under the next number, and returns that.
 pub fn State.issue(edit self, take row: Private<Issued>, remind_at: Moment) -> Int {
   @last_number += 1
@@ -166,9 +172,10 @@ pub fn State.unschedule(edit self, number: Int) { @reminders.remove(number) }
 // Whoever has this certificate's instrument now. Only the rules may use this, since it reads any
 // row.
 fn State.customer_to_remind(self, number: Int) -> Text? {
-  row = try @certificates.get(number)
-  issued = try row.read(private_rows.read_as(row.owner))
-  @instruments.get(issued.instrument_id)?.owner
+  try @certificates.read(number, row => {
+    issued = try row.read(private_rows.read_as(row.owner))
+    @instruments.get(issued.instrument_id)?.owner
+  })
 }
 
 // The certificates' numbers are just 1, 2, 3 and so on. `State.rules` proves that this stays true.
@@ -303,14 +310,30 @@ pub State is saved_state.Stored {
       are_queued,
     )
 
-    are_retried = undelivered.all_changes(before.undelivered, (_, was, now) => {
-      now is not none or (was is some(row) and reminding.has_mail_waiting(tx, row.owner))
+    are_retried = undelivered.all_changes(before.undelivered, (number, _, now) => {
+      now is not none
+        or (after.customer_to_remind(number) is some(id) and reminding.has_mail_waiting(tx, id))
     })
 
     tx.guard_rule(
       "an undelivered reminder leaves the list only with a mail queued for its customer",
       are_retried,
     )
+
+    are_listed_rightly = undelivered.all_changes(before.undelivered, (number, _, now) => {
+      now is none or now?.owner == after.customer_to_remind(number)
+    })
+
+    tx.guard_rule(
+      "an undelivered reminder is listed under its instrument's customer",
+      are_listed_rightly,
+    )
+
+    are_handed_over = instruments.all_changes(before.instruments, (id, was, now) => {
+      was?.owner == now?.owner or after.undelivered_for(id).is_empty()
+    })
+
+    tx.guard_rule("a move leaves none of its instrument's reminders undelivered", are_handed_over)
 
     if not tx.skips_proof {
       proved require if before.is_numbered_from_one() { after.is_numbered_from_one() }

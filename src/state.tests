@@ -154,13 +154,36 @@ test "a reminder leaves the schedule only at its time, with a mail queued for it
   expect not may_unschedule(remind_at, "ann", holder: "bo")
 }
 
-test "an undelivered reminder leaves the list only with a mail queued for its customer" {
-  recipient: Str? = each("ann", "bo", none)
+// Returns whether the rules let the manager make the edit, starting from a State in which the
+// reminder for Ann's gauge is undelivered, and Bo is a customer.
+fn may_edit_undelivered(make_edit: fn(edit State, edit Tx)) -> Bool {
   var before = State {}
+  before.customers.insert("bo", Private("bo", Customer { name: "Bo's Boilers" }))
+  before.instruments.insert("gauge", gauge_of("ann"))
+  _ = before.issue(issued_for("job-1"), remind_at)
   before.undelivered.insert(1, Private("ann", Text("550")))
   var after = copy before, tx = saved_state.fake_tx("someone", Moment.epoch(), manager_role)
-  after.undelivered.remove(1)
-  if recipient is some(id) { reminding.add_mail(edit tx, id, 1) }
+  make_edit(edit after, edit tx)
   saved_state.run_rules(before, after, edit tx)
-  expect (tx.broken_rule is none) == (recipient == some("ann"))
+  tx.broken_rule is none
+}
+
+test "an undelivered reminder leaves the list only with a mail queued for its customer" {
+  holder: Str = each("ann", "bo")
+  recipient: Str? = each("ann", "bo", none)
+  expect may_edit_undelivered((state, tx) => {
+    state.instruments.put("gauge", gauge_of(holder))
+    state.undelivered.remove(1)
+    if recipient is some(id) { reminding.add_mail(edit tx, id, 1) }
+  }) == (recipient == some(holder))
+}
+
+test "an undelivered reminder is listed under its instrument's customer" {
+  owner: Str = each("ann", "bo")
+  expect may_edit_undelivered((state, _) => state.undelivered.put(1, Private(owner, Text("552"))))
+    == (owner == "ann")
+}
+
+test "a move leaves none of its instrument's reminders undelivered" {
+  expect not may_edit_undelivered((state, _) => state.instruments.put("gauge", gauge_of("bo")))
 }
