@@ -446,8 +446,9 @@ test "a buyer's reminder can't be taken for a copy of one that the relay lost fo
   })
 }
 
-fn first_listed_under(lab: scenarios.TestClient) -> Text {
-  lab.get("/api/reminders/undelivered").text_at("items.0.customer_id")
+// The customer's id on that item of the undelivered reminders.
+fn listed_under(lab: scenarios.TestClient, at: Int) -> Text {
+  lab.get("/api/reminders/undelivered").text_at("items.{at}.customer_id")
 }
 
 test "a move to the present customer leaves their reminder listed, and sends nothing"
@@ -457,10 +458,10 @@ test "a move to the present customer leaves their reminder listed, and sends not
     _ = send_move(lab, gauge, bob_id)
     _ = send_run(lab, gauge, "job-1", file_of(run_g))
     (manager, since) = (reject_reminders(), checkpoint())
-    expect listed(manager) == [1] and first_listed_under(manager) == bob_id
+    expect listed(manager) == [1] and listed_under(manager, 0) == bob_id
     expect send_move(manager, gauge, bob_id).status() == 200
     expect consistently(1m, () => mails(since) == 0)
-    expect listed(manager) == [1] and first_listed_under(manager) == bob_id
+    expect listed(manager) == [1] and listed_under(manager, 0) == bob_id
   })
 }
 
@@ -478,7 +479,7 @@ test "a move tries that instrument's latest undelivered reminder at once, and no
     expect send_move(manager, gauge, bob_id).status() == 200
     wait(5s)
     expect only_mail(since, "bob").header("subject") == "Calibration due on 2029-02-16: gauge"
-    expect listed(manager) == [2] and first_listed_under(manager) == ann_id
+    expect listed(manager) == [2] and listed_under(manager, 0) == ann_id
 
     later = checkpoint()
     expect manager.post("/api/customers/{ann_id}/reminders", "").status() == 202
@@ -500,7 +501,7 @@ test "a reminder that's given up again after a move is listed and retried under 
     since = checkpoint()
     expect manager.post("/api/customers/{ann_id}/reminders", "").status() == 202
     expect consistently(1m, () => mails(since) == 0)
-    expect listed(manager) == [1] and first_listed_under(manager) == bob_id
+    expect listed(manager) == [1] and listed_under(manager, 0) == bob_id
 
     expect manager.post("/api/customers/{bob_id}/reminders", "").status() == 202
     wait(1m)
@@ -560,47 +561,58 @@ test "whatever fails during a move, the buyer is reminded or the seller's remind
       expect becomes_true(30m, () => not since.outgoing_calls("MAIL bob@example.com").is_empty())
     } else {
       expect reply.end is not :status(200)
-      expect listed(manager) == [1] and first_listed_under(manager) == ann_id
+      expect listed(manager) == [1] and listed_under(manager, 0) == ann_id
     }
 
     expect since.outgoing_calls("MAIL ann@example.com").is_empty()
   })
 }
 
-table Tool | owner: Str | months: Int {
-  gauge    | "ann"      | 1
-  meter    | "ann"      | 2
-  scale    | "bo"       | 1
+type Person = ann | bo
+
+table Tool | first_owner: Person | months: Int {
+  gauge    | :ann                | 1
+  meter    | :ann                | 2
+  scale    | :bo                 | 1
 }
 
 type Days = Int where 1 <= it <= 40
-type Action = certify(Tool) | pass(Days) | lose_power | reject_mail(Bool) | retry(Tool)
+
+type Action =
+  | certify(Tool)
+  | pass(Days)
+  | lose_power
+  | reject_mail(Bool)
+  | retry(Person)
+  | move(Tool, Person)
+
 type Actions = List<Action> where it.size <= 20
 
 // The reminder that an instrument's customer is still owed.
-data Owed { number: Int, due_on: time.Date, is_given_up: Bool = false }
+data Owed { number: Int, issued_to: Person, due_on: time.Date, is_given_up: Bool = false }
 
 // Takes the actions, and then lets every due date pass. After each one, the mail and the
 // undelivered reminders have to be just what a plain list of what's owed says. Returns the numbers
 // of the certificates that were mailed about.
 fn compare_with_model(actions: [Action]) -> List<Int> {
   var lab = signed_in("manager")
-  customers = Map.of(["ann", "bo"], name => (Text(name), joined(lab, name).1))
-  ids = Tool.all.map(tool => add_instrument(lab, customers[tool.owner], tool.name))
+  customers = Map.of(Person.all, person => (person, joined(lab, person.name).1))
+  var owners = Map.of(Tool.all, tool => (tool, tool.first_owner))
+  ids = Tool.all.map(tool => add_instrument(lab, customers[owners[tool]], tool.name))
   for tool in Tool.all {
     _ = lab.patch("/api/instruments/{ids[Int(tool)]}", `{"interval_months":` + "{tool.months}}")
   }
 
   var today = time.Date { year: 2027, month: 3, day: 1 }
   var owed = Map<Tool, Owed>(), mailed = List<Int>(), is_rejecting = false
-  ending: List<Action> = [:pass(40), :pass(40), :reject_mail(false), :retry(:gauge), :retry(:scale)]
+  ending: List<Action> = [:pass(40), :pass(40), :reject_mail(false), :retry(:ann), :retry(:bo)]
   for step, action in actions + ending {
     since = checkpoint()
     match action {
       :certify(tool) => {
         reply = send_run(lab, ids[Int(tool)], "job-{step}", good_run)
         due_on = time.Date.parse(reply.text_at("due")) else panic("that's a date")
-        owed[tool] = Owed { number: reply.int_at("number"), due_on }
+        owed[tool] = Owed { number: reply.int_at("number"), issued_to: owners[tool], due_on }
       }
       :pass(days) => {
         move_clock(day * days)
@@ -615,11 +627,16 @@ fn compare_with_model(actions: [Action]) -> List<Int> {
         set_peer("smtp", if rejects { :status(550) } else { :ok })
         is_rejecting = rejects
       }
-      :retry(tool) => {
-        expect lab.post("/api/customers/{customers[tool.owner]}/reminders", "").status() == 202
-        for other, edit it in owed {
-          if other.owner == tool.owner { it.is_given_up = false }
+      :retry(person) => {
+        expect lab.post("/api/customers/{customers[person]}/reminders", "").status() == 202
+        for tool, edit it in owed {
+          if owners[tool] == person { it.is_given_up = false }
         }
+      }
+      :move(tool, buyer) => {
+        expect send_move(lab, ids[Int(tool)], customers[buyer]).status() == 200
+        if owners[tool] != buyer and owed.has(tool) { owed[tool].is_given_up = false }
+        owners[tool] = buyer
       }
     }
 
@@ -635,14 +652,30 @@ fn compare_with_model(actions: [Action]) -> List<Int> {
       ready.clear()
     }
 
-    expect listed(lab) == owed.values().filter(it => it.is_given_up).map(it => it.number).sorted()
+    given_up = Tool.all
+      .filter(tool => owed.get(tool)?.is_given_up == some(true))
+      .sorted_by(tool => owed[tool].number)
+    expect listed(lab) == given_up.map(tool => owed[tool].number)
+    for at, tool in given_up { expect listed_under(lab, at) == customers[owners[tool]] }
+
     expect mails(since) == ready.size
     for tool in ready {
-      Owed { number, due_on, .. } = owed.swap_remove(tool) else panic("it's owed")
-      expect since.outgoing_calls("MAIL {tool.owner}@example.com").any(call => {
+      Owed { number, issued_to, due_on, .. } = owed.swap_remove(tool) else panic("it's owed")
+      owner = owners[tool]
+      own_link: List<Text> = if issued_to == owner {
+        ["https://lab.example.com/certificates/{number}"]
+      } else {
+        []
+      }
+
+      expect since.outgoing_calls("MAIL {owner.name}@example.com").any(call => {
         sent = last_as_reply([call])
         sent.header("subject") == "Calibration due on {due_on}: {tool.name}"
-          and sent.body.words().has("https://lab.example.com/certificates/{number}")
+          and sent.body.starts_with("Dear {owner.name} Ltd,")
+          and sent.body.words()
+              .filter(word => word.contains("/certificates/"))
+              .map(word => Text(word))
+            == own_link
       })
 
       mailed.push(number)
@@ -661,6 +694,26 @@ test "each instrument has its own reminder, which only its own next certificate 
       together + [:pass(7), :certify(:gauge), :pass(10), :lose_power, :pass(7)]
     ) == [3, 4, 2]
   })
+}
+
+test "a reminder follows its instrument there and back, whether it's waiting or undelivered"
+    with scenarios {
+  actions: List<Action> = [
+    :certify(:gauge),
+    :certify(:meter),
+    :move(:gauge, :bo),
+    :move(:meter, :bo),
+    :reject_mail(true),
+    :pass(20),
+    :move(:gauge, :ann),
+    :move(:gauge, :bo),
+    :lose_power,
+    :reject_mail(false),
+    :retry(:ann),
+    :move(:gauge, :ann),
+    :move(:gauge, :bo),
+  ]
+  with_server(() => { expect compare_with_model(actions) == [1, 2] })
 }
 
 test "whatever is certified and when, each customer gets just their own reminders" (
