@@ -290,6 +290,18 @@ def overtake_upload(instrument):
     assert latest["customer"] == "Anne Ltd", latest["customer"]
 
 
+def move_during_upload(instrument):
+    """Moves the instrument and issues a certificate, while a slow run is being analyzed."""
+    buyer = call("POST", "/api/customers", {"name": "Bob Ltd", "email": "bob@example.com"}, 201)["id"]
+    with ThreadPoolExecutor(1) as pool:
+        slow = pool.submit(upload, instrument, "sold?confirm_scatter=true", largest_run(), may_retry=True)
+        time.sleep(0.1)
+        call("POST", f"/api/instruments/{instrument}/move", {"customer_id": buyer}, 200)
+        quick = upload(instrument, "bought", [(i, i) for i in range(8)])
+        latest = max(slow.result(), quick, key=lambda certificate: certificate["number"])
+    assert latest["customer"] == "Bob Ltd", latest["customer"]
+
+
 server = start()
 try:
     call("POST", "/login", {"email": "manager@example.com", "password": "a long password"}, 303)
@@ -312,6 +324,7 @@ try:
     assert call("GET", "/certificates/161/document", None, 200) == document
     assert upload(gauge, "after", line)["number"] == 162
     overtake_upload(gauge)
+    move_during_upload(gauge)
     compare_slips_with_reference(gauge)
     send_largest_wide_run(gauge)
     compare_levels_with_reference(gauge)

@@ -40,5 +40,11 @@ try:
     assert [item["verdict"] for item in call("GET", "/api/certificates")["items"]] == ["pass", None]
     assert b"pass" not in call("GET", "/certificates/1").lower()
     assert hashlib.sha256(call("GET", "/certificates/1/document")).hexdigest() == DOCUMENT_SHA256
+
+    buyer = call("POST", "/api/customers", {"name": "Bob Ltd", "email": "bob@example.com"})["id"]
+    moved = call("POST", f"{gauge}/move", {"customer_id": buyer})
+    assert call("GET", f"/api/customers/{buyer}/instruments")["items"] == [moved]
+    assert call("PUT", f"{gauge}/runs/a", RUN_G) == old
+    assert call("PUT", f"{gauge}/runs/c", RUN_G)["customer"] == "Bob Ltd"
 finally:
     server.kill()
