@@ -9,6 +9,7 @@ import zone
 import server/http { Request, Response, Staff }
 import server/jobs
 import server/mail
+import server/members
 import server/private_rows { Private }
 import server/rules
 import server/saved_state { Tx }
@@ -96,6 +97,18 @@ fn send(job: jobs.Job<Reminder>) -> Outcome {
     State.is_latest(_, _, job.value.number) returned false
   }
 
+  // The mail is the one for this try's notice, and goes only to the address of that notice's
+  // customer.
+  claim before mail.try_send(_, message) {
+    any notice_for(_, wanted) returned notice {
+      wanted == job.value.number and any members.Members.get(_, id) returned some(account) {
+        id == notice.customer_id
+          and smtp.Address.parse_international(account.name) is some(address)
+          and mail_for(wanted, notice, address) returned message
+      }
+    }
+  }
+
   (state, number) = (database.state(), job.value.number)
   if not state.is_latest(issued_as(state, number).instrument_id, number) { return :superseded }
 
@@ -130,6 +143,25 @@ data Notice {
 }
 
 fn notice_for(state: State, number: Int) -> Notice {
+  // It's for whoever has the certificate's instrument now, and gives that certificate's due date.
+  claim if succeeds {
+    state.certificates.row(number) is some(row)
+      and row.read(private_rows.read_as(row.owner)) is some(issued)
+      and state.instruments.row(issued.instrument_id)?.owner == some(result.customer_id)
+      and result.due == issued.certificate.due
+  }
+
+  // Of someone else's certificate, it has nothing more. The rest is from the recipient's own rows.
+  claim if succeeds and state.certificates.row(number)?.owner != some(result.customer_id) {
+    result.certificate is none
+      and state.customers.row(result.customer_id) is some(stored)
+      and stored.read(private_rows.read_as(result.customer_id)) is some(customer)
+      and result.customer == customer.name
+      and any id: Text {
+        state.instruments.row(id) == some(Private(result.customer_id, result.instrument))
+      }
+  }
+
   Issued { instrument_id, certificate, .. } = issued_as(state, number)
   customer_id = customer_of(state, number)
   if state.certificates.get(number)?.owner == some(customer_id) {
@@ -148,6 +180,9 @@ fn notice_for(state: State, number: Int) -> Notice {
 }
 
 fn mail_for(number: Int, notice: Notice, address: smtp.Address) -> smtp.Mail {
+  claim result.to.size == 1 and result.to[0].address == address
+  claim result.cc.is_empty() and result.bcc.is_empty()
+
   (lab, instrument) = (settings.Given<Lab>.get(), notice.instrument)
   var details = ""
   if notice.certificate is some(certificate) {

@@ -134,12 +134,23 @@ pub type State {
 pub State is store.Tables
 
 pub fn State.add_instrument(edit self, id: Str, customer_id: Str, instrument: Instrument) {
+  claim @keeps_customers_of(old self)
+
   @instruments.insert(id, Private(customer_id, instrument))
 }
 
 pub fn State.change_instrument(edit self, id: Str, instrument: Instrument) {
+  claim @keeps_customers_of(old self)
+
   stored = @instruments.get(id) else panic("the caller found it")
   @instruments.put(id, Private(stored.owner, instrument))
+}
+
+// Whether each instrument that was there earlier still has the same customer.
+spec fn State.keeps_customers_of(self, earlier: State) -> Bool {
+  every id: Text {
+    if earlier.instruments.row(id) is some(row) { @instruments.row(id)?.owner == some(row.owner) }
+  }
 }
 
 // `instrument` is the row's present contents, which this module can't read.
@@ -208,7 +219,9 @@ pub State is saved_state.Stored {
       now is some(row) and (was?.owner == some(row.owner) or customers.has(row.owner))
     })
 
-    tx.guard_rule("an instrument is never removed, and goes only to a customer", are_owned)
+    kept_owned =
+      tx.keeps_rule("an instrument is never removed, and goes only to a customer", are_owned)
+    proved require kept_owned
 
     are_intact = instruments.all_changes(before.instruments, (_, was, now) => {
       (some(sold), some(bought)) = (was, now) else return true
@@ -217,7 +230,8 @@ pub State is saved_state.Stored {
           == bought.read(private_rows.read_as(bought.owner))
     })
 
-    tx.guard_rule("an instrument that changes hands keeps its details", are_intact)
+    kept_intact = tx.keeps_rule("an instrument that changes hands keeps its details", are_intact)
+    proved require kept_intact
 
     are_fixed = certificates.all_old_rows(before.certificates, _ => false)
     kept_fixed = tx.keeps_rule("a certificate is never changed or removed", are_fixed)
