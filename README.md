@@ -61,6 +61,14 @@ one entry for each reference value, lowest first, with `reference`, `count`, `fr
 and each list of certificates give the verdict too. One that was issued without an accuracy has a null
 `verdict` and no levels.
 
+When a customer sells an instrument, move it to the buyer:
+
+    buyer=$(lab /api/customers --json '{"name": "Bob Ltd", "email": "bob@example.com"}' | id_in)
+    lab /api/instruments/$gauge/move --json "{\"customer_id\": \"$buyer\"}"
+
+Its certificates so far stay the seller's. The buyer gets its reminder, with the due date but without the
+seller's name, verdict or link. **If the seller has already had that reminder, the buyer gets none.**
+
 | Who | Route | What it does |
 |-|-|-|
 | Manager | `POST`, `GET /api/technicians` | Invites a technician by `email`, or lists them |
@@ -69,6 +77,7 @@ and each list of certificates give the verdict too. One that was issued without 
 | Manager and technicians | `POST`, `GET /api/customers` | Invites a customer, or lists them |
 | | `POST`, `GET /api/customers/:id/instruments` | Adds an instrument, which may set `min_points` and `accuracy`, or lists them |
 | | `PATCH /api/instruments/:id` | Changes it, for later certificates |
+| | `POST /api/instruments/:id/move` | Moves it to the customer with that `customer_id`, and tries its undelivered reminder again, to them |
 | | `PUT /api/instruments/:id/runs/:run` | Uploads a CSV file under a name of your choice, and issues its certificate |
 | | `POST /api/instruments/:id/preview` | Takes a file and `confirm_scatter` as an upload does, and answers with its `analysis`, `scatter_confirmed`, `verdict` and `levels`. It stores nothing |
 | | `GET /api/reminders/undelivered` | Lists all the reminders that were given up, with `number`, `customer_id`, `due` and `reason`, lowest number first |
@@ -84,8 +93,9 @@ page before.
 
 The proofs cover calls that return, and take the word of the libraries for big integers, dates, time
 zones and the store. Those about saved data cover every route and job, but don't look back at rows
-that an earlier version saved. The ones on a certificate's results and on queuing a reminder's mail
-wouldn't notice a new method in src/state.stet, the only module that can edit those two tables.
+that an earlier version saved. The ones on a certificate's results, on queuing a reminder's mail and on
+which route moves an instrument wouldn't notice a new method in src/state.stet, the only module that can
+edit those three tables.
 
 Proved of the results, given the points that were read:
 - A run is analyzed if it has the minimum number of points and two different references, and is
@@ -117,8 +127,8 @@ Proved of what's saved:
   certificate fails just if a level does, and passes just if they all do.
 - It says pass only if every reading that it lists, kept or removed, is within tolerance, and so is each
   level's error with its U added. Reading a number's text into its value is only tested.
-- It belongs to its instrument's customer, and has that customer's name and that instrument's details
-  and accuracy as they are when it's saved.
+- It belongs to whoever is its instrument's customer when it's saved, and has that customer's name and
+  that instrument's details and accuracy as they are then.
 - Its due date is the first weekday on or after the day that's its interval after its day of issue,
   or that month's last day if the month is too short. That's at least 28 days away. That the day of
   issue is today, in the lab's zone, is only tested.
@@ -132,20 +142,28 @@ Proved of what's saved:
   certificate was found. The step that records a given-up one lists it, or calls for its mail to be
   queued again. What's in the job, that the queue keeps it until then, when it's given up, and what the
   list's route shows are only tested.
+- An instrument is never removed, and is only ever given to a customer. Adding or changing one leaves
+  each with the customer that it had, so only the route for a move changes that. A move keeps its details
+  and accuracy. That it goes to the customer who was asked for is only tested.
 
 Proved of who sees what:
 - A customer's record is opened only for that customer or the lab's staff, apart from the rules on
   saved data, which show it to nobody. Looking up someone else's gets the very refusal that a missing
   one does. That each route asks for the right person, and gives nothing away by other means, is only
   tested.
+- Each try at a reminder is mailed only to the address of whoever has the instrument in the data that
+  it read. If the certificate is someone else's, the mail is written from its number and due date, and
+  the recipient's own name and instrument. That the data is read afresh for each try, and that the
+  wording leaves the number out, is only tested.
 - The one function with which staff can change an account's address also removes its password. That
   this ends the sessions and the mailed links is the library's work, and is only tested.
 
 The compiler checks that a preview saves nothing.
 
-Checked on every change, and not proved: only staff change customers, instruments and certificates,
-and an instrument stays with its customer. A reminder isn't dropped before its time, and leaves neither
-the schedule nor the undelivered ones without a mail waiting for its customer.
+Checked on every change, and not proved: only staff change customers, instruments and certificates.
+A reminder isn't dropped before its time, and leaves neither the schedule nor the undelivered ones
+without a mail waiting for its instrument's customer. An undelivered one is listed under that customer,
+and a move leaves none of its instrument's on the list.
 
 Only tested:
 - Reading the file into points, and so that none of its readings is lost before the fit.
@@ -157,11 +175,12 @@ Only tested:
 - That a certificate from before verdicts has none, and keeps its document. test/upgrade.py starts the
   server on data that the version before wrote.
 - What documents, pages, JSON and mail say, and that the stored run file is the one that was uploaded.
-- That each instrument's latest certificate gets one reminder, on its day and to its own customer,
+- That each instrument's latest certificate gets one reminder, on its day and to whoever has it then,
   or else is listed as undelivered until it's tried again. That's compared with a model, for several
-  customers and instruments.
+  customers, instruments and moves.
 - That no session, password or link outlasts a change of address, for drawn histories and in races.
 - That the relay gets its login, and that a malformed one stops the server without being shown.
-- That a customer gets the same replies whether or not another has just been issued a certificate.
+- That a customer gets the same replies whether or not another has just been issued a certificate,
+  even for an instrument that they sold.
 - That certificates, their files and reminders survive crashes, full disks and uploads at the same
   time, and that reminders outlast an outage of the mail relay.
