@@ -91,19 +91,20 @@ page before.
 
 ## What's proved, and what isn't
 
-The proofs cover calls that return, and take the word of the libraries for big integers, dates, time
-zones and the store. Those about saved data cover every route and job, but don't look back at rows
-that an earlier version saved. The ones on a certificate's results, on queuing a reminder's mail and on
-which route moves an instrument wouldn't notice a new method in src/state.stet, the only module that can
-edit those three tables.
+The proofs say that an answer is right if one is given, and not that one always is. They trust the
+libraries for big integers, dates, time zones and the store. Those about saved data cover every route and
+job, but not what an earlier version saved. Only src/state.stet can edit certificates, instruments and the
+schedule of reminders, and a new method there could get round three of the proofs: those on a
+certificate's results, on queuing a reminder's mail and on which route moves an instrument.
 
 Proved of the results, given the points that were read:
 - A run is analyzed if it has the minimum number of points and two different references, and is
   otherwise refused.
 - The line is the least-squares line through the points that were kept: no line has a smaller sum of
-  squared residuals. The slope, the offset and each residual are one division of the exact fraction.
-  The scatter and the two uncertainties are the square root of one, by the textbook's formulas. That
-  the division gives the nearest float, and that it's always within a float's range, is only tested.
+  squared residuals. The slope, the offset, the residuals, the scatter and the two uncertainties follow
+  the textbook's formulas. Each is worked out as an exact fraction, and rounded only in the final
+  division and any square root. That the division gives the nearest float, and that it's always within
+  a float's range, is only tested.
 - Each point is either kept or recorded as removed. A round removes the point that's furthest from
   the line through those left, the first in a tie, and records that point's G. It does so only if G is
   over the critical value for that many points. The minimum is always kept, and testing goes on until
@@ -123,38 +124,40 @@ Proved of what's saved:
 - It has a verdict just if it has an accuracy. It then has one level for each different reference among
   the points that it lists, kept or removed, lowest first. Each has the reference as it was first
   written, and the count, the lines outside and the verdict that the rule in NOTES.md gives, compared
-  exactly. The error and T are one division of the exact fraction, and U is the square root of one. The
+  exactly. Its error, uncertainty and tolerance are exact until the final rounding, as the fit is. The
   certificate fails just if a level does, and passes just if they all do.
 - It says pass only if every reading that it lists, kept or removed, is within tolerance, and so is each
-  level's error with its U added. Reading a number's text into its value is only tested.
+  level's error with its uncertainty added. Reading a number's text into its value is only tested.
 - It belongs to whoever is its instrument's customer when it's saved, and has that customer's name and
   that instrument's details and accuracy as they are then.
-- Its due date is the first weekday on or after the day that's its interval after its day of issue,
-  or that month's last day if the month is too short. That's at least 28 days away. That the day of
-  issue is today, in the lab's zone, is only tested.
+- Its due date is its day of issue plus its interval, moved back to the month's last day if needed, and
+  then forward to a weekday. That's at least 28 days away. That the day of issue is today, in the lab's
+  zone, is only tested.
 - The numbers are 1, 2, 3 and so on in the order of saving, with none skipped or used twice. No
-  certificate's record is changed or removed.
+  certificate's record is changed or removed. Restoring an old backup can undo both.
 - Each certificate is saved with a reminder, set for 6 to 21 days before it's due. The function that
   picks the time gives nine hours into the 14th day before, in the zone that it's given. That it's
   given the lab's zone, and that this exact time is the one that's saved, is only tested.
-- A reminder leaves the schedule only in a change that calls for that certificate's mail to be
-  queued. A try counts as delivered only if the relay took its mail, and as superseded only if a newer
-  certificate was found. The step that records a given-up one lists it, or calls for its mail to be
-  queued again. What's in the job, that the queue keeps it until then, when it's given up, and what the
-  list's route shows are only tested.
+- A reminder leaves the schedule only when the mail queue is asked to send it. It counts as delivered
+  only if the relay took its mail. If it's given up, it's recorded as undelivered or queued again. That
+  the queue holds the right reminder and keeps trying it, when it's given up, and what the list of
+  undelivered ones shows are only tested.
+- A reminder is skipped as superseded only after a check for a newer certificate. That the check is
+  right, and looks at the same instrument, is only tested.
 - An instrument is never removed, and is only ever given to a customer. Adding or changing one leaves
   each with the customer that it had, so only the route for a move changes that. A move keeps its details
   and accuracy. That it goes to the customer who was asked for is only tested.
 
 Proved of who sees what:
-- A customer's record is opened only for that customer or the lab's staff, apart from the rules on
-  saved data, which show it to nobody. Looking up someone else's gets the very refusal that a missing
-  one does. That each route asks for the right person, and gives nothing away by other means, is only
-  tested.
-- Each try at a reminder is mailed only to the address of whoever has the instrument in the data that
-  it read. If the certificate is someone else's, the mail is written from its number and due date, and
-  the recipient's own name and instrument. That the data is read afresh for each try, and that the
-  wording leaves the number out, is only tested.
+- A request can open a customer's record only as that customer or as the lab's staff. Looking up someone
+  else's gets the very refusal that a missing one does. Who counts as staff, and that each route asks as
+  the right person and gives nothing away by other means, are only tested. The reminders, the indexes
+  and the rules on saved data can read anyone's record.
+- Each try at a reminder is mailed only to whoever has the instrument, going by the data that it read.
+  That it reads the data afresh each time is only tested.
+- The details that are gathered for a buyer's reminder have only the due date from the seller's
+  certificate. That the mail itself tells the buyer nothing more of it, and names the right instrument,
+  is only tested.
 - The one function with which staff can change an account's address also removes its password. That
   this ends the sessions and the mailed links is the library's work, and is only tested.
 
@@ -162,7 +165,7 @@ The compiler checks that a preview saves nothing.
 
 Checked on every change, and not proved: only staff change customers, instruments and certificates.
 A reminder isn't dropped before its time, and leaves neither the schedule nor the undelivered ones
-without a mail waiting for its instrument's customer. An undelivered one is listed under that customer,
+without some mail waiting for its instrument's customer. An undelivered one is listed under that customer,
 and a move leaves none of its instrument's on the list.
 
 Only tested:
