@@ -52,3 +52,52 @@ and README.md now says that these parts are only tested.
 - `reminders.mail_for` looked up the seller's certificate, and put their name in the buyer's mail.
 - `State.is_latest` miscounted, so that an instrument's latest certificate was taken as superseded, and
   would get no reminder.
+
+## 2027-01-07, at 0377c5b
+**No bug found.** This review looked where the one above didn't. It doesn't check what's called proved.
+
+### What was tried
+On the built server:
+- The printed slope, offset and uncertainties, and each level's error, U and T, against exact fractions.
+  That was 1,419 drawn runs, with steps from 10⁻¹² to 10⁹. Each page agreed with its document.
+- 1,500 certificates of 2,000 levels each, on one instrument, before and after a move. Every list and
+  page took under 10 ms, a restart took 1.5 s, and the buyer's `next` gave away none of the seller's.
+- Uploads until memory was full, and five SIGTERMs during uploads, with `DATA` reached through a link.
+  No certificate that was answered was lost.
+- A technician who's removed while their file is arriving, and while it's being fitted. Both were refused.
+- HEAD, ranges and ETags on a download, as a stranger and as another customer; reused idempotency keys;
+  ways to spell `confirm_scatter`; markup in labels; and gzip, multipart, a doubled file and a
+  certificate's own document as a run.
+- Bad settings, a second manager, and signing in and out with a TLS proxy's headers.
+
+In simulated time, with tests that aren't committed: invitations that expire or are rejected; the hour
+of a reminder in zones east and west; and 300 reminders in an outage, during which 100 instruments were
+moved, 50 were certified again, the address was changed and the power failed. Each address got the
+right number of mails.
+
+### For the owner to decide
+Each of these was seen, and none is counted as a bug. The worst come first. The seven above still stand.
+
+1. **A manager can't be removed.** Start the server with a new `MANAGER_EMAIL`. The old manager's session
+   still works, and lists every customer. The new one gets 404 from `DELETE /api/technicians/:id` and
+   `PATCH /api/customers/:id` with their id, and no list shows them.
+2. **A customer who misses the week's invitation is locked out, and nobody is told.** Their reminder
+   still comes, with a link to the certificate. "Forgot your password?" answers "If that address has an
+   account, a link is on its way", and sends nothing. The lab's list doesn't show who hasn't joined, or
+   that the relay rejected an invitation. Adding the address again does send a new one.
+3. **A PATCH can leave an accuracy or a reminder out of date.** Change `unit` from bar to kPa, and the
+   tolerance of 0.1 stays, now a hundred times as tight. Correct the serial number and cut the interval
+   from 12 months to 3, and the only reminder comes for the old date, with the old serial number.
+4. **Decimal commas can give a false pass.** Under `reference,reading,note`, type `0,0,42` `2,2,43`
+   `5,5,44` `7,7,45` `10,10,46`, meaning readings such as 0.42 and no notes. The decimals are taken as
+   notes, and with a tolerance of 0.1 the certificate says `pass`. It takes a spare column that no row uses.
+5. **Part of a file can be certified.** A PUT of run G's first 80 bytes, with a `Content-Range` that says
+   there are more, gets 201 and uses up a number.
+6. **Full memory stops sign-ins too.** Every certificate stays in memory. With
+   `STET_MEMORY=200M`, uploads of the largest run first got 507 after 302 of them. After 500 more tries,
+   a customer's sign-in got 507 too, and still did two minutes later, while `/healthz` answered 200.
+   README.md doesn't mention the limit.
+7. **README.md's steps for a proxy don't start the server.** With `HOSTS=lab.example.com` it stops, and
+   asks for `STET_BEHIND_PROXY=https`, which README.md leaves out. With that, it works.
+8. **An address such as ann@müller.de signs in only as it was written.** `ann@xn--mller-kva.de`, which a
+   browser's email field may send in its place, is refused. No browser was tried.
