@@ -95,6 +95,33 @@ test "an accuracy with a missing or bad member is refused, and changes nothing" 
   })
 }
 
+test "a new unit needs the accuracy's numbers again, or no accuracy" {
+  with_server(() => {
+    Market { lab, gauge, .. } = open_market()
+    path = "/api/instruments/{gauge}"
+    before = lab.patch(path, `{}`).body
+    for body in [`{"unit":"MPa"}`, `{"unit":"MPa","serial":"X","accuracy":{"tolerance":"0.01"}}`] {
+      refused = lab.patch(path, body)
+      expect refused.status() == 409 and refused.text_at("error") == "unit_needs_accuracy"
+      expect refused.contains("tolerance, resolution and standard_uncertainty")
+      expect lab.patch(path, `{}`).body == before
+    }
+
+    expect lab.patch(path, `{"unit":"MPa","accuracy":{"tolerance":null}}`).status() == 400
+    expect lab.patch(path, `{"unit":"bar"}`).status() == 200
+    numbers = `{"tolerance":"0.01","resolution":"0.001","standard_uncertainty":"0.0005"}`
+    changed = lab.patch(path, "\{\"unit\":\"MPa\",\"accuracy\":{numbers}}")
+    expect changed.status() == 200
+    expect changed.text_at("accuracy.standard") == "Deadweight tester DW-2"
+    run_m = file_of("0,0.042 0.2,0.243 0.5,0.544 0.7,0.745 1,1.046")
+    issued = send_run(lab, gauge, "job-1", run_m)
+    expect issued.status() == 201 and issued.text_at("verdict") == "fail"
+
+    expect lab.patch(path, `{"unit":"kPa","accuracy":null}`).status() == 200
+    expect lab.patch(path, `{"unit":"psi"}`).status() == 200
+  })
+}
+
 // The ids of the customers whose lists have an instrument, once for each that they have.
 fn holders(lab: TestClient) -> List<Text> {
   customers = lab.get("/api/customers")
