@@ -122,6 +122,72 @@ test "a new unit needs the accuracy's numbers again, or no accuracy" {
   })
 }
 
+table Unit | text: Str | number: Str {
+  bar      | "bar"     | "1"
+  capital  | "Bar"     | "2"
+  spaced   | "bar "    | "3"
+  mpa      | "MPa"     | "4"
+}
+
+type Member = tolerance | resolution | standard_uncertainty | tolerance_percent | standard
+type AccuracyEdit = left_out | removed | all_but(List<Member>)
+
+const members_in_unit: [Member] = [:tolerance, :resolution, :standard_uncertainty]
+
+// Each number is sent as its unit's own, so one that outlives its unit stands out.
+fn patch_for(unit: Unit, accuracy: AccuracyEdit) -> Text {
+  member = match accuracy {
+    :left_out => ""
+    :removed => `,"accuracy":null`
+    :all_but(missing) => {
+      given = Member.all.filter(it => not missing.has(it))
+      ",\"accuracy\":\{" + given.map(it => "\"{it.name}\":\"{unit.number}\"").join(",") + "}"
+    }
+  }
+
+  "\{\"unit\":\"{unit.text}\"{member}}"
+}
+
+fn has_numbers_in_its_unit(instrument: scenarios.Reply) -> Bool {
+  not instrument.contains("accuracy") or Unit.all.any(unit => {
+    instrument.text_at("unit") == unit.text
+      and members_in_unit.all(it => instrument.text_at("accuracy.{it.name}") == unit.number)
+  })
+}
+
+test "whatever is patched, an accuracy's numbers were given in the present unit" (
+  patches: List<(Unit, AccuracyEdit)>,
+) {
+  with_server(() => {
+    lab = signed_in("manager")
+    path = "/api/instruments/{add_instrument(lab, add_customer(lab, "ann").text_at("id"), "gauge")}"
+    for (unit, accuracy) in patches {
+      before = lab.patch(path, patch_for(:bar, :all_but([])))
+      (reply, after) = (lab.patch(path, patch_for(unit, accuracy)), lab.patch(path, `{}`))
+      expect has_numbers_in_its_unit(after)
+
+      keeps_a_number = accuracy is :left_out
+        or (accuracy is :all_but(missing) and members_in_unit.any(it => missing.has(it)))
+      if unit != :bar and keeps_a_number {
+        expect reply.status() == 409 and after.body == before.body
+      } else {
+        expect reply.status() == 200 and after.text_at("unit") == unit.text
+      }
+    }
+  })
+}
+
+test "an accuracy that's given as the unit changes doesn't end up in the other unit" {
+  with_server(() => {
+    lab = signed_in("manager")
+    path = "/api/instruments/{add_instrument(lab, add_customer(lab, "ann").text_at("id"), "gauge")}"
+    bodies = [patch_for(:bar, :all_but([])), patch_for(:mpa, :left_out)]
+    _ = simulate(only: [], () => tasks.map_index(2, i => lab.patch(path, bodies[i])))
+    after = lab.patch(path, `{}`)
+    expect after.text_at("unit") == "bar" and after.text_at("accuracy.tolerance") == "1"
+  })
+}
+
 // The ids of the customers whose lists have an instrument, once for each that they have.
 fn holders(lab: TestClient) -> List<Text> {
   customers = lab.get("/api/customers")
