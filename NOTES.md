@@ -34,6 +34,7 @@
 14. An instrument has exactly one customer at any time, and only a move by staff changes which.
 15. After a move, the seller gets no reminder for that instrument, unless it was already being handed
     to the relay.
+16. An accuracy's numbers never carry over to another unit without being given again.
 
 ## Other rules
 - All customers share one series of numbers, so the gaps between a customer's own show how many the

@@ -53,7 +53,9 @@ To get a verdict, give the instrument an accuracy. A certificate can't be withdr
 
 That's `inconclusive`, since line 7 is outside the tolerance even though it was removed. An accuracy may
 also have a `tolerance_percent`, of |reference|, which is added to `tolerance`. A PATCH changes only the
-members that it gives, and `"accuracy": null` removes it.
+members that it gives, and `"accuracy": null` removes it. Units are compared exactly, and never converted.
+So a PATCH that changes `unit` has to give `tolerance`, `resolution` and `standard_uncertainty` again, or
+remove the accuracy. Otherwise it gets 409 `unit_needs_accuracy`.
 
 A certificate's `verdict` is `pass`, `inconclusive` or `fail`, by the rule in NOTES.md. Its `levels` have
 one entry for each reference value, lowest first, with `reference`, `count`, `from_removed`, `error`,
@@ -173,7 +175,8 @@ Only tested:
 - The critical values, against the published table and a separate reference in test/run.py, which
   covers nearly every size of run. That reference and NIST's certified Norris results also check the fit
   from end to end, and that reference checks the refusal of mistyped runs, and the levels.
-- That a bad accuracy is refused, and that a PATCH changes only the members that it gives.
+- That a bad accuracy is refused, that a PATCH changes only the members that it gives, and that none
+  carries an accuracy's numbers over to another unit.
 - That a preview gives an upload's results and refusals. Both get them from one function.
 - That a certificate from before verdicts has none, and keeps its document. test/upgrade.py starts the
   server on data that the version before wrote.

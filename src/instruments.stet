@@ -48,16 +48,32 @@ fn change(
   caller: Staff<Text>,
   request: Request,
   id: Str,
+  body: http.Later<json.Doc>,
   patch: http.Patch<Instrument>,
 ) -> Response {
   database.write(request, caller, (state, _) => {
-    stored = error.found(state.instruments.get(id))
+    present = access.staff_viewer(caller).found(state.instruments.get(id))
 
     // allow(mass-assignment): staff set every field of an Instrument, and its owner isn't one.
-    instrument = patch.applied_to(access.staff_viewer(caller).found(stored))
+    instrument = patch.applied_to(present)
+    if instrument.unit != present.unit and instrument.accuracy is not none {
+      require_new_numbers(body.read())
+    }
+
     state.change_instrument(id, instrument)
     http.json_of(200, view(id, instrument))
   })
+}
+
+// Units are never converted, so a number that stayed would mean something else in the new one.
+fn require_new_numbers(body: json.Doc) {
+  numbers = ["tolerance", "resolution", "standard_uncertainty"]
+  if not numbers.all(name => body.at("accuracy").at(name).has_value()) {
+    fail error.conflict(
+      "A new unit needs the accuracy's tolerance, resolution and standard_uncertainty in that unit, or an accuracy of null.",
+      code: "unit_needs_accuracy",
+    )
+  }
 }
 
 data Move is Json { customer_id: Text }
