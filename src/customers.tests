@@ -4,8 +4,8 @@ import server/scenarios {
   power_loss, start, wait,
 }
 import ./scenes {
-  accept_invitation, add_customer, add_instrument, add_technician, send_address, good_run, hired,
-  joined, mailed_code, send_run, signed_in, with_server,
+  accept_invitation, add_customer, add_instrument, add_technician, ask_for_link, choose_password,
+  send_address, good_run, hired, joined, log_in, mailed_code, send_run, signed_in, with_server,
 }
 
 with scenarios
@@ -43,18 +43,6 @@ test "customers are listed a page at a time" {
     expect first.int_at("items.size") == 2 and last.int_at("items.size") == 1
     expect last.text_at("items.0.email") == "cy@example.com" and last.json_at("next") == "null"
   })
-}
-
-fn log_in(name: Str, password: Str) -> scenarios.Reply {
-  anonymous().post("/login", "email={name}@example.com&password={password}", :form)
-}
-
-fn choose_password(code: Str, password: Str) -> scenarios.Reply {
-  anonymous().post("/password", "code={code}&password={password}", :form)
-}
-
-fn ask_for_link(name: Str) {
-  _ = anonymous().post("/forgot", "email={name}@example.com", :form)
 }
 
 test "a corrected address shuts out whoever got the mistyped invitation" {

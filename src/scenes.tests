@@ -24,6 +24,18 @@ pub fn signed_in(name: Str) -> TestClient {
   as_user(name).with_login(anonymous().post("/login", form, :form))
 }
 
+pub fn log_in(name: Str, password: Str) -> scenarios.Reply {
+  anonymous().post("/login", "email={name}@example.com&password={password}", :form)
+}
+
+pub fn choose_password(code: Str, password: Str) -> scenarios.Reply {
+  anonymous().post("/password", "code={code}&password={password}", :form)
+}
+
+pub fn ask_for_link(name: Str) {
+  _ = anonymous().post("/forgot", "email={name}@example.com", :form)
+}
+
 pub fn add_customer(lab: TestClient, name: Str) -> Reply {
   body = json.object().put("name", "{name} Ltd").put("email", "{name}@example.com").finish()
   lab.post("/api/customers", body)
@@ -91,6 +103,10 @@ pub fn open_market() -> Market {
 // Eight points whose line is reading = reference.
 pub const good_run =
   "reference,reading\n0,0.01\n0,-0.01\n1,1.01\n1,0.99\n2,2.01\n2,1.99\n3,3.01\n3,2.99\n"
+
+// Under the usual accuracy it fails, though its first 60 bytes pass.
+pub const run_h =
+  file_of("0,0.01 1,1.01 2,2.01 3,3.01 4,4.01 5,5.01 6,6.03 7,7.08 8,8.15 9,9.25 10,10.40\n")
 
 // The file for pairs such as "0,0.1 10,10.2". The first is on line 2.
 pub fn file_of(pairs: Str) -> Text { "reference,reading\n" + pairs.replace(" ", "\n") }
