@@ -1,7 +1,9 @@
-import server/scenarios { as_user, checkpoint, start }
+import server/scenarios {
+  TestClient, as_user, checkpoint, consistently, move_clock, power_loss, start, wait,
+}
 import ./scenes {
-  Market, add_customer, ask_for_link, choose_password, log_in, mailed_code, open_market, run_h,
-  send_run, signed_in, with_server,
+  Market, add_customer, add_technician, hired, joined, ask_for_link, choose_password, log_in,
+  mailed_code, open_market, run_h, send_run, signed_in, with_server,
 }
 
 with scenarios
@@ -46,5 +48,100 @@ test "only a manager replaces a manager, and an earlier one comes back with thei
     expect first.get("/api/technicians").status() == 401
     expect log_in("manager", "the+next+password").status() == 401
     expect log_in("new", "the+next+password").status() == 403
+  })
+}
+
+// `manager` is whom the address names, if it can be a manager's. Tom and Bo are only invited.
+table Address        | text: Str             | manager: Str? {
+  first              | "manager@example.com" | "manager"
+  capitals           | "MANAGER@example.com" | "manager"
+  second             | "new@example.com"     | "new"
+  third              | "Third@example.com"   | "Third"
+  technician         | "tess@example.com"    | none
+  invited_technician | "tom@example.com"     | none
+  customer           | "ann@example.com"     | none
+  invited_customer   | "bo@example.com"      | none
+  malformed          | "manager"             | none
+  unset              | ""                    | none
+}
+
+type Password = usable | too_short | unset
+type Restarts = List<(Address, Password)> where it.size <= 6
+
+// A manager's time in office, and the ways in that they were given in it.
+type Term { name: Text, password: Text, session: TestClient, link: Text }
+
+fn begin_term(name: Str, password: Str) -> Term {
+  since = checkpoint()
+  ask_for_link(name)
+  session = as_user(name).with_login(log_in(name, password))
+  Term { name, password, session, link: mailed_code(name, since) }
+}
+
+test "whatever the restarts, just the last manager who was named has access" (drawn: Restarts) {
+  set_time_limit(5m)
+  with_server(() => {
+    var present = begin_term("manager", "manager+password"), ended = List<Term>()
+    others = [hired(present.session, "tess").0, joined(present.session, "ann").0]
+    _ = (add_technician(present.session, "tom"), add_customer(present.session, "bo"))
+    for at, (address, given) in drawn + [(:second, :usable), (:first, :unset)] {
+      password = match given {
+        :usable => "password-number-{at}"
+        :too_short => "short"
+        :unset => ""
+      }
+
+      power_loss()
+      start(["MANAGER_EMAIL={address.text}", "MANAGER_PASSWORD={password}"])
+      if address.manager is some(name) and name != present.name {
+        own = ended.first_where(term => term.name == name)?.password
+        if own is not none or given is :usable {
+          ended.push(replace(edit present, begin_term(name, own else password)))
+        }
+      }
+
+      expect present.session.get("/api/technicians").status() == 200
+      expect log_in(present.name, present.password).status() == 303
+      for client in others { expect client.get("/api/technicians").status() == 403 }
+      for term in ended {
+        expect term.session.get("/api/certificates").status() == 401
+        expect choose_password(term.link, "a+thief's+password").status() == 403
+        if term.name != present.name { expect log_in(term.name, term.password).status() == 403 }
+      }
+    }
+
+    expect choose_password(present.link, "another+password").status() == 303
+  })
+}
+
+test "a replaced manager is mailed no link, even one that was already waiting for the relay" {
+  with_server(() => {
+    scenarios.set_peer("smtp", :down)
+    ask_for_link("manager")
+    wait(1s)
+    start(["MANAGER_EMAIL=new@example.com", "MANAGER_PASSWORD=the next password"])
+    scenarios.set_peer("smtp", :ok)
+    since = checkpoint()
+    wait(11m)
+    ask_for_link("manager")
+    expect consistently(1m, () => since.outgoing_calls("MAIL").is_empty())
+  })
+}
+
+test "whatever fails as a manager is replaced, the lab is left with one" {
+  is_earlier = each(false, true)
+  set_time_limit(5m)
+  with_server(() => {
+    if is_earlier {
+      start(["MANAGER_EMAIL=new@example.com", "MANAGER_PASSWORD=the next password"])
+      start(["MANAGER_EMAIL=manager@example.com"])
+    }
+
+    simulate(() => start(["MANAGER_EMAIL=new@example.com", "MANAGER_PASSWORD=the next password"]))
+    statuses =
+      (log_in("manager", "manager+password").status(), log_in("new", "the+next+password").status())
+
+    // A fault may keep a new account from being created.
+    expect statuses == (403, 303) or (statuses == (303, 401) and not is_earlier)
   })
 }
