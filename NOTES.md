@@ -35,6 +35,7 @@
 15. After a move, the seller gets no reminder for that instrument, unless it was already being handed
     to the relay.
 16. An accuracy's numbers never carry over to another unit without being given again.
+17. A replaced manager can do nothing, and a restart never takes away the lab's last working manager.
 
 ## Other rules
 - All customers share one series of numbers, so the gaps between a customer's own show how many the
@@ -94,6 +95,9 @@
 - Each customer has one account, and an account is never both a customer's and a technician's. An
   invitation lasts a week. Until it's accepted, adding the address again sends a new one, and replaces
   the customer's name. After that, the name can't be changed.
+- A replaced manager's own password gets 403. Their address stays taken, so it can't become a
+  technician's or a customer's. If they're named again, their old sessions and links stay ended.
+- If the other managers can't be shut out, as on a full disk, the server doesn't start.
 - A change of address makes the customer an invited one again, with the same id, instruments and
   certificates. Their present address, in any case of its letters, changes nothing. Another account's
   gets 409, even if that's only invited, and a malformed one gets 400.

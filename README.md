@@ -16,9 +16,16 @@ open.
 `SMTP` is the HOST:PORT of a mail relay that offers TLS, or `log` to print mail instead. If the relay
 needs a login, set `SMTP_LOGIN` to `user:password@HOST`, with the same HOST and no port. A malformed one
 stops the server at its start. `SITE_URL` is where links in mail lead. The two `MANAGER_` settings create
-the first account. `HOST`, `PORT`, `DATA` (the folder for the data, by default data/) and `TZ` (the lab's
+the manager. `HOST`, `PORT`, `DATA` (the folder for the data, by default data/) and `TZ` (the lab's
 time zone) are optional. For use from other machines, put it behind a proxy that provides TLS, and list
-its names in `HOSTS`.
+its names in `HOSTS`, with `STET_BEHIND_PROXY=https`.
+
+To replace the manager, restart with another `MANAGER_EMAIL` and `MANAGER_PASSWORD`. Every other manager
+is shut out before any request is served, and their certificates and technicians stay. Naming an earlier
+manager lets them back in, with their own password. If `MANAGER_EMAIL` is unset, nobody's access changes.
+**Nor does it if the account can't be created,** as with a technician's or a customer's address, or a short
+or common password. The server then starts with a warning in its log, so check that the new manager can
+sign in.
 
 **Restoring an old backup gives numbers out again.** The certificates that were issued since are
 forgotten, and the next uploads get their numbers.

@@ -8,4 +8,5 @@ limits src/main.stet
   may edit ($DATA or data) including $MORE_DATA
   may connect to $SMTP
   only src/reminders may use src/access.recipient_viewer
+  only src/manager may use members.allowed_by_app, members.enable, members.disable
   nobody may use saved_state.Tx.skip_proof

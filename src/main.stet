@@ -18,9 +18,10 @@ import ./customers
 import ./instruments
 import ./issuing
 import ./lab
+import ./manager
 import ./pages
 import ./reminders
-import ./state { database, manager_role, technician_role }
+import ./state { database, technician_role }
 import ./technicians
 
 // A customer's rows can be read only through a Viewer, or by the rules, which show them to nobody.
@@ -72,7 +73,7 @@ fn main() {
   _ = lab.mail_relay()
   with saved_state.Store = database.open(saved_state.Options { members: accounts_options }),
       issuing.Turn = semaphore.Semaphore.new(1) {
-    members.add_admin_from_env("MANAGER_EMAIL", "MANAGER_PASSWORD", database, manager_role)
+    manager.appoint()
     reminders.list_given_up_jobs()
     cores.each(config.core_count(port), _ => {
       with mail.Transport = lab.mail_relay(), settings.Given = settings.give(copy this_lab) {
