@@ -107,6 +107,7 @@
   own in it.
 - A seller isn't told of the certificates that others get later, so their own last one isn't shown to
   them as superseded. It is to staff, and to the seller if they get the instrument back.
+- A reminder of a customer's own certificate has the names that are on it, even if they've changed since.
 - A reminder of someone else's certificate has only its due date. It has the recipient's own name, and
   the instrument's present name and serial number.
 - A move tries the instrument's undelivered reminder again at once, to the buyer, and it's listed under

@@ -82,7 +82,7 @@ seller's name, verdict or link. **If the seller has already had that reminder, t
 |-|-|-|
 | Manager | `POST`, `GET /api/technicians` | Invites a technician by `email`, or lists them |
 | | `DELETE /api/technicians/:id` | Removes one |
-| | `PATCH /api/customers/:id` | Changes a customer's `email`. That ends their sessions, password and mailed links, invites the new address, and tries their undelivered reminders again |
+| | `PATCH /api/customers/:id` | Changes a customer's `name`, `email` or both. A new name is for later certificates, and ends and sends nothing. A new address ends their sessions, password and mailed links, is sent an invitation, and has their undelivered reminders tried again |
 | Manager and technicians | `POST`, `GET /api/customers` | Invites a customer, or lists them |
 | | `POST`, `GET /api/customers/:id/instruments` | Adds an instrument, which may set `min_points` and `accuracy`, or lists them |
 | | `PATCH /api/instruments/:id` | Changes it, for later certificates |

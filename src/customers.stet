@@ -15,7 +15,7 @@ import ./state { Customer, Label, State, database }
 pub fn add_routes(edit router: http.Router<Text>) {
   router.write("POST /api/customers", add)
   router.read("GET /api/customers", list)
-  router.write("PATCH /api/customers/:id", change_address)
+  router.write("PATCH /api/customers/:id", change)
 }
 
 data NewCustomer is Json { name: Label, email: Text }
@@ -46,20 +46,25 @@ fn list(caller: Staff<Text>, wanted: Wanted) -> Listing<CustomerView> {
   }))
 }
 
-data NewAddress is Json { email: Text }
+data Changes { name: Label?, email: Text? }
+Changes is Json { null_is_none = false }
 
-fn change_address(caller: Staff<Text>, request: Request, id: Str, new: NewAddress) -> Response {
+fn change(caller: Staff<Text>, request: Request, id: Str, new: Changes) -> Response {
   access.require_manager(caller)
+  if new.name is none and new.email is none {
+    fail error.bad_request("Give a name, an email or both.")
+  }
+
   database.write(request, caller, (state, tx) => {
     customer = access.staff_viewer(caller).found(state.customers.get(id))
-    is_present_address = tx.members.by_name(new.email)?.id == some(id)
-    if not is_present_address {
-      move_account(edit tx, caller, id, new.email)
+    if new.name is some(name) { state.customers.put(id, Private(id, Customer { name })) }
+    if new.email is some(email) and tx.members.by_name(email)?.id != some(id) {
+      move_account(edit tx, caller, id, email)
       reminders.try_again(edit state, edit tx, id)
     }
 
     account = tx.members.get(id) else panic("each customer has an account")
-    http.json_of(200, CustomerView { id, name: customer.name, email: account.name })
+    http.json_of(200, CustomerView { id, name: new.name else customer.name, email: account.name })
   })
 }
 

@@ -5,7 +5,8 @@ import server/scenarios {
 }
 import ./scenes {
   accept_invitation, add_customer, add_instrument, add_technician, ask_for_link, choose_password,
-  send_address, good_run, hired, joined, log_in, mailed_code, send_run, signed_in, with_server,
+  send_address, good_run, hired, joined, log_in, mailed_code, run_h, send_name, send_run, signed_in,
+  with_server,
 }
 
 with scenarios
@@ -97,6 +98,55 @@ test "a change of address needs a customer, and an address that's well formed an
 
     for other in [tess_id, "nobody"] { expect send_address(manager, other, "cy").status() == 404 }
     expect ann.get("/api/certificates").status() == 200
+  })
+}
+
+test "a new name is for later certificates, ends no session or link, and sends nothing" {
+  with_server(() => {
+    manager = signed_in("manager")
+    ((tess, _), (ann, id)) = (hired(manager, "tess"), joined(manager, "ann"))
+    gauge = add_instrument(tess, id, "gauge")
+    _ = send_run(tess, gauge, "job-1", run_h)
+    invited = checkpoint()
+    bo_id = add_customer(manager, "bo").text_at("id")
+    link = mailed_code("bo", invited)
+
+    since = checkpoint()
+    for client in [tess, ann] { expect send_name(client, id, "Anne Ltd").status() == 403 }
+    reply = send_name(manager, id, "Anne Ltd")
+    expect reply.status() == 200 and reply.text_at("name") == "Anne Ltd"
+    expect reply.text_at("email") == "ann@example.com"
+    expect send_name(manager, bo_id, "Beau Ltd").status() == 200
+    expect consistently(1m, () => since.outgoing_calls("MAIL").is_empty())
+    expect choose_password(link, "beau+password").status() == 303
+    expect ann.get("/api/certificates/1").text_at("customer") == "ann Ltd"
+    expect send_run(tess, gauge, "job-2", run_h).text_at("customer") == "Anne Ltd"
+  })
+}
+
+test "a name and an address change together, or not at all" {
+  with_server(() => {
+    manager = signed_in("manager")
+    ((_, tess_id), (ann, id)) = (hired(manager, "tess"), joined(manager, "ann"))
+    (path, before) = ("/api/customers/{id}", manager.get("/api/customers").body)
+    refused = [
+      (`{}`, 400),
+      (`{"name":" "}`, 400),
+      (`{"name":null,"email":"anne@example.com"}`, 400),
+      (`{"name":" ","email":"anne@example.com"}`, 400),
+      (`{"name":"Other Ltd","email":null}`, 400),
+      (`{"name":"Other Ltd","email":"anne"}`, 400),
+      (`{"name":"Other Ltd","email":"tess@example.com"}`, 409),
+    ]
+    for (body, status) in refused { expect manager.patch(path, body).status() == status }
+    expect send_name(manager, tess_id, "Other Ltd").status() == 404
+    expect manager.get("/api/customers").body == before
+    expect ann.get("/api/certificates").status() == 200
+
+    both = manager.patch(path, `{"name":"Anne Ltd","email":"anne@example.com"}`)
+    expect both.text_at("name") == "Anne Ltd" and both.text_at("email") == "anne@example.com"
+    expect manager.get("/api/customers").json_at("items.0") == both.body
+    expect ann.get("/api/certificates").status() == 401
   })
 }
 

@@ -48,6 +48,10 @@ pub fn send_address(manager: TestClient, customer_id: Str, name: Str) -> Reply {
   )
 }
 
+pub fn send_name(manager: TestClient, customer_id: Str, name: Str) -> Reply {
+  manager.patch("/api/customers/{customer_id}", json.object().put("name", name).finish())
+}
+
 // Waits for the mail that lets this person choose a password, and returns its link's code.
 pub fn mailed_code(name: Str, since: scenarios.Checkpoint) -> Text {
   expect becomes_true(20s, () => not since.outgoing_calls("MAIL {name}@example.com").is_empty())

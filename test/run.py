@@ -279,12 +279,12 @@ def send_largest_run(instrument):
     return got
 
 
-def overtake_upload(instrument):
+def overtake_upload(customer, instrument):
     """Corrects the customer's name and issues a certificate, while a slow run is being analyzed."""
     with ThreadPoolExecutor(1) as pool:
         slow = pool.submit(upload, instrument, "slow?confirm_scatter=true", largest_run(), may_retry=True)
         time.sleep(0.1)
-        call("POST", "/api/customers", {"name": "Anne Ltd", "email": "ann@example.com"}, 201)
+        call("PATCH", f"/api/customers/{customer}", {"name": "Anne Ltd"}, 200)
         quick = upload(instrument, "quick", [(i, i) for i in range(8)])
         latest = max(slow.result(), quick, key=lambda certificate: certificate["number"])
     assert latest["customer"] == "Anne Ltd", latest["customer"]
@@ -323,7 +323,7 @@ try:
     assert call("GET", "/api/certificates/161", None, 200) == largest
     assert call("GET", "/certificates/161/document", None, 200) == document
     assert upload(gauge, "after", line)["number"] == 162
-    overtake_upload(gauge)
+    overtake_upload(customer, gauge)
     move_during_upload(gauge)
     compare_slips_with_reference(gauge)
     send_largest_wide_run(gauge)
