@@ -23,6 +23,40 @@ test "the lab adds a customer, and adding them again makes no second one" {
   })
 }
 
+fn add_as(lab: TestClient, name: Str, mailbox: Str) -> scenarios.Reply {
+  body = json.object().put("name", name).put("email", "{mailbox}@example.com").finish()
+  lab.post("/api/customers", body)
+}
+
+test "an invited customer's address can be added again only under exactly their name" {
+  with_server(() => {
+    lab = signed_in("manager")
+    began = checkpoint()
+    first = add_as(lab, "First Ltd", "agent")
+    _ = mailed_code("agent", began)
+
+    since = checkpoint()
+    for (name, mailbox) in [
+      ("Second Ltd", "agent"),
+      ("Second Ltd", "AGENT"),
+      ("first ltd", "agent"),
+      ("First Ltd ", "agent"),
+    ] {
+      refused = add_as(lab, name, mailbox)
+      expect refused.status() == 409 and refused.text_at("error") == "taken"
+    }
+
+    expect consistently(1m, () => since.outgoing_calls("MAIL").is_empty())
+    expect lab.get("/api/customers").json_at("items") == "[{first.body}]"
+
+    again = add_as(lab, "First Ltd", "agent")
+    expect again.status() == 201 and again.body == first.body
+    link = mailed_code("agent", since)
+    expect add_as(lab, "Second Ltd", "agent").status() == 409
+    expect choose_password(link, "agent+password").status() == 303
+  })
+}
+
 test "a customer needs a name on one line, and an address" {
   body = each(
     `{"name":" ","email":"ann@example.com"}`,
