@@ -4,7 +4,6 @@ import json { Json }
 import server/http { Created, Reply, Request, Response, Staff }
 import server/members
 import server/password_reset
-import server/private_rows { Private }
 import server/saved_state { Tx }
 import server/verbs { Verbs }
 import ./access
@@ -31,7 +30,7 @@ fn add(caller: Staff<Text>, request: Request, new: NewCustomer) -> Response {
       fail error.conflict("That's a technician's address.", code: "taken")
     }
 
-    state.customers.put(member.id, Private(member.id, Customer { name: new.name }))
+    state.add_customer(member.id, new.name)
     Created(CustomerView { id: member.id, name: new.name, email: member.name }).respond()
   })
 }
@@ -49,7 +48,7 @@ fn list(caller: Staff<Text>, wanted: Wanted) -> Listing<CustomerView> {
 data Changes { name: Label?, email: Text? }
 Changes is Json { null_is_none = false }
 
-fn change(caller: Staff<Text>, request: Request, id: Str, new: Changes) -> Response {
+pub fn change(caller: Staff<Text>, request: Request, id: Str, new: Changes) -> Response {
   access.require_manager(caller)
   if new.name is none and new.email is none {
     fail error.bad_request("Give a name, an email or both.")
@@ -57,7 +56,7 @@ fn change(caller: Staff<Text>, request: Request, id: Str, new: Changes) -> Respo
 
   database.write(request, caller, (state, tx) => {
     customer = access.staff_viewer(caller).found(state.customers.get(id))
-    if new.name is some(name) { state.customers.put(id, Private(id, Customer { name })) }
+    if new.name is some(name) { state.rename_customer(id, name) }
     if new.email is some(email) and tx.members.by_name(email)?.id != some(id) {
       move_account(edit tx, caller, id, email)
       reminders.try_again(edit state, edit tx, id)

@@ -36,6 +36,9 @@ claim never uses state.State.unschedule except [reminders.queue]
 // An instrument changes hands only in the staff's route for that.
 claim never uses state.State.move_instrument except [instruments.move]
 
+// A customer is renamed only in the manager's route for that.
+claim never uses state.State.rename_customer except [customers.change]
+
 // An address changes only where its account's password and sessions are ended.
 claim never uses members.set_name except [customers.move_account]
 

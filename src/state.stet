@@ -116,7 +116,8 @@ pub UndeliveredIndexes is store.Indexes<Int, Private<Text>> {
 
 // Each `Private` row is owned by the customer that it's about.
 pub type State {
-  pub customers: store.Table<Text, Private<Customer>> = store.Table(),  // by the member's id
+  // By the member's id. Only `rename_customer` changes a row.
+  pub readonly customers: store.Table<Text, Private<Customer>> = store.Table(),
   // Only `move_instrument` changes a row's owner.
   pub readonly instruments: store.Table<Text, Private<Instrument>, store.InMemory, InstrumentIndexes> =
     store.Table(),
@@ -132,6 +133,19 @@ pub type State {
 }
 
 pub State is store.Tables
+
+pub fn State.add_customer(edit self, id: Str, name: Label) {
+  // Each customer who was there already is just as they were.
+  claim every other: Text {
+    if (old self).customers.row(other) is some(row) { @customers.row(other) == some(row) }
+  }
+
+  @customers.put(id, Private(id, Customer { name }))
+}
+
+pub fn State.rename_customer(edit self, id: Str, name: Label) {
+  @customers.put(id, Private(id, Customer { name }))
+}
 
 pub fn State.add_instrument(edit self, id: Str, customer_id: Str, instrument: Instrument) {
   claim @keeps_customers_of(old self)
