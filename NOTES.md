@@ -36,6 +36,7 @@
     to the relay.
 16. An accuracy's numbers never carry over to another unit without being given again.
 17. A replaced manager can do nothing, and a restart never takes away the lab's last working manager.
+18. Adding a customer never renames an existing one.
 
 ## Other rules
 - All customers share one series of numbers, so the gaps between a customer's own show how many the
@@ -93,8 +94,8 @@
 - A reminder that an earlier version gave up is listed too, if that was within 30 days of the upgrade.
 - Trying a customer's reminders again never repeats one that was delivered, even to an old address.
 - Each customer has one account, and an account is never both a customer's and a technician's. An
-  invitation lasts a week. Until it's accepted, adding the address again sends a new one, and replaces
-  the customer's name. After that, the name can't be changed.
+  invitation lasts a week. Until it's accepted, adding the address again under exactly the customer's
+  name sends a new one. Under any other name it gets 409 `taken`, and changes and sends nothing.
 - A replaced manager's own password gets 403. Their address stays taken, so it can't become a
   technician's or a customer's. If they're named again, their old sessions and links stay ended.
 - If the other managers can't be shut out, as on a full disk, the server doesn't start.

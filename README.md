@@ -102,9 +102,10 @@ page before.
 
 The proofs say that an answer is right if one is given, and not that one always is. They trust the
 libraries for big integers, dates, time zones and the store. Those about saved data cover every route and
-job, but not what an earlier version saved. Only src/state.stet can edit certificates, instruments and the
-schedule of reminders, and a new method there could get round three of the proofs: those on a
-certificate's results, on queuing a reminder's mail and on which route moves an instrument.
+job, but not what an earlier version saved. Only src/state.stet can edit customers, certificates,
+instruments and the schedule of reminders, and a new method there could get round four of the proofs:
+those on a certificate's results, on queuing a reminder's mail, and on which routes move an instrument
+and rename a customer.
 
 Proved of the results, given the points that were read:
 - A run is analyzed if it has the minimum number of points and two different references, and is
@@ -156,6 +157,9 @@ Proved of what's saved:
 - An instrument is never removed, and is only ever given to a customer. Adding or changing one leaves
   each with the customer that it had, so only the route for a move changes that. A move keeps its details
   and accuracy. That it goes to the customer who was asked for is only tested.
+- Adding a customer leaves every existing one's name as it was, so only the PATCH of a customer renames
+  one. That only the manager may, and that a second name at an invited address is refused and isn't given
+  the first one's id, are only tested.
 
 Proved of who sees what:
 - A request can open a customer's record only as that customer or as the lab's staff. Looking up someone

@@ -20,7 +20,7 @@ pub fn add_routes(edit router: http.Router<Text>) {
 data NewCustomer is Json { name: Label, email: Text }
 data CustomerView is Json { id: Text, name: Text, email: Text }
 
-// Adding an address again before its invitation is accepted sends a new one to the same customer.
+// Adding a customer again, under the same name, sends a new invitation if they haven't accepted.
 fn add(caller: Staff<Text>, request: Request, new: NewCustomer) -> Response {
   database.write(request, caller, (state, tx) => {
     member = password_reset.invite(edit tx, new.email, members.as_staff(caller), database)
@@ -30,7 +30,14 @@ fn add(caller: Staff<Text>, request: Request, new: NewCustomer) -> Response {
       fail error.conflict("That's a technician's address.", code: "taken")
     }
 
-    state.add_customer(member.id, new.name)
+    if state.customers.get(member.id) is some(stored) {
+      if access.staff_viewer(caller).found(stored).name != new.name {
+        fail error.conflict("That's another customer's address.", code: "taken")
+      }
+    } else {
+      state.add_customer(member.id, new.name)
+    }
+
     Created(CustomerView { id: member.id, name: new.name, email: member.name }).respond()
   })
 }

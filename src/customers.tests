@@ -57,6 +57,16 @@ test "an invited customer's address can be added again only under exactly their 
   })
 }
 
+test "of two customers who are added at one address at the same time, one is refused" {
+  with_server(() => {
+    lab = signed_in("manager")
+    replies = simulate(only: [], () => tasks.map_index(2, i => add_as(lab, "Firm {i}", "agent")))
+    by_status = replies.sorted_by(reply => reply.status())
+    expect by_status.map(reply => reply.status()) == [201, 409]
+    expect lab.get("/api/customers").json_at("items") == "[{by_status[0].body}]"
+  })
+}
+
 test "a customer needs a name on one line, and an address" {
   body = each(
     `{"name":" ","email":"ann@example.com"}`,

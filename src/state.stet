@@ -140,7 +140,7 @@ pub fn State.add_customer(edit self, id: Str, name: Label) {
     if (old self).customers.row(other) is some(row) { @customers.row(other) == some(row) }
   }
 
-  @customers.put(id, Private(id, Customer { name }))
+  @customers.insert(id, Private(id, Customer { name }))
 }
 
 pub fn State.rename_customer(edit self, id: Str, name: Label) {
