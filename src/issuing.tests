@@ -340,3 +340,37 @@ test "previews that arrive among uploads take none of their numbers" {
     expect lab.get("/api/certificates").int_at("items.size") == 2
   })
 }
+
+fn file_under(header: Str, rows: Str) -> Text { "{header} {rows} ".replace(" ", "\n") }
+
+test "a run that may have decimal commas is refused, until it's written with a point" {
+  with_server(() => {
+    (lab, gauge) = lab_with_gauge()
+    _ = send_accuracy(lab, gauge, usual_accuracy)
+    commas = file_under("reference,reading,note", "0,0,42 2,2,43 5,5,44 7,7,45 10,10,46")
+    whole = file_under("reference,reading,temp", "0,0,20 2,2,20 5,5,20 7,7,20 10,10,20")
+    for file in [commas, whole] {
+      for query in ["", "?confirm_scatter=true"] {
+        for reply in [
+          send_run(lab, gauge, "job-0{query}", file),
+          send_preview(lab, gauge, file, query),
+        ] {
+          expect reply.status() == 422 and reply.text_at("error") == "bad_run"
+          expect reply.contains("line 2 ") and reply.contains("with a point, as in 10.0")
+        }
+      }
+    }
+
+    accepted = [
+      (whole.replace("10,10,", "10,10.0,"), "pass"),
+      (whole.replace("20", "20.5"), "pass"),
+      (file_under("temp,reference,reading", "20,0,0 20,2,2 20,5,5 20,7,7 20,10,10"), "pass"),
+      (file_under("reference,reading,note", "0,0.42, 2,2.43, 5,5.44, 7,7.45, 10,10.46,"), "fail"),
+    ]
+    for at, (file, verdict) in accepted {
+      reply = send_run(lab, gauge, "job-{at}", file)
+      expect reply.status() == 201 and reply.int_at("number") == at + 1
+      expect reply.text_at("verdict") == verdict
+    }
+  })
+}
