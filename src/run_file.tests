@@ -184,3 +184,40 @@ test "a typed file is refused, or has just the points that are on its lines" (
 
   expect points.map(it => (it.reference.text, it.reading.text)) == expected
 }
+
+fn with_decimals(whole: Int, decimals: u8?) -> Text {
+  if decimals is some(digits) { "{whole}.{digits}" } else { "{whole}" }
+}
+
+// The second value has no sign, since one that's pushed into an ignored column can't be told from a
+// note. README.md gives that limit.
+data MeantRow { first: i16, first_decimals: u8?, second: u8, second_decimals: u8? }
+type MeantRows = List<MeantRow> where it.size <= 4
+
+test "a run is read as it was meant or, if it's typed with decimal commas, refused" (
+  rows: MeantRows,
+  spare_columns: (Place, Place, Place),
+  is_reading_first: Bool,
+  has_commas: Bool,
+) {
+  (left, middle, right) = spare_columns
+  (start, gap, end) = (",".repeat(left), ",".repeat(middle + 1), ",".repeat(right))
+  names = if is_reading_first { "reading{gap}reference" } else { "reference{gap}reading" }
+  var file = "{start}{names}{end}\n", meant = List<(Text, Text)>()
+  for row in rows {
+    first = with_decimals(row.first, row.first_decimals)
+    second = with_decimals(row.second, row.second_decimals)
+    meant.push(if is_reading_first { (second, first) } else { (first, second) })
+
+    // The row gets only as many empty cells at its end as make it fit the header.
+    typed = "{start}{first}{gap}{second}".replace(".", if has_commas { "," } else { "." })
+    file.add(typed + ",".repeat(max(left + middle + right + 1 - typed.count(","), 0)) + "\n")
+  }
+
+  points = read_points(file) catch e {
+    expect e.status == 422 and has_commas and meant.any(pair => "{pair.0}{pair.1}".has('.'))
+    return
+  }
+
+  expect points.map(it => (it.reference.text, it.reading.text)) == meant
+}
