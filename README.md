@@ -52,6 +52,13 @@ once it has stopped, a run whose scatter is more than a twentieth of the span of
 right and the gauge is bad, upload the run with `?confirm_scatter=true`. Its page and document then say
 so, and its JSON has `scatter_confirmed: true`, which is false on every other certificate.
 
+Write values with a decimal point. A decimal comma splits a value in two, and its decimals can land in
+an ignored column. So a run gets 422 `bad_run` if none of its references or readings has a point, and one
+of them is directly followed by an ignored cell of only digits. `confirm_scatter` doesn't override that.
+If the values really are whole, write one as 10.0. **One stray comma in a file that has points can still
+get through.** So can a file whose commas only ever push a negative value into the ignored column, as
+`-2,5,-2` does under `reference,reading,note`.
+
 To get a verdict, give the instrument an accuracy. A certificate can't be withdrawn, so preview the run:
 
     lab /api/instruments/$gauge -X PATCH --json '{"accuracy": {"tolerance": "0.1", "resolution": "0.01",
@@ -182,7 +189,8 @@ without some mail waiting for its instrument's customer. An undelivered one is l
 and a move leaves none of its instrument's on the list.
 
 Only tested:
-- Reading the file into points, and so that none of its readings is lost before the fit.
+- Reading the file into points, and so that none of its readings is lost before the fit, and that
+  decimal commas are refused.
 - The critical values, against the published table and a separate reference in test/run.py, which
   covers nearly every size of run. That reference and NIST's certified Norris results also check the fit
   from end to end, and that reference checks the refusal of mistyped runs, and the levels.

@@ -52,6 +52,7 @@ fn read_rows(text: Str) -> List<Point> {
     )
   }
 
+  var first_split_line: Int? = none
   while next_row(edit rows) {
     if rows.row.size != names.size {
       fail csv.ParseError { line: rows.line, kind: :wrong_cell_count }
@@ -60,10 +61,34 @@ fn read_rows(text: Str) -> List<Point> {
     if points.size == max_points { fail refusal("A run may have at most {max_points} points.") }
     reference = value_in(rows, names, "reference")
     points.push(Point { line: rows.line, reference, reading: value_in(rows, names, "reading") })
+    if first_split_line is none and may_have_decimal_comma(rows.row, names) {
+      first_split_line = rows.line
+    }
+  }
+
+  if first_split_line is some(line)
+      and not points.any(it => it.reference.text.has('.') or it.reading.text.has('.')) {
+    fail refusal(
+      "A value on line {line} may have a decimal comma. Write values with a point, as in 10.0."
+    )
   }
 
   points
 }
+
+// A decimal comma would push a value's decimals into the next cell, unnoticed if that's ignored.
+fn may_have_decimal_comma(row: [Text], names: [Text]) -> Bool {
+  for at in 1..row.size {
+    if is_value_column(names[at - 1]) and not is_value_column(names[at]) {
+      cell = row[at].trim()
+      if not cell.is_empty() and cell.bytes.all(byte => byte.is_digit()) { return true }
+    }
+  }
+
+  false
+}
+
+fn is_value_column(name: Str) -> Bool { name == "reference" or name == "reading" }
 
 // Moves to the next row that has anything in it, and returns false if there's none.
 fn next_row(edit rows: csv.Reader) -> Bool {

@@ -185,6 +185,23 @@ test "a typed file is refused, or has just the points that are on its lines" (
   expect points.map(it => (it.reference.text, it.reading.text)) == expected
 }
 
+test "only digits straight after a value suggest a decimal comma, and their first line is named" {
+  header = each("reference,a,reading,b", "reading,a,reference,b")
+  row = each("1,#,2,", "1,,2,#")
+  for cell in ["5", "007", " 42 ", `"42"`, "9".repeat(100)] {
+    rows = "{row}\n".replace("#", cell).repeat(2)
+    expect complaint("{header}\n1e-1,,0,\n\n{rows}").starts_with("422 A value on line 4 ")
+    for last in ["3.0,,3,", "3,,3.,"] { expect complaint("{header}\n{rows}{last}") == "none" }
+    expect complaint("{header}\n{rows}3,2.5,3,2.5").starts_with("422 A value on line 2 ")
+  }
+
+  for cell in ["", " ", "-5", "+5", "20.5", "1e3", "4 2", "20C"] {
+    expect complaint("{header}\n{row.replace("#", cell)}") == "none"
+  }
+
+  expect complaint("a,reference,reading,b,c\n1,2,3,,5") == "none"
+}
+
 fn with_decimals(whole: Int, decimals: u8?) -> Text {
   if decimals is some(digits) { "{whole}.{digits}" } else { "{whole}" }
 }
