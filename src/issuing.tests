@@ -2,8 +2,8 @@ import tasks
 import server/scenarios { anonymous, kill, move_clock, set_disk_fault, start }
 import ./samples { run_g, sticking }
 import ./scenes {
-  add_customer, add_instrument, file_of, good_run, hired, joined, send_accuracy, send_preview,
-  send_run, signed_in, usual_accuracy, with_server,
+  add_customer, add_instrument, file_of, good_run, hired, joined, run_h, send_accuracy,
+  send_preview, send_run, signed_in, usual_accuracy, with_server,
 }
 
 with scenarios
@@ -372,5 +372,21 @@ test "a run that may have decimal commas is refused, until it's written with a p
       expect reply.status() == 201 and reply.int_at("number") == at + 1
       expect reply.text_at("verdict") == verdict
     }
+  })
+}
+
+test "a run with a Content-Range is refused, and uses neither a number nor its name" {
+  with_server(() => {
+    (lab, gauge) = lab_with_gauge()
+    _ = send_accuracy(lab, gauge, usual_accuracy)
+    for size in [60, 97] {
+      sender = lab.with_header("content-range", "bytes 0-{size - 1}/97")
+      expect send_run(sender, gauge, "job-1", run_h[..size]).status() == 400
+      expect send_preview(sender, gauge, run_h[..size]).status() == 400
+    }
+
+    whole = send_run(lab, gauge, "job-1", run_h)
+    expect whole.status() == 201 and whole.int_at("number") == 1
+    expect whole.text_at("verdict") == "fail"
   })
 }
