@@ -390,3 +390,51 @@ test "a run with a Content-Range is refused, and uses neither a number nor its n
     expect whole.text_at("verdict") == "fail"
   })
 }
+
+// The ways in which a request can show that it has only part of a file.
+type PartMark = range | unknown_size | other_unit | empty_range | two_ranges | cut_off
+
+fn send_part(lab: scenarios.TestClient, gauge: Str, part: Str, mark: PartMark) {
+  range = "bytes 0-{part.size - 1}/{run_h.size}"
+  values: List<Text> = match mark {
+    :range => [range]
+    :unknown_size => ["bytes 0-{part.size - 1}/*"]
+    :other_unit => ["lines 1-{part.lines().size}"]
+    :empty_range => [""]
+    :two_ranges => [range, range]
+    :cut_off => return hang_up_after(lab, gauge, part)
+  }
+
+  sender = scenarios.TestClient {
+    ..lab,
+    headers: lab.headers + values.map(it => (Text("Content-Range"), it)),
+  }
+
+  expect send_run(sender, gauge, "job-1?confirm_scatter=true", part).status() == 400
+  expect send_preview(sender, gauge, part).status() == 400
+}
+
+fn hang_up_after(lab: scenarios.TestClient, gauge: Str, part: Str) {
+  headers = lab.headers.map(((name, value)) => "{name}: {value}\r\n").join("")
+  head = "PUT /api/instruments/{gauge}/runs/job-1 HTTP/1.1\r\nhost: 127.0.0.1\r\n{headers}"
+  scenarios.connect_to("upload", scenarios.port)
+  _ = scenarios.write("upload", "{head}content-length: {run_h.size}\r\n\r\n{part}", 1s)
+  scenarios.close("upload")
+}
+
+test "however a part of a file is sent, only the whole file is certified" (
+  missing: u8,
+  mark: PartMark,
+) {
+  part = run_h[..run_h.size - 1 - Int(missing) % (run_h.size - 1)]
+  with_server(() => {
+    (lab, gauge) = lab_with_gauge()
+    for status in [201, 200] {
+      send_part(lab, gauge, part, mark)
+      whole = send_run(lab, gauge, "job-1", run_h)
+      expect whole.status() == status and whole.int_at("number") == 1
+    }
+
+    expect lab.get("/certificates/1/run").body == run_h
+  })
+}
