@@ -94,7 +94,7 @@ seller's name, verdict or link. **If the seller has already had that reminder, t
 | | `POST`, `GET /api/customers/:id/instruments` | Adds an instrument, which may set `min_points` and `accuracy`, or lists them |
 | | `PATCH /api/instruments/:id` | Changes it, for later certificates |
 | | `POST /api/instruments/:id/move` | Moves it to the customer with that `customer_id`, and tries its undelivered reminder again, to them |
-| | `PUT /api/instruments/:id/runs/:run` | Uploads a CSV file under a name of your choice, and issues its certificate |
+| | `PUT /api/instruments/:id/runs/:run` | Uploads a CSV file under a name of your choice, and issues its certificate. It has to be whole, so any `Content-Range` gets 400, even on a repeat |
 | | `POST /api/instruments/:id/preview` | Takes a file and `confirm_scatter` as an upload does, and answers with its `analysis`, `scatter_confirmed`, `verdict` and `levels`. It stores nothing |
 | | `GET /api/reminders/undelivered` | Lists all the reminders that were given up, with `number`, `customer_id`, `due` and `reason`, lowest number first |
 | | `POST /api/customers/:id/reminders` | Answers 202, and tries that customer's undelivered reminders again |
@@ -190,7 +190,7 @@ and a move leaves none of its instrument's on the list.
 
 Only tested:
 - Reading the file into points, and so that none of its readings is lost before the fit, and that
-  decimal commas are refused.
+  decimal commas and parts of files are refused.
 - The critical values, against the published table and a separate reference in test/run.py, which
   covers nearly every size of run. That reference and NIST's certified Norris results also check the fit
   from end to end, and that reference checks the refusal of mistyped runs, and the levels.

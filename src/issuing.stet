@@ -74,6 +74,7 @@ fn upload(
     options.confirm_scatter or not draft.certificate.scatter_confirmed
   }
 
+  require_whole_file(request)
   viewer = access.staff_viewer(caller)
   stored = error.found(database.state().instruments.get(id))
   instrument = viewer.found(stored)
@@ -123,8 +124,16 @@ fn preview(
   options: UploadOptions,
   file: http.Body,
 ) -> Results {
+  require_whole_file(request)
   instrument = access.staff_viewer(caller).found(database.state().instruments.get(id))
   request.compute(() => results_for(file.bytes, instrument, options))
+}
+
+// A file's first rows are a valid run by themselves, and may pass where the whole would fail.
+fn require_whole_file(request: Request) {
+  if request.header("content-range") is not none {
+    fail error.bad_request("Send the whole file in one request, with no Content-Range.")
+  }
 }
 
 // The part of a certificate that's worked out from its run's file.
