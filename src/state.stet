@@ -9,6 +9,7 @@ import ./accuracy { Accuracy }
 import ./analysis { Analysis }
 import ./due { Months }
 import ./grubbs { MinPoints }
+import ./labels
 import ./levels { Level, Verdict }
 import ./reminders as reminding
 
@@ -17,6 +18,7 @@ pub const technician_role = 1
 pub const manager_role = 2
 
 // A name, a serial number or the like, which goes on a certificate and in a mail's subject.
+// A new one has to pass src/labels.stet too.
 pub type Label = Text
   where not it.is_blank() and it.size <= 200 and it.bytes.all(byte => byte >= ' ' and byte != 127),
     "must be one line of 1 to 200 bytes"
@@ -203,6 +205,12 @@ fn State.customer_to_remind(self, number: Int) -> Text? {
   })
 }
 
+// Only the rules may use this, since it reads any row.
+fn contents<T: Copy + Owned>(stored: Private<T>?) -> T? {
+  row = try stored
+  row.read(private_rows.read_as(row.owner))
+}
+
 // The certificates' numbers are just 1, 2, 3 and so on. `State.rules` proves that this stays true.
 spec fn State.is_numbered_from_one(self) -> Bool {
   @last_number >= 0 and every number: Int {
@@ -228,6 +236,19 @@ pub State is saved_state.Stored {
       and instruments.all_changes(before.instruments, (_, _, _) => is_by_lab)
       and certificates.all_changes(before.certificates, (_, _, _) => is_by_lab)
     tx.guard_rule("only the lab changes its records", only_lab_edits)
+
+    are_one_line = customers.all_changes(before.customers, (_, was, now) => {
+      labels.may_save(contents(now)?.name else return true, contents(was)?.name)
+    })
+      and instruments.all_changes(before.instruments, (_, was, now) => {
+        labels.refused_field(contents(now) else return true, contents(was)) is none
+      })
+      and certificates.all_changes(before.certificates, (_, _, now) => {
+        issued = contents(now) else return true
+        labels.may_save(issued.certificate.run) and labels.may_save(issued.certificate.lab)
+      })
+
+    tx.guard_rule("a new name, serial number or unit is one line", are_one_line)
 
     are_owned = instruments.all_changes(before.instruments, (_, was, now) => {
       now is some(row) and (was?.owner == some(row.owner) or customers.has(row.owner))

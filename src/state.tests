@@ -49,6 +49,24 @@ test "only the lab adds a customer, an instrument or a certificate" {
     == (role != 0)
 }
 
+test "a new name, serial number or unit is one line" {
+  label = each("a b", "a\u{85}b", "a\u{2028}b", "a\u{2029}b")
+  (is_one_line, gauge) = (label == "a b", sample().instrument)
+  expect is_allowed(manager_role, state => state.add_customer("bo", label)) == is_one_line
+  expect is_allowed(manager_role, state => state.rename_customer("cy", label)) == is_one_line
+  expect may_issue("ann", "gauge", it => { it.run = label }) == is_one_line
+  expect may_issue("ann", "gauge", it => { it.lab = label }) == is_one_line
+  for new in [
+    Instrument { ..gauge, name: label },
+    Instrument { ..gauge, serial: label },
+    Instrument { ..gauge, unit: label },
+    Instrument { ..gauge, accuracy: Accuracy { ..accuracy_of("0.1"), standard: label } },
+  ] {
+    expect is_allowed(manager_role, state => state.add_instrument("new", "ann", new)) == is_one_line
+    expect is_allowed(manager_role, state => state.change_instrument("gauge", new)) == is_one_line
+  }
+}
+
 test "an instrument is never removed, and goes only to a customer" {
   expect not is_allowed(manager_role, state => state.instruments.put("gauge", gauge_of("bo")))
   expect not is_allowed(manager_role, state => state.instruments.insert("new", gauge_of("bo")))
