@@ -74,6 +74,8 @@
 - A run needs two different reference values. It may have 2,000 points, 1,000 columns and 2 MB, and a
   value may have 30 digits on each side of its point. An instrument's files may add up to 1 GiB.
 - An interval is 1 to 1,200 months. A name, a serial number or a unit is one line of up to 200 bytes.
+  U+0085, U+2028 and U+2029 count as line breaks, in a run's name and `LAB_NAME` too. A label that was
+  already saved with one stays, goes on later certificates, and may be sent again unchanged.
 - Grubbs' test is the textbook one, two-sided at 5%, on the residuals of the line, which is fitted again
   after each removal. It makes no allowance for a point's leverage.
 - A run that's refused for its scatter uses up neither a number nor its name. The line that's named is

@@ -186,7 +186,7 @@ The compiler checks that a preview saves nothing.
 Checked on every change, and not proved: only staff change customers, instruments and certificates.
 A reminder isn't dropped before its time, and leaves neither the schedule nor the undelivered ones
 without some mail waiting for its instrument's customer. An undelivered one is listed under that customer,
-and a move leaves none of its instrument's on the list.
+and a move leaves none of its instrument's on the list. A new name, serial number or unit is one line.
 
 Only tested:
 - Reading the file into points, and so that none of its readings is lost before the fit, and that

@@ -7,6 +7,7 @@ import server/password_reset
 import server/saved_state { Tx }
 import server/verbs { Verbs }
 import ./access
+import ./labels
 import ./paging { Listing, Wanted }
 import ./reminders
 import ./state { Customer, Label, State, database }
@@ -23,6 +24,8 @@ data CustomerView is Json { id: Text, name: Text, email: Text }
 // Adding a customer again, under the same name, sends a new invitation if they haven't accepted.
 fn add(caller: Staff<Text>, request: Request, new: NewCustomer) -> Response {
   database.write(request, caller, (state, tx) => {
+    saved_name = name_at(state, tx, caller, new.email)
+    labels.check_label("name", new.name, saved_name)
     member = password_reset.invite(edit tx, new.email, members.as_staff(caller), database)
 
     // A technician who is only invited would keep their role, and see every customer.
@@ -30,16 +33,20 @@ fn add(caller: Staff<Text>, request: Request, new: NewCustomer) -> Response {
       fail error.conflict("That's a technician's address.", code: "taken")
     }
 
-    if state.customers.get(member.id) is some(stored) {
-      if access.staff_viewer(caller).found(stored).name != new.name {
-        fail error.conflict("That's another customer's address.", code: "taken")
-      }
-    } else {
+    if saved_name is none {
       state.add_customer(member.id, new.name)
+    } else if saved_name != some(new.name) {
+      fail error.conflict("That's another customer's address.", code: "taken")
     }
 
     Created(CustomerView { id: member.id, name: new.name, email: member.name }).respond()
   })
+}
+
+// The name of the customer who has this address, if there is one.
+fn name_at(state: State, tx: Tx, caller: Staff<Text>, email: Str) -> Label? {
+  stored = try state.customers.get(try tx.members.by_name(email)?.id)
+  access.staff_viewer(caller).found(stored).name
 }
 
 fn list(caller: Staff<Text>, wanted: Wanted) -> Listing<CustomerView> {
@@ -63,7 +70,11 @@ pub fn change(caller: Staff<Text>, request: Request, id: Str, new: Changes) -> R
 
   database.write(request, caller, (state, tx) => {
     customer = access.staff_viewer(caller).found(state.customers.get(id))
-    if new.name is some(name) { state.rename_customer(id, name) }
+    if new.name is some(name) {
+      labels.check_label("name", name, customer.name)
+      state.rename_customer(id, name)
+    }
+
     if new.email is some(email) and tx.members.by_name(email)?.id != some(id) {
       move_account(edit tx, caller, id, email)
       reminders.try_again(edit state, edit tx, id)

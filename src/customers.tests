@@ -57,6 +57,15 @@ test "an invited customer's address can be added again only under exactly their 
   })
 }
 
+test "a changed address is kept from a second customer too" {
+  with_server(() => {
+    manager = signed_in("manager")
+    changed = send_address(manager, joined(manager, "ann").1, "agent")
+    expect add_as(manager, "Second Ltd", "agent").status() == 409
+    expect add_as(manager, "ann Ltd", "AGENT").body == changed.body
+  })
+}
+
 test "of two customers who are added at one address at the same time, one is refused" {
   with_server(() => {
     lab = signed_in("manager")

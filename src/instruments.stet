@@ -5,6 +5,7 @@ import json { Json }
 import server/http { Created, Reply, Request, Response, Staff }
 import server/verbs { Verbs }
 import ./access
+import ./labels
 import ./paging { Listing, Wanted }
 import ./reminders
 import ./state { Instrument, database }
@@ -24,6 +25,7 @@ fn view(id: Str, instrument: Instrument) -> InstrumentView {
 }
 
 fn add(caller: Staff<Text>, request: Request, id: Str, instrument: Instrument) -> Response {
+  labels.check_instrument(instrument)
   database.write(request, caller, (state, tx) => {
     if not state.customers.has(id) { fail error.not_found() }
     instrument_id = tx.new_id()
@@ -56,6 +58,7 @@ fn change(
 
     // allow(mass-assignment): staff set every field of an Instrument, and its owner isn't one.
     instrument = patch.applied_to(present)
+    labels.check_instrument(instrument, present)
     if instrument.unit != present.unit and instrument.accuracy is not none {
       require_new_numbers(body.read())
     }

@@ -16,6 +16,7 @@ import ./certificates
 import ./document
 import ./due
 import ./lab { Lab }
+import ./labels
 import ./levels { Level, Verdict }
 import ./reminders
 import ./state { Certificate, Customer, Instrument, Issued, Label, State, database, gives_notice }
@@ -83,6 +84,7 @@ fn upload(
   run_sha256 = codec.hex(sha256.sha256(file.bytes))
   if earlier_reply(viewer, id, run, run_sha256) is some(reply) { return reply }
 
+  labels.check_label("run", run)
   results = request.compute(() => results_for(file.bytes, instrument, options))
 
   prove results.are_for(file.bytes, instrument)

@@ -4,17 +4,17 @@ import smtp
 import system
 import zone
 import server/mail
-import ./state { Label }
+import ./labels { NewLabel }
 
 pub data Lab {
-  name: Label,
+  name: NewLabel,
   address: smtp.Address,  // what its mail is sent from
   site: Text,             // where links in its mail lead, with no slash at the end
   zone: zone.Zone,        // which decides the date of issue
 }
 
 pub fn read_settings() -> Lab {
-  name = settings.parsed("LAB_NAME", text => Label.of(text), "one line of 1 to 200 bytes")
+  name = settings.parsed("LAB_NAME", text => NewLabel.of(text), "one line of 1 to 200 bytes")
     else fail settings.invalid("LAB_NAME", "it isn't set")
   address = settings.parsed("MAIL_FROM", text => smtp.Address.parse(text), "a mail address")
     else fail settings.invalid("MAIL_FROM", "it isn't set")

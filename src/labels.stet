@@ -1,5 +1,6 @@
 // The rule for a label that's being saved for the first time. It can't be part of `Label`, since
 // saved data that breaks it has to stay readable.
+import error
 import ./state { Instrument, Label }
 
 pub type NewLabel = Label where not it.chars.any(char => char is '\u{85}' | '\u{2028}' | '\u{2029}')
@@ -18,4 +19,17 @@ pub fn refused_field(instrument: Instrument, saved: Instrument? = none) -> Liter
   if not may_save(unit, saved?.unit) { return "unit" }
   if not may_save((try accuracy).standard, saved?.accuracy?.standard) { return "accuracy.standard" }
   none
+}
+
+pub fn check_label(field: Literal, label: Str, saved: Str? = none) {
+  if not may_save(label, saved) { fail refusal(field) }
+}
+
+pub fn check_instrument(instrument: Instrument, saved: Instrument? = none) {
+  if refused_field(instrument, saved) is some(field) { fail refusal(field) }
+}
+
+// It's worded as `Label`'s own is.
+fn refusal(field: Literal) -> error.Error {
+  error.with_field(error.bad_request("must be one line of 1 to 200 bytes"), field)
 }
