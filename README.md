@@ -198,7 +198,10 @@ Only tested:
   carries an accuracy's numbers over to another unit.
 - That a preview gives an upload's results and refusals. Both get them from one function.
 - That a certificate from before verdicts has none, and keeps its document. test/upgrade.py starts the
-  server on data that the version before wrote.
+  server on data that the version before wrote. It also has data with two managers, labels of two lines
+  and a certificate for decimal commas.
+- That a replaced manager has no way in, and that the lab keeps a working one, for drawn restarts and
+  with faults during a restart.
 - What documents, pages, JSON and mail say, and that the stored run file is the one that was uploaded.
 - That each instrument's latest certificate gets one reminder, on its day and to whoever has it then,
   or else is listed as undelivered until it's tried again. That's compared with a model, for several
