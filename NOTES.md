@@ -1,12 +1,5 @@
 # Notes
 
-## Open questions about the spec
-- May a buyer be told what the seller's certificate says? The usual reminder has its customer's name,
-  its verdict and a link to it, but it stays the seller's. Rule 6 comes first, so the buyer's reminder
-  leaves those out, even if the verdict was fail.
-- Should a buyer be reminded if the seller already was? The ticket says that a delivered reminder isn't
-  sent again. So after a move in the last 14 days before the due date, the lab has to tell the buyer.
-
 ## Rules that must always hold
 1. No two certificates share a number, and a later one always has a higher number. They count from 1,
    with no gaps.
@@ -111,8 +104,8 @@
 - A seller isn't told of the certificates that others get later, so their own last one isn't shown to
   them as superseded. It is to staff, and to the seller if they get the instrument back.
 - A reminder of a customer's own certificate has the names that are on it, even if they've changed since.
-- A reminder of someone else's certificate has only its due date. It has the recipient's own name, and
-  the instrument's present name and serial number.
+- A reminder of someone else's certificate has only its due date, even if the verdict was fail. It has
+  the recipient's own name, and the instrument's present name and serial number.
 - A move tries the instrument's undelivered reminder again at once, to the buyer, and it's listed under
   their id if it's given up again. One that's still being retried goes to the buyer at its next try,
   and its 14 days don't start again. One that the relay takes for the seller, even during the move,
