@@ -20,7 +20,8 @@ test "a replaced manager is shut out, and their certificates and technicians sta
     for address in ["new@example.com", ""] {
       start(["MANAGER_EMAIL={address}", "MANAGER_PASSWORD=the next password"])
       expect replaced.get("/api/customers").status() == 401
-      expect log_in("manager", "manager+password").status() == 403
+      refused = log_in("manager", "manager+password")
+      expect refused.status() == 403 and refused.contains("The lab has another manager now")
       expect choose_password(link, "another+password").status() == 403
       expect log_in("manager", "another+password").status() == 401
 

@@ -32,10 +32,10 @@ pub fn errors(request: Request, failure: error.Error) -> Response {
     return sign_in_form(if is_wrong { "That email or password is wrong." } else { "" }, 401)
   }
 
-  problem = if failure.server_kind() is :bad_code {
-    "That link has expired, or has been used already."
-  } else {
-    failure.public_message()
+  problem = match failure.server_kind() {
+    :bad_code => "That link has expired, or has been used already."
+    :shut_out => "The lab has another manager now, so this account can't sign in."
+    else => failure.public_message()
   }
 
   body: Html = "<p role='alert'>{problem}</p><p><a href='/'>Back to the start</a></p>"
