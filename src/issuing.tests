@@ -394,43 +394,42 @@ test "a run with a Content-Range is refused, and uses neither a number nor its n
 // The ways in which a request can show that it has only part of a file.
 type PartMark = range | unknown_size | other_unit | empty_range | two_ranges | cut_off
 
-fn send_part(lab: scenarios.TestClient, gauge: Str, part: Str, mark: PartMark) {
-  range = "bytes 0-{part.size - 1}/{run_h.size}"
-  values: List<Text> = match mark {
-    :range => [range]
-    :unknown_size => ["bytes 0-{part.size - 1}/*"]
-    :other_unit => ["lines 1-{part.lines().size}"]
-    :empty_range => [""]
-    :two_ranges => [range, range]
-    :cut_off => return hang_up_after(lab, gauge, part)
+fn PartMark.headers(self, part: Str) -> Text {
+  range = "Content-Range: bytes 0-{part.size - 1}"
+  length = "content-length: {part.size}"
+  match self {
+    :range => "{length}\r\n{range}/97"
+    :unknown_size => "{length}\r\n{range}/*"
+    :other_unit => "{length}\r\nContent-Range: lines 1-{part.lines().size}"
+    :empty_range => "{length}\r\nContent-Range:"
+    :two_ranges => "{length}\r\n{range}/97\r\n{range}/97"
+    :cut_off => "content-length: 97"
   }
-
-  sender = scenarios.TestClient {
-    ..lab,
-    headers: lab.headers + values.map(it => (Text("Content-Range"), it)),
-  }
-
-  expect send_run(sender, gauge, "job-1?confirm_scatter=true", part).status() == 400
-  expect send_preview(sender, gauge, part).status() == 400
 }
 
-fn hang_up_after(lab: scenarios.TestClient, gauge: Str, part: Str) {
-  headers = lab.headers.map(((name, value)) => "{name}: {value}\r\n").join("")
-  head = "PUT /api/instruments/{gauge}/runs/job-1 HTTP/1.1\r\nhost: 127.0.0.1\r\n{headers}"
+// Returns what arrives within a second, and hangs up. A TestClient would leave out an empty header.
+fn send_part(lab: scenarios.TestClient, route: Str, part: Str, mark: PartMark) -> Text {
+  login = lab.headers.map(((name, value)) => "{name}: {value}\r\n").join("")
+  head = "{route} HTTP/1.1\r\nhost: 127.0.0.1\r\n{login}{mark.headers(part)}"
   scenarios.connect_to("upload", scenarios.port)
-  _ = scenarios.write("upload", "{head}content-length: {run_h.size}\r\n\r\n{part}", 1s)
+  reply = scenarios.write_bytes("upload", "{head}\r\n\r\n{part}", 1s)
   scenarios.close("upload")
+  reply.body
 }
 
-test "however a part of a file is sent, only the whole file is certified" (
-  missing: u8,
-  mark: PartMark,
-) {
+test "however a part of a file is sent, only the whole file is certified" (missing: u8) {
   part = run_h[..run_h.size - 1 - Int(missing) % (run_h.size - 1)]
   with_server(() => {
     (lab, gauge) = lab_with_gauge()
+    path = "/api/instruments/{gauge}"
     for status in [201, 200] {
-      send_part(lab, gauge, part, mark)
+      for mark in PartMark.all {
+        for route in ["PUT {path}/runs/job-1?confirm_scatter=true", "POST {path}/preview"] {
+          reply = send_part(lab, route, part, mark)
+          expect if mark is :cut_off { reply == "" } else { reply.starts_with("HTTP/1.1 400") }
+        }
+      }
+
       whole = send_run(lab, gauge, "job-1", run_h)
       expect whole.status() == status and whole.int_at("number") == 1
     }
