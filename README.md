@@ -105,6 +105,17 @@ seller's name, verdict or link. **If the seller has already had that reminder, t
 Lists of customers, instruments and certificates take `limit`, and `from`, which is the `next` of the
 page before.
 
+## Limits
+- Every certificate stays in memory. Once that's full, uploads get 507, and sign-ins can too. About 300 of
+  the largest runs fill 200 MB.
+- A crash just as the relay takes a reminder can make it arrive twice. A relay that hangs up without
+  confirming can be handed one reminder many times.
+- Changing an instrument's interval doesn't move a reminder that's already set.
+- To correct a seller's certificate, move the instrument back for the upload.
+- A customer who misses their invitation has to be added again, since "Forgot your password?" sends them
+  nothing.
+- An address such as ann@müller.de doesn't sign in under its `xn--` spelling.
+
 ## What's proved, and what isn't
 
 The proofs say that an answer is right if one is given, and not that one always is. They trust the
