@@ -1,5 +1,5 @@
 import server/scenarios { anonymous }
-import ./samples { run_g }
+import ./samples { run_f, run_g }
 import ./scenes {
   Market, add_instrument, file_of, good_run, joined, open_market, send_accuracy, send_move,
   send_run, signed_in, usual_accuracy, with_server,
@@ -59,6 +59,17 @@ test "certificates are listed newest first, a page at a time" {
 
     expect ann.get("/api/instruments/{gauge}/certificates").int_at("items.size") == 2
     expect ann.get("/?limit=2").contains("Older") and not ann.get("/").contains("Older")
+  })
+}
+
+test "a page has 1 to 200 certificates" {
+  with_server(() => {
+    Market { lab, ann, .. } = open_market()
+    for (limit, status) in [(0, 400), (1, 200), (200, 200), (201, 400)] {
+      for client in [lab, ann] {
+        expect client.get("/api/certificates?limit={limit}").status() == status
+      }
+    }
   })
 }
 
@@ -142,5 +153,22 @@ test "a seller sees another's certificate supersede theirs only once they have t
     _ = send_run(lab, gauge, "job-4", good_run)
     expect listed_for(ann, "/api/instruments/{gauge}/certificates") == "4* 2 1"
     expect listed_for(bob, "/api/certificates") == "3*"
+  })
+}
+
+test "a seller's certificate is corrected by moving the instrument back for the upload" {
+  with_server(() => {
+    Market { lab, gauge, ann, ann_id, bob, bob_id, .. } = open_market()
+    _ = send_run(lab, gauge, "job-1", file_of(run_g))
+    for id in [bob_id, ann_id] { expect send_move(lab, gauge, id).status() == 200 }
+    _ = send_run(lab, gauge, "job-2", file_of(run_f))
+    expect send_move(lab, gauge, bob_id).status() == 200
+
+    expect listed_for(ann, "/api/certificates") == "2* 1"
+    hers = ann.get("/api/certificates")
+    expect hers.text_at("items.0.verdict") == "fail" and hers.text_at("items.1.verdict") == "pass"
+    expect ann.get("/certificates/1").contains("has a later certificate")
+    expect bob.get("/api/certificates").int_at("items.size") == 0
+    for path in ["/certificates/2", "/api/certificates/2"] { expect bob.get(path).status() == 404 }
   })
 }

@@ -57,6 +57,23 @@ test "an invited customer's address can be added again only under exactly their 
   })
 }
 
+test "a customer who misses their invitation gets no link until they're added again" {
+  with_server(() => {
+    began = checkpoint()
+    id = add_customer(signed_in("manager"), "di").text_at("id")
+    expired = mailed_code("di", began)
+    move_clock(day * 8)
+    since = checkpoint()
+    expect choose_password(expired, "di+password").status() == 403
+    ask_for_link("di")
+    expect consistently(1m, () => since.outgoing_calls("MAIL").is_empty())
+
+    again = add_customer(signed_in("manager"), "di")
+    expect again.status() == 201 and again.text_at("id") == id
+    expect accept_invitation("di", since).get("/api/certificates").status() == 200
+  })
+}
+
 test "a changed address is kept from a second customer too" {
   with_server(() => {
     manager = signed_in("manager")

@@ -122,6 +122,24 @@ test "a new unit needs the accuracy's numbers again, or no accuracy" {
   })
 }
 
+test "a new unit keeps the percentage, and an earlier certificate stays in its own unit" {
+  with_server(() => {
+    Market { lab, gauge, .. } = open_market()
+    _ = send_accuracy(lab, gauge, `{"tolerance_percent":"0.4"}`)
+    first = send_run(lab, gauge, "job-1", file_of(run_g))
+    changed = lab.patch(
+      "/api/instruments/{gauge}",
+      `{"unit":"kPa","accuracy":{"tolerance":"10","resolution":"1","standard_uncertainty":"0.5"}}`,
+    )
+    expect changed.status() == 200 and changed.text_at("accuracy.tolerance_percent") == "0.4"
+
+    again = send_run(lab, gauge, "job-1", file_of(run_g))
+    expect again.status() == 200 and again.body == first.body
+    expect again.text_at("instrument.unit") == "bar"
+    expect lab.get("/certificates/1").contains("<td>0.1 bar, plus 0.4% of |reference|</td>")
+  })
+}
+
 table Unit | text: Str | number: Str {
   bar      | "bar"     | "1"
   capital  | "Bar"     | "2"

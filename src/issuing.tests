@@ -2,8 +2,8 @@ import tasks
 import server/scenarios { anonymous, kill, move_clock, set_disk_fault, start }
 import ./samples { run_g, sticking }
 import ./scenes {
-  add_customer, add_instrument, file_of, good_run, hired, joined, run_h, send_accuracy,
-  send_preview, send_run, signed_in, usual_accuracy, with_server,
+  Market, add_customer, add_instrument, file_of, good_run, hired, joined, open_market, run_h,
+  send_accuracy, send_preview, send_run, signed_in, usual_accuracy, with_server,
 }
 
 with scenarios
@@ -171,6 +171,18 @@ test "a wide scatter is certified once it's confirmed, and the certificate says 
       again = send_run(lab, gauge, run, file)
       expect again.status() == 200 and again.body == reply.body
     }
+  })
+}
+
+test "only staff can confirm a wide scatter" {
+  with_server(() => {
+    Market { gauge, ann, .. } = open_market()
+    (run, file) = ("job-1?confirm_scatter=true", file_of(mistyped_reading))
+    expect send_run(ann, gauge, run, file).status() == 403
+    expect send_run(anonymous(), gauge, run, file).status() == 401
+    reply = send_run(signed_in("manager"), gauge, run, file)
+    expect reply.status() == 201 and reply.int_at("number") == 1
+    expect reply.json_at("scatter_confirmed") == "true"
   })
 }
 

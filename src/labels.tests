@@ -1,3 +1,4 @@
+import json
 import server/scenarios
 import ./scenes { Market, good_run, open_market, send_run, signed_in, usual_accuracy, with_server }
 
@@ -48,5 +49,16 @@ test "other characters are fine in a label" {
     expect added.status() == 201
     details = `{"name":"Åström…","serial":"7","unit":"µΩ","interval_months":12}`
     expect lab.post("/api/customers/{added.text_at("id")}/instruments", details).status() == 201
+  })
+}
+
+test "a label may have 200 bytes, however few characters that is" {
+  with_server(() => {
+    Market { lab, gauge, .. } = open_market()
+    longest = "é".repeat(100)
+    for (name, status) in [(longest, 200), (longest + "a", 400)] {
+      body = json.object().put("name", name).finish()
+      expect lab.patch("/api/instruments/{gauge}", body).status() == status
+    }
   })
 }

@@ -3,7 +3,7 @@ import server/scenarios {
 }
 import ./scenes {
   Market, add_customer, add_technician, hired, joined, ask_for_link, choose_password, log_in,
-  mailed_code, open_market, run_h, send_run, signed_in, with_server,
+  mailed_code, open_market, run_h, send_address, send_run, signed_in, with_server,
 }
 
 with scenarios
@@ -30,6 +30,20 @@ test "a replaced manager is shut out, and their certificates and technicians sta
       expect manager.get("/api/certificates/1").text_at("technician") == "manager@example.com"
       for client in [tess, ann] { expect client.get("/api/certificates/1").status() == 200 }
     }
+  })
+}
+
+test "a replaced manager's address can't become a technician's or a customer's" {
+  with_server(() => {
+    Market { ann, ann_id, .. } = open_market()
+    start(["MANAGER_EMAIL=new@example.com", "MANAGER_PASSWORD=the next password"])
+    manager = as_user("new").with_login(log_in("new", "the+next+password"))
+    since = checkpoint()
+    expect add_technician(manager, "manager").status() == 409
+    expect add_customer(manager, "manager").status() == 409
+    expect send_address(manager, ann_id, "manager").status() == 409
+    expect consistently(1m, () => since.outgoing_calls("MAIL").is_empty())
+    expect ann.get("/api/certificates").status() == 200
   })
 }
 

@@ -9,7 +9,8 @@ import ./main
 import ./samples { run_g, sticking }
 import ./scenes {
   Market, add_customer, add_instrument, file_of, good_run, hired, joined, open_market,
-  send_accuracy, send_address, send_move, send_run, signed_in, usual_accuracy, with_server,
+  send_accuracy, send_address, send_move, send_name, send_run, signed_in, usual_accuracy,
+  with_server,
 }
 
 // Issues a certificate to Ann that's due on 2028-03-01, in 366 days.
@@ -74,6 +75,27 @@ test "only an instrument's latest certificate has a reminder" with scenarios {
     move_clock(day)
     expect becomes_true(20s, () => mails(since) == 1)
     expect last_as_reply(since.outgoing_calls("MAIL")).contains("/certificates/2")
+  })
+}
+
+test "a reminder keeps its certificate's names and due date, whatever has changed since"
+    with scenarios {
+  with_server(() => {
+    Market { gauge, ann_id, .. } = open_market()
+    manager = signed_in("manager")
+    expect send_run(manager, gauge, "job-1", file_of(run_g)).text_at("issued") == "2027-03-01"
+    expect send_name(manager, ann_id, "Anne Ltd").status() == 200
+    changes = `{"serial":"PG-8","interval_months":3}`
+    expect manager.patch("/api/instruments/{gauge}", changes).status() == 200
+    since = checkpoint()
+    move_clock(day * 352 - 1h)
+    expect consistently(20s, () => mails(since) == 0)
+    move_clock(1h)
+    expect becomes_true(20s, () => mails(since) == 1)
+    wait(day * 30, jumps: 10)
+    sent = only_mail(since, "ann")
+    expect sent.body.starts_with("Dear ann Ltd,")
+    expect sent.contains("serial number S-gauge, is due for calibration on 2028-03-01.")
   })
 }
 

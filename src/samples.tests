@@ -24,6 +24,9 @@ pub const norris = """
 pub const run_g =
   "0,0.02 0,0.01 2.5,2.53 2.5,2.52 5,5.03 5,5.04 7.5,7.55 7.5,7.54 10,10.05 10,10.06"
 
+// A gauge that reads over 0.4 high.
+pub const run_f = "0,0.42 2,2.43 5,5.44 7,7.45 10,10.46"
+
 // A gauge that's exact, except that it sticks at 4.
 pub const sticking = "0,0 1,1 2,2 3,3 4,3.6 5,5 6,6 7,7 8,8"
 
