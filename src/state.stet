@@ -1,4 +1,6 @@
 // The stored data, and the rules that every change to it has to follow.
+part state_rules
+
 import json { Json }
 import time
 import server/attachments
@@ -196,30 +198,6 @@ pub fn State.issue(edit self, take row: Private<Issued>, remind_at: Moment) -> I
 
 pub fn State.unschedule(edit self, number: Int) { @reminders.remove(number) }
 
-// Whoever has this certificate's instrument now. Only the rules may use this, since it reads any
-// row.
-fn State.customer_to_remind(self, number: Int) -> Text? {
-  try @certificates.read(number, row => {
-    issued = try row.read(private_rows.read_as(row.owner))
-    @instruments.get(issued.instrument_id)?.owner
-  })
-}
-
-// Only the rules may use this, since it reads any row.
-fn contents<T: Copy + Owned>(stored: Private<T>?) -> T? {
-  row = try stored
-  row.read(private_rows.read_as(row.owner))
-}
-
-// The certificates' numbers are just 1, 2, 3 and so on. `State.rules` proves that this stays true.
-spec fn State.is_numbered_from_one(self) -> Bool {
-  @last_number >= 0 and every number: Int {
-    (@certificates.row(number) is not none) == (1 <= number <= @last_number)
-  }
-}
-
-pub proof fn new_state_is_numbered_from_one() { claim State {}.is_numbered_from_one() }
-
 pub const database = saved_state.Database<State>.new()
 
 pub State is saved_state.Stored {
@@ -227,165 +205,120 @@ pub State is saved_state.Stored {
   keeps_jobs = true
   keeps_files = true
 
+  // Every rule is checked as a change is saved, and one with a `proved require` is also proved of
+  // every route and job. Those lines have to stay in this function: in a helper, even an inline
+  // one, the prover would ask them of any two states. The conditions are in state_rules.stet.
   fn rules(before: State, after: State, edit tx: Tx) {
-    // A new table won't compile until it's listed here.
-    State { customers, instruments, certificates, reminders, undelivered, last_number } = after
+    // A new table won't compile until it's listed here, so that its rules aren't forgotten.
+    State {
+      customers: _,
+      instruments: _,
+      certificates: _,
+      reminders: _,
+      undelivered: _,
+      last_number: _,
+    } = after
 
-    is_by_lab = tx.role >= technician_role
-    only_lab_edits = customers.all_changes(before.customers, (_, _, _) => is_by_lab)
-      and instruments.all_changes(before.instruments, (_, _, _) => is_by_lab)
-      and certificates.all_changes(before.certificates, (_, _, _) => is_by_lab)
-    tx.guard_rule("only the lab changes its records", only_lab_edits)
+    tx.guard_rule("only the lab changes its records", only_lab_edits(before, after, tx))
 
-    are_one_line = customers.all_changes(before.customers, (_, was, now) => {
-      labels.may_save(contents(now)?.name else return true, contents(was)?.name)
-    })
-      and instruments.all_changes(before.instruments, (_, was, now) => {
-        labels.refused_field(contents(now) else return true, contents(was)) is none
-      })
-      and certificates.all_changes(before.certificates, (_, _, now) => {
-        issued = contents(now) else return true
-        labels.may_save(issued.certificate.run) and labels.may_save(issued.certificate.lab)
-      })
+    // Labels. This isn't proved, since some routes check theirs before the change begins, where
+    // its proof can't see.
+    tx.guard_rule(
+      "a new name, serial number or unit is one line",
+      labels_are_one_line(before, after),
+    )
 
-    tx.guard_rule("a new name, serial number or unit is one line", are_one_line)
-
-    are_owned = instruments.all_changes(before.instruments, (_, was, now) => {
-      now is some(row) and (was?.owner == some(row.owner) or customers.has(row.owner))
-    })
-
-    kept_owned =
-      tx.keeps_rule("an instrument is never removed, and goes only to a customer", are_owned)
+    // Instruments.
+    kept_owned = tx.keeps_rule(
+      "an instrument is never removed, and goes only to a customer",
+      instruments_are_owned(before, after),
+    )
     proved require kept_owned
 
-    are_intact = instruments.all_changes(before.instruments, (_, was, now) => {
-      (some(sold), some(bought)) = (was, now) else return true
-      sold.owner == bought.owner
-        or sold.read(private_rows.read_as(sold.owner))
-          == bought.read(private_rows.read_as(bought.owner))
-    })
-
-    kept_intact = tx.keeps_rule("an instrument that changes hands keeps its details", are_intact)
+    kept_intact = tx.keeps_rule(
+      "an instrument that changes hands keeps its details",
+      moves_keep_details(before, after),
+    )
     proved require kept_intact
 
-    are_fixed = certificates.all_old_rows(before.certificates, _ => false)
-    kept_fixed = tx.keeps_rule("a certificate is never changed or removed", are_fixed)
+    // The series of certificates.
+    kept_fixed = tx.keeps_rule(
+      "a certificate is never changed or removed",
+      certificates_are_fixed(before, after),
+    )
     proved require kept_fixed
 
-    numbers_rise = last_number >= before.last_number
-      and certificates.all_changes(before.certificates, (number, _, _) => {
-        before.last_number < number <= last_number
-      })
-
-    kept_rising =
-      tx.keeps_rule("a new certificate's number is above all earlier ones", numbers_rise)
+    kept_rising = tx.keeps_rule(
+      "a new certificate's number is above all earlier ones",
+      numbers_rise(before, after),
+    )
     proved require kept_rising
 
-    has_no_gaps = every taken in before.last_number..last_number { certificates.has(taken + 1) }
-    kept_gapless = tx.keeps_rule("no number is skipped", has_no_gaps)
+    kept_gapless = tx.keeps_rule("no number is skipped", numbers_have_no_gaps(before, after))
     proved require kept_gapless
 
-    match_instruments = certificates.all_changes(before.certificates, (_, _, now) => {
-      row = now else return true
-      issued = row.read(private_rows.read_as(row.owner)) else return false
-      instruments.get(issued.instrument_id)
-        == some(Private(row.owner, issued.certificate.instrument))
-    })
-
-    kept_matching = tx.keeps_rule(
-      "a new certificate has its instrument's customer and current details",
-      match_instruments,
-    )
-    proved require kept_matching
-
-    match_customers = certificates.all_changes(before.certificates, (_, _, now) => {
-      row = now else return true
-      issued = row.read(private_rows.read_as(row.owner)) else return false
-      stored = customers.get(row.owner) else return false
-      customer = stored.read(private_rows.read_as(row.owner)) else return false
-      customer.name == issued.certificate.customer
-    })
-
-    kept_named = tx.keeps_rule("a new certificate has its customer's current name", match_customers)
-    proved require kept_named
-
-    are_dated = certificates.all_changes(before.certificates, (_, _, now) => {
-      row = now else return true
-      issued = row.read(private_rows.read_as(row.owner)) else return false
-      issued.certificate.has_right_due_date()
-    })
-
-    kept_dated =
-      tx.keeps_rule("a due date follows from the day of issue and the interval", are_dated)
-    proved require kept_dated
-
-    are_marked = certificates.all_changes(before.certificates, (_, _, now) => {
-      row = now else return true
-      issued = row.read(private_rows.read_as(row.owner)) else return false
-      issued.certificate.has_right_scatter_mark()
-    })
-
-    kept_marked = tx.keeps_rule(
-      "a new certificate is marked as confirmed just if its scatter is wide",
-      are_marked,
-    )
-    proved require kept_marked
-
-    are_scheduled =
-      certificates.all_changes(before.certificates, (number, _, _) => reminders.has(number))
-    kept_scheduled = tx.keeps_rule("a new certificate has a reminder", are_scheduled)
-    proved require kept_scheduled
-
-    are_in_time = reminders.all_changes(before.reminders, (number, _, now) => {
-      at = now else return true
-      row = certificates.get(number) else return false
-      issued = row.read(private_rows.read_as(row.owner)) else return false
-      gives_notice(at, issued.certificate.due)
-    })
-
-    kept_in_time = tx.keeps_rule("a reminder is set for shortly before its due date", are_in_time)
-    proved require kept_in_time
-
-    none_dropped = reminders.all_old_rows(before.reminders, at => at <= tx.now)
-    tx.guard_rule("a reminder stays until its time has come", none_dropped)
-
-    are_queued = reminders.all_changes(before.reminders, (number, _, now) => {
-      now is not none
-        or (after.customer_to_remind(number) is some(id) and reminding.has_mail_waiting(tx, id))
-    })
-
-    tx.guard_rule(
-      "a reminder leaves the schedule only with a mail queued for its customer",
-      are_queued,
-    )
-
-    are_retried = undelivered.all_changes(before.undelivered, (number, _, now) => {
-      now is not none
-        or (after.customer_to_remind(number) is some(id) and reminding.has_mail_waiting(tx, id))
-    })
-
-    tx.guard_rule(
-      "an undelivered reminder leaves the list only with a mail queued for its customer",
-      are_retried,
-    )
-
-    are_listed_rightly = undelivered.all_changes(before.undelivered, (number, _, now) => {
-      now is none or now?.owner == after.customer_to_remind(number)
-    })
-
-    tx.guard_rule(
-      "an undelivered reminder is listed under its instrument's customer",
-      are_listed_rightly,
-    )
-
-    are_handed_over = instruments.all_changes(before.instruments, (id, was, now) => {
-      was?.owner == now?.owner or after.undelivered_for(id).is_empty()
-    })
-
-    tx.guard_rule("a move leaves none of its instrument's reminders undelivered", are_handed_over)
-
+    // This one is about every row, so it's proved but never run. The `if` leaves out state.tests.
     if not tx.skips_proof {
       proved require if before.is_numbered_from_one() { after.is_numbered_from_one() }
     }
+
+    // What a new certificate says. These proofs rest on `Draft` in issuing.stet.
+    kept_matching = tx.keeps_rule(
+      "a new certificate has its instrument's customer and current details",
+      certificates_match_instruments(before, after),
+    )
+    proved require kept_matching
+
+    kept_named = tx.keeps_rule(
+      "a new certificate has its customer's current name",
+      certificates_match_customers(before, after),
+    )
+    proved require kept_named
+
+    kept_dated = tx.keeps_rule(
+      "a due date follows from the day of issue and the interval",
+      due_dates_are_right(before, after),
+    )
+    proved require kept_dated
+
+    kept_marked = tx.keeps_rule(
+      "a new certificate is marked as confirmed just if its scatter is wide",
+      scatter_marks_are_right(before, after),
+    )
+    proved require kept_marked
+
+    // Setting a reminder.
+    kept_scheduled =
+      tx.keeps_rule("a new certificate has a reminder", certificates_have_reminders(before, after))
+    proved require kept_scheduled
+
+    kept_in_time = tx.keeps_rule(
+      "a reminder is set for shortly before its due date",
+      reminders_give_notice(before, after),
+    )
+    proved require kept_in_time
+
+    // Delivering a reminder. These aren't proved, since they rest on what the prover isn't told:
+    // when a job runs, what the mail queue holds, and that older rows agree with each other.
+    tx.guard_rule(
+      "a reminder stays until its time has come",
+      reminders_wait_for_their_time(before, after, tx),
+    )
+    tx.guard_rule(
+      "a reminder leaves the schedule only with a mail queued for its customer",
+      unscheduled_are_queued(before, after, tx),
+    )
+    tx.guard_rule(
+      "an undelivered reminder leaves the list only with a mail queued for its customer",
+      unlisted_are_queued(before, after, tx),
+    )
+    tx.guard_rule(
+      "an undelivered reminder is listed under its instrument's customer",
+      undelivered_match_instruments(before, after),
+    )
+    tx.guard_rule(
+      "a move leaves none of its instrument's reminders undelivered",
+      moves_leave_none_undelivered(before, after),
+    )
   }
 }
