@@ -180,6 +180,7 @@ Proved of what's saved:
   the first one's id, are only tested.
 
 Proved of who sees what:
+- Only staff change customers, instruments and certificates.
 - A request can open a customer's record only as that customer or as the lab's staff. Looking up someone
   else's gets the very refusal that a missing one does. Who counts as staff, and that each route asks as
   the right person and gives nothing away by other means, are only tested. The reminders, the indexes
@@ -194,7 +195,7 @@ Proved of who sees what:
 
 The compiler checks that a preview saves nothing.
 
-Checked on every change, and not proved: only staff change customers, instruments and certificates.
+Checked on every change, and not proved:
 A reminder isn't dropped before its time, and leaves neither the schedule nor the undelivered ones
 without some mail waiting for its instrument's customer. An undelivered one is listed under that customer,
 and a move leaves none of its instrument's on the list. A new name, serial number or unit is one line.

@@ -219,7 +219,10 @@ pub State is saved_state.Stored {
       last_number: _,
     } = after
 
-    tx.guard_rule("only the lab changes its records", only_lab_edits(before, after, tx))
+    // Who may make a change.
+    kept_to_lab =
+      tx.keeps_rule("only the lab changes its records", only_lab_edits(before, after, tx))
+    proved require kept_to_lab
 
     // Labels. This isn't proved, since some routes check theirs before the change begins, where
     // its proof can't see.
