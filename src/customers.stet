@@ -77,7 +77,7 @@ pub fn change(caller: Staff<Text>, request: Request, id: Str, new: Changes) -> R
 
     if new.email is some(email) and tx.members.by_name(email)?.id != some(id) {
       move_account(edit tx, caller, id, email)
-      reminders.try_again(edit state, edit tx, id)
+      reminders.requeue_for_customer(edit state, edit tx, id)
     }
 
     account = tx.members.get(id) else panic("each customer has an account")

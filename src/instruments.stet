@@ -90,7 +90,7 @@ pub fn move(caller: Staff<Text>, request: Request, id: Str, to: Move) -> Respons
     instrument = access.staff_viewer(caller).found(stored)
     if stored.owner != to.customer_id {
       state.move_instrument(id, to.customer_id, instrument)
-      reminders.hand_over(edit state, edit tx, id, to.customer_id)
+      reminders.requeue_for_buyer(edit state, edit tx, id, to.customer_id)
     }
 
     http.json_of(200, view(id, instrument))

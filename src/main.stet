@@ -77,7 +77,7 @@ fn main() {
   with saved_state.Store = database.open(saved_state.Options { members: accounts_options }),
       issuing.Turn = semaphore.Semaphore.new(1) {
     manager.appoint()
-    reminders.list_given_up_jobs()
+    reminders.upgrade_given_up_jobs()
     cores.each(config.core_count(port), _ => {
       with mail.Transport = lab.mail_relay(), settings.Given = settings.give(copy this_lab) {
         http.serve(

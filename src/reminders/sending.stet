@@ -1,6 +1,9 @@
 // One try at mailing a reminder, and what's saved of how it ended.
 part of reminders
 
+// How long a mail is tried, each time that it's queued. The first time, that's until the due date.
+const give_up_after = 24h * 14
+
 type Outcome = delivered | superseded | given_up(address: Text, reason: Text)
 
 // Fails if the reminder is worth another try.
@@ -33,16 +36,15 @@ fn send(job: jobs.Job<Reminder>) -> Outcome {
 
   // Many mailboxes hide a mail whose key they've seen, and a buyer's isn't the seller's mail.
   suffix = if notice.certificate is none { "-{notice.customer_id}" } else { "" }
-  verdict = mail.try_send("{job.idempotency_key}{suffix}", mail_for(number, notice, address))
-  if verdict is :give_up(e, _) { return :given_up(account.name, "{e}") }
+  attempt = mail.try_send("{job.idempotency_key}{suffix}", mail_for(number, notice, address))
+  if attempt is :give_up(e, _) { return :given_up(account.name, "{e}") }
 
-  // A reminder is worth trying until the due date.
-  if verdict is :retry(e) | :busy(e) | :outcome_unknown(e)
-      and Clock.now() - job.added_at >= 24h * notice_days {
+  if attempt is :retry(e) | :busy(e) | :outcome_unknown(e)
+      and Clock.now() - job.added_at >= give_up_after {
     return :given_up(account.name, "{e}")
   }
 
-  jobs.require_sent(verdict)
+  jobs.require_sent(attempt)
   :delivered
 }
 

@@ -3,7 +3,7 @@ part of reminders
 
 pub fn add_routes(edit router: http.Router<Text>) {
   router.read("GET /api/reminders/undelivered", list_undelivered)
-  router.write("POST /api/customers/:id/reminders", retry)
+  router.write("POST /api/customers/:id/reminders", answer_retry_request)
 }
 
 data Undelivered is Json { number: Int, customer_id: Text, due: time.Date, reason: Text }
@@ -27,26 +27,29 @@ fn list_undelivered(caller: Staff<Text>, request: Request) -> UndeliveredList {
   })
 }
 
-fn retry(caller: Staff<Text>, request: Request, id: Str) -> Response {
+fn answer_retry_request(caller: Staff<Text>, request: Request, id: Str) -> Response {
   database.write(request, caller, (state, tx) => {
     if not state.customers.has(id) { fail error.not_found() }
-    try_again(edit state, edit tx, id)
+    requeue_for_customer(edit state, edit tx, id)
     http.empty(202)
   })
 }
 
-// Takes a customer's reminders off the list of undelivered ones, and queues their mail again.
-pub fn try_again(edit state: State, edit tx: Tx, customer_id: Str) {
-  for number in state.undelivered.all_with_key(it => it.customer, customer_id).keys() {
-    state.undelivered.remove(number)
-    add_mail(edit tx, customer_id, number)
-  }
+pub fn requeue_for_customer(edit state: State, edit tx: Tx, customer_id: Str) {
+  numbers = state.undelivered.all_with_key(it => it.customer, customer_id).keys()
+  requeue(edit state, edit tx, numbers, customer_id)
 }
 
-// Queues an instrument's undelivered reminders again, for the customer that it's been moved to.
-pub fn hand_over(edit state: State, edit tx: Tx, instrument_id: Str, buyer_id: Str) {
-  for number in state.undelivered_for(instrument_id) {
+// For an instrument that's just been moved.
+pub fn requeue_for_buyer(edit state: State, edit tx: Tx, instrument_id: Str, buyer_id: Str) {
+  numbers = state.undelivered_for(instrument_id)
+  requeue(edit state, edit tx, numbers, buyer_id)
+}
+
+// Takes these reminders off the list of undelivered ones, and queues their mail again.
+fn requeue(edit state: State, edit tx: Tx, numbers: [Int], customer_id: Str) {
+  for number in numbers {
     state.undelivered.remove(number)
-    add_mail(edit tx, buyer_id, number)
+    add_mail(edit tx, customer_id, number)
   }
 }
