@@ -1,6 +1,6 @@
 // What an instrument is judged against.
 import ./run_file
-import ./state { Label }
+import ./labels { Label }
 
 // These keep a number as it was written, which is how a certificate shows it.
 pub type AboveZero = Text where sign_of(it) is some(1), "must be a number above zero"

@@ -7,10 +7,10 @@ import server/password_reset
 import server/saved_state { Tx }
 import server/verbs { Verbs }
 import ./access
-import ./labels
+import ./labels { Label }
 import ./paging { Listing, Wanted }
 import ./reminders
-import ./state { Customer, Label, State, database }
+import ./state { Customer, State, database }
 
 pub fn add_routes(edit router: http.Router<Text>) {
   router.write("POST /api/customers", add)

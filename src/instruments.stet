@@ -25,7 +25,7 @@ fn view(id: Str, instrument: Instrument) -> InstrumentView {
 }
 
 fn add(caller: Staff<Text>, request: Request, id: Str, instrument: Instrument) -> Response {
-  labels.check_instrument(instrument)
+  check_labels(instrument)
   database.write(request, caller, (state, tx) => {
     if not state.customers.has(id) { fail error.not_found() }
     instrument_id = tx.new_id()
@@ -58,7 +58,7 @@ fn change(
 
     // allow(mass-assignment): staff set every field of an Instrument, and its owner isn't one.
     instrument = patch.applied_to(present)
-    labels.check_instrument(instrument, present)
+    check_labels(instrument, present)
     if instrument.unit != present.unit and instrument.accuracy is not none {
       require_new_numbers(body.read())
     }
@@ -66,6 +66,10 @@ fn change(
     state.change_instrument(id, instrument)
     http.json_of(200, view(id, instrument))
   })
+}
+
+fn check_labels(instrument: Instrument, saved: Instrument? = none) {
+  if instrument.field_with_bad_label(saved) is some(field) { fail labels.refusal(field) }
 }
 
 // Units are never converted, so a number that stayed would mean something else in the new one.

@@ -16,10 +16,10 @@ import ./certificates
 import ./document
 import ./due
 import ./lab { Lab }
-import ./labels
+import ./labels { Label }
 import ./levels { Level, Verdict }
 import ./reminders
-import ./state { Certificate, Customer, Instrument, Issued, Label, State, database, gives_notice }
+import ./state { Certificate, Customer, Instrument, Issued, State, database, gives_notice }
 
 // A document has its number in it, and is on disk before the change that takes that number. So
 // uploads take turns from choosing a number until it's saved.

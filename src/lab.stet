@@ -14,7 +14,7 @@ pub data Lab {
 }
 
 pub fn read_settings() -> Lab {
-  name = settings.parsed("LAB_NAME", text => NewLabel.of(text), "one line of 1 to 200 bytes")
+  name = settings.parsed("LAB_NAME", text => NewLabel.of(text), labels.requirement)
     else fail settings.invalid("LAB_NAME", "it isn't set")
   address = settings.parsed("MAIL_FROM", text => smtp.Address.parse(text), "a mail address")
     else fail settings.invalid("MAIL_FROM", "it isn't set")

@@ -11,19 +11,13 @@ import ./accuracy { Accuracy }
 import ./analysis { Analysis }
 import ./due { Months }
 import ./grubbs { MinPoints }
-import ./labels
+import ./labels { Label }
 import ./levels { Level, Verdict }
 import ./reminders as reminding
 
 // A member's role. Each includes the ones below it, and a customer's is 0.
 pub const technician_role = 1
 pub const manager_role = 2
-
-// A name, a serial number or the like, which goes on a certificate and in a mail's subject.
-// A new one has to pass src/labels.stet too.
-pub type Label = Text
-  where not it.is_blank() and it.size <= 200 and it.bytes.all(byte => byte >= ' ' and byte != 127),
-    "must be one line of 1 to 200 bytes"
 
 // A customer's mail address is the name of their account.
 pub data Customer { name: Label }
@@ -39,6 +33,18 @@ pub data Instrument {
 }
 
 pub Instrument is Json
+
+// The first field whose label may not be saved. `saved` is the instrument as it was, if any.
+pub fn Instrument.field_with_bad_label(self, saved: Instrument?) -> Literal? {
+  // A new field won't compile until it's listed here.
+  Instrument { name, serial, unit, accuracy, interval_months: _, min_points: _ } = self
+  if not labels.may_save(name, saved?.name) { return "name" }
+  if not labels.may_save(serial, saved?.serial) { return "serial" }
+  if not labels.may_save(unit, saved?.unit) { return "unit" }
+  standard = (try accuracy).standard
+  if not labels.may_save(standard, saved?.accuracy?.standard) { return "accuracy.standard" }
+  none
+}
 
 pub data InstrumentIndexes { customer: store.Index<Text> }
 

@@ -16,7 +16,7 @@ fn labels_are_one_line(before: State, after: State) -> Bool {
 
   in_instruments = after.instruments.all_changes(before.instruments, (_, was, now) => {
     row = now else return true
-    labels.refused_field(contents(row), was.map(saved => contents(saved))) is none
+    contents(row).field_with_bad_label(was.map(saved => contents(saved))) is none
   })
 
   in_certificates = all_new_certificates(before, after, (_, issued) => {
