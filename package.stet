@@ -7,6 +7,6 @@ limits src/main.stet
   // `including` lets an operator link a subfolder to another disk, which they name in MORE_DATA.
   may edit ($DATA or data) including $MORE_DATA
   may connect to $SMTP
-  only src/reminders may use src/access.recipient_viewer
+  only src/reminders may use src/access.viewer_as_customer
   only src/manager may use members.allowed_by_app, members.enable, members.disable
   nobody may use saved_state.Tx.skip_proof

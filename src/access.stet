@@ -15,8 +15,10 @@ pub fn viewer_for(member: MaybeStaff<Text>) -> Viewer {
 
 pub fn staff_viewer(caller: Staff<Text>) -> Viewer { Viewer { id: caller.id, is_staff: true } }
 
-// The customer that a mail is being written for. package.stet lets only the reminders use this.
-pub fn recipient_viewer(customer_id: Str) -> Viewer {
+// Sees what this customer would, though nobody has signed in. A reminder reads its certificate as
+// the owner, who may be a seller, and a buyer's rows as the buyer. package.stet lets only the
+// reminders use this.
+pub fn viewer_as_customer(customer_id: Str) -> Viewer {
   claim result.id == customer_id and not result.is_staff
 
   Viewer { id: customer_id, is_staff: false }
@@ -27,7 +29,8 @@ pub fn Viewer.customer_id(self) -> Str? {
   if @is_staff { none } else { @id }
 }
 
-// This is the only way to look inside a row. main.stet has the claim that says so.
+// Routes and jobs look inside a row only through this, as main.stet claims. The rules and the
+// certificates' index, in state.stet, read rows without it.
 pub fn Viewer.open<T: Copy + Owned>(self, stored: Private<T>) -> read T? {
   claim (result is not none) == (@is_staff or stored.owner == @id)
 

@@ -130,7 +130,7 @@ pub fn Analysis.exact(self) -> (List<Point>, Line) {
 // Whether the kept points fit their line so badly that one of them may be mistyped.
 pub fn Analysis.is_scatter_wide(self) -> Bool {
   claim any listed: List<Point>, fitted: Line {
-    @lists(listed) and fitted.fits(listed) and fitted.has_scatter_verdict(listed, result)
+    @lists(listed) and fitted.fits(listed) and fitted.has_wide_scatter_just_if(listed, result)
   }
 
   (points, line) = @exact()

@@ -76,7 +76,7 @@ pub fn change(caller: Staff<Text>, request: Request, id: Str, new: Changes) -> R
     }
 
     if new.email is some(email) and tx.members.by_name(email)?.id != some(id) {
-      move_account(edit tx, caller, id, email)
+      change_address(edit tx, caller, id, email)
       reminders.requeue_for_customer(edit state, edit tx, id)
     }
 
@@ -86,7 +86,7 @@ pub fn change(caller: Staff<Text>, request: Request, id: Str, new: Changes) -> R
 }
 
 // Takes the account from whoever has it now, and offers it to whoever reads mail at `email`.
-pub fn move_account(edit tx: Tx, manager: Staff<Text>, id: Str, email: Str) {
+pub fn change_address(edit tx: Tx, manager: Staff<Text>, id: Str, email: Str) {
   claim if succeeds {
     any members.no_password() returned blank {
       members.set_password<saved_state.Database<State>>(_, id, blank, _, _) returned _

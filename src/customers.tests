@@ -271,7 +271,7 @@ test "an invitation that's on its way to the old address arrives useless" {
 }
 
 type Mailbox = ann | anne | annie
-type Step = move_to(Mailbox) | use_latest_link | ask_for_link | lose_power
+type Step = change_to(Mailbox) | use_latest_link | ask_for_link | lose_power
 type Steps = List<Step> where it.size <= 10
 
 // What people have been given since the address last changed.
@@ -297,10 +297,10 @@ test "whatever came before a change of address, no way in outlasts it" (steps: S
     id = add_customer(manager, "anne").text_at("id")
     var present = Mailbox.anne, open = WaysIn { links: [mailed_code("anne", began)] }
     var ended = List<WaysIn>()
-    for at, step in steps + [:move_to(:ann), :move_to(:anne)] {
+    for at, step in steps + [:change_to(:ann), :change_to(:anne)] {
       since = checkpoint()
       match step {
-        :move_to(mailbox) => {
+        :change_to(mailbox) => {
           expect send_address(manager, id, mailbox.name).status() == 200
           if mailbox == present { continue }
           ended.push(replace(edit open, WaysIn {}))

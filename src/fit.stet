@@ -207,7 +207,7 @@ fn span_of(points: [Point]) -> Integer {
 pub fn Line.is_scatter_wide(self, points: [Point]) -> Bool {
   proved require @fits(points)
 
-  claim @has_scatter_verdict(points, result)
+  claim @has_wide_scatter_just_if(points, result)
 
   span = span_of(points)
   proof scatter_from_fields(self, points, span.value())

@@ -139,8 +139,8 @@ spec fn Line.has_scatter_over(self, points: [Point], top: Int, bottom: Int) -> B
     > top * top * line.scale * line.scale * (points.size - 2)
 }
 
-// Whether `is_wide` says if the scatter is more than a twentieth of the readings' span.
-pub spec fn Line.has_scatter_verdict(self, points: [Point], is_wide: Bool) -> Bool {
+// The scatter is wide if it's more than a twentieth of the readings' span.
+pub spec fn Line.has_wide_scatter_just_if(self, points: [Point], is_wide: Bool) -> Bool {
   opaque
   any span: Integer {
     is_span(points, span.value()) and is_wide == @has_scatter_over(points, span.value(), 20)

@@ -24,7 +24,8 @@ import ./reminders
 import ./state { database, technician_role }
 import ./technicians
 
-// A customer's rows can be read only through a Viewer, or by the rules, which show them to nobody.
+// Apart from an index, a customer's rows are read only through a Viewer, or by the rules, which
+// show them to nobody.
 claim never uses private_rows.read_as except [access.Viewer.open, state.State.rules]
 
 // Every certificate is saved from a Draft, whose claims tie its results to the uploaded file.
@@ -40,7 +41,7 @@ claim never uses state.State.move_instrument except [instruments.move]
 claim never uses state.State.rename_customer except [customers.change]
 
 // An address changes only where its account's password and sessions are ended.
-claim never uses members.set_name except [customers.move_account]
+claim never uses members.set_name except [customers.change_address]
 
 fn add_routes(edit router: http.Router<Text>) {
   accounts.add_routes(edit router)

@@ -37,7 +37,7 @@ fn notice_for(state: State, number: Int) -> Notice {
     return Notice { customer_id, customer, instrument, due, certificate }
   }
 
-  buyer = access.recipient_viewer(customer_id)
+  buyer = access.viewer_as_customer(customer_id)
   Notice {
     customer_id,
     customer: buyer.found(state.customers.get(customer_id)).name,
@@ -78,7 +78,7 @@ fn mail_for(number: Int, notice: Notice, address: smtp.Address) -> smtp.Mail {
 // This may be a seller's, so a mail takes from it only what `notice_for` does.
 fn issued_as(state: State, number: Int) -> Issued {
   row = state.certificates.get(number) else panic("a reminder is for a certificate")
-  access.recipient_viewer(row.owner).found(row)
+  access.viewer_as_customer(row.owner).found(row)
 }
 
 // Whoever has this certificate's instrument now.
