@@ -1,5 +1,5 @@
 import server/scenarios { anonymous, checkpoint }
-import ./scenes { add_customer, signed_in, mailed_code, with_server }
+import ./scenes { add_customer, mailed_code, signed_in, with_server }
 
 with scenarios
 
@@ -30,9 +30,7 @@ test "a forgotten password is replaced through a mailed link" {
     known = anonymous().post("/forgot", "email=manager@example.com", :form)
     expect anonymous().post("/forgot", "email=nobody@example.com", :form).body == known.body
 
-    form = "code={mailed_code("manager", since)}&password=a+new+password"
-    expect anonymous().post("/password", form, :form).status() == 303
-    login = "email=manager@example.com&password=a+new+password"
-    expect anonymous().post("/login", login, :form).status() == 303
+    expect scenes.choose_password(mailed_code("manager", since), "a+new+password").status() == 303
+    expect scenes.log_in("manager", "a+new+password").status() == 303
   })
 }

@@ -23,16 +23,11 @@ test "the lab adds a customer, and adding them again makes no second one" {
   })
 }
 
-fn add_as(lab: TestClient, name: Str, mailbox: Str) -> scenarios.Reply {
-  body = json.object().put("name", name).put("email", "{mailbox}@example.com").finish()
-  lab.post("/api/customers", body)
-}
-
 test "an invited customer's address can be added again only under exactly their name" {
   with_server(() => {
     lab = signed_in("manager")
     began = checkpoint()
-    first = add_as(lab, "First Ltd", "agent")
+    first = add_customer(lab, "agent", firm: "First Ltd")
     _ = mailed_code("agent", began)
 
     since = checkpoint()
@@ -42,17 +37,17 @@ test "an invited customer's address can be added again only under exactly their 
       ("first ltd", "agent"),
       ("First Ltd ", "agent"),
     ] {
-      refused = add_as(lab, name, mailbox)
+      refused = add_customer(lab, mailbox, firm: name)
       expect refused.status() == 409 and refused.text_at("error") == "taken"
     }
 
     expect consistently(1m, () => since.outgoing_calls("MAIL").is_empty())
     expect lab.get("/api/customers").json_at("items") == "[{first.body}]"
 
-    again = add_as(lab, "First Ltd", "agent")
+    again = add_customer(lab, "agent", firm: "First Ltd")
     expect again.status() == 201 and again.body == first.body
     link = mailed_code("agent", since)
-    expect add_as(lab, "Second Ltd", "agent").status() == 409
+    expect add_customer(lab, "agent", firm: "Second Ltd").status() == 409
     expect choose_password(link, "agent+password").status() == 303
   })
 }
@@ -78,15 +73,18 @@ test "a changed address is kept from a second customer too" {
   with_server(() => {
     manager = signed_in("manager")
     changed = send_address(manager, joined(manager, "ann").1, "agent")
-    expect add_as(manager, "Second Ltd", "agent").status() == 409
-    expect add_as(manager, "ann Ltd", "AGENT").body == changed.body
+    expect add_customer(manager, "agent", firm: "Second Ltd").status() == 409
+    expect add_customer(manager, "AGENT", firm: "ann Ltd").body == changed.body
   })
 }
 
 test "of two customers who are added at one address at the same time, one is refused" {
   with_server(() => {
     lab = signed_in("manager")
-    replies = simulate(only: [], () => tasks.map_index(2, i => add_as(lab, "Firm {i}", "agent")))
+    replies = simulate(
+      only: [],
+      () => tasks.map_index(2, i => add_customer(lab, "agent", firm: "Firm {i}")),
+    )
     by_status = replies.sorted_by(reply => reply.status())
     expect by_status.map(reply => reply.status()) == [201, 409]
     expect lab.get("/api/customers").json_at("items") == "[{by_status[0].body}]"

@@ -1,5 +1,5 @@
 import server/scenarios {
-  TestClient, as_user, checkpoint, consistently, move_clock, power_loss, start, wait,
+  TestClient, checkpoint, consistently, move_clock, power_loss, start, wait,
 }
 import ./scenes {
   Market, add_customer, add_technician, hired, joined, ask_for_link, choose_password, log_in,
@@ -7,6 +7,10 @@ import ./scenes {
 }
 
 with scenarios
+
+fn replace_manager() {
+  start(["MANAGER_EMAIL=new@example.com", "MANAGER_PASSWORD=the next password"])
+}
 
 test "a replaced manager is shut out, and their certificates and technicians stay" {
   with_server(() => {
@@ -25,7 +29,7 @@ test "a replaced manager is shut out, and their certificates and technicians sta
       expect choose_password(link, "another+password").status() == 403
       expect log_in("manager", "another+password").status() == 401
 
-      manager = as_user("new").with_login(log_in("new", "the+next+password"))
+      manager = signed_in("new", "the+next+password")
       expect manager.get("/api/technicians").text_at("items.0.email") == "tess@example.com"
       expect manager.get("/api/certificates/1").text_at("technician") == "manager@example.com"
       for client in [tess, ann] { expect client.get("/api/certificates/1").status() == 200 }
@@ -36,8 +40,8 @@ test "a replaced manager is shut out, and their certificates and technicians sta
 test "a replaced manager's address can't become a technician's or a customer's" {
   with_server(() => {
     Market { ann, ann_id, .. } = open_market()
-    start(["MANAGER_EMAIL=new@example.com", "MANAGER_PASSWORD=the next password"])
-    manager = as_user("new").with_login(log_in("new", "the+next+password"))
+    replace_manager()
+    manager = signed_in("new", "the+next+password")
     since = checkpoint()
     expect add_technician(manager, "manager").status() == 409
     expect add_customer(manager, "manager").status() == 409
@@ -57,7 +61,7 @@ test "only a manager replaces a manager, and an earlier one comes back with thei
       for client in [tess, ann] { expect client.get("/api/technicians").status() == 403 }
     }
 
-    start(["MANAGER_EMAIL=new@example.com", "MANAGER_PASSWORD=the next password"])
+    replace_manager()
     start(["MANAGER_EMAIL=manager@example.com"])
     expect signed_in("manager").get("/api/technicians").status() == 200
     expect first.get("/api/technicians").status() == 401
@@ -89,7 +93,7 @@ type Term { name: Text, password: Text, session: TestClient, link: Text }
 fn begin_term(name: Str, password: Str) -> Term {
   since = checkpoint()
   ask_for_link(name)
-  session = as_user(name).with_login(log_in(name, password))
+  session = signed_in(name, password)
   Term { name, password, session, link: mailed_code(name, since) }
 }
 
@@ -134,7 +138,7 @@ test "a replaced manager is mailed no link, even one that was already waiting fo
     scenarios.set_peer("smtp", :down)
     ask_for_link("manager")
     wait(1s)
-    start(["MANAGER_EMAIL=new@example.com", "MANAGER_PASSWORD=the next password"])
+    replace_manager()
     scenarios.set_peer("smtp", :ok)
     since = checkpoint()
     wait(11m)
@@ -148,11 +152,11 @@ test "whatever fails as a manager is replaced, the lab is left with one" {
   set_time_limit(5m)
   with_server(() => {
     if is_earlier {
-      start(["MANAGER_EMAIL=new@example.com", "MANAGER_PASSWORD=the next password"])
+      replace_manager()
       start(["MANAGER_EMAIL=manager@example.com"])
     }
 
-    simulate(() => start(["MANAGER_EMAIL=new@example.com", "MANAGER_PASSWORD=the next password"]))
+    simulate(() => replace_manager())
     statuses =
       (log_in("manager", "manager+password").status(), log_in("new", "the+next+password").status())
 

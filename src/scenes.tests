@@ -19,16 +19,17 @@ pub fn lab_settings() -> List<Text> {
   ]
 }
 
-pub fn signed_in(name: Str) -> TestClient {
-  form = "email={name}@example.com&password={name}+password"
-  as_user(name).with_login(anonymous().post("/login", form, :form))
-}
-
-pub fn log_in(name: Str, password: Str) -> scenarios.Reply {
+pub fn log_in(name: Str, password: Str) -> Reply {
   anonymous().post("/login", "email={name}@example.com&password={password}", :form)
 }
 
-pub fn choose_password(code: Str, password: Str) -> scenarios.Reply {
+// Unless they've been given another, each person's password is their name and "password".
+pub fn signed_in(name: Str, password: Str? = none) -> TestClient {
+  usual = "{name}+password"
+  as_user(name).with_login(log_in(name, password else usual))
+}
+
+pub fn choose_password(code: Str, password: Str) -> Reply {
   anonymous().post("/password", "code={code}&password={password}", :form)
 }
 
@@ -36,8 +37,10 @@ pub fn ask_for_link(name: Str) {
   _ = anonymous().post("/forgot", "email={name}@example.com", :form)
 }
 
-pub fn add_customer(lab: TestClient, name: Str) -> Reply {
-  body = json.object().put("name", "{name} Ltd").put("email", "{name}@example.com").finish()
+// "ann" is at ann@example.com, and is "ann Ltd" unless `firm` says otherwise.
+pub fn add_customer(lab: TestClient, name: Str, firm: Str? = none) -> Reply {
+  usual = "{name} Ltd"
+  body = json.object().put("name", firm else usual).put("email", "{name}@example.com").finish()
   lab.post("/api/customers", body)
 }
 
@@ -125,8 +128,7 @@ pub fn send_preview(lab: TestClient, instrument_id: Str, file: Str, query: Str =
 
 // Follows an invitation that was sent after `since`, and signs in.
 pub fn accept_invitation(name: Str, since: scenarios.Checkpoint) -> TestClient {
-  form = "code={mailed_code(name, since)}&password={name}+password"
-  expect anonymous().post("/password", form, :form).status() == 303
+  expect choose_password(mailed_code(name, since), "{name}+password").status() == 303
   signed_in(name)
 }
 
