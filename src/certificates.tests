@@ -1,8 +1,8 @@
 import server/scenarios { anonymous }
-import ./samples { run_f, run_g }
+import ./samples { file_of, good_run, run_f, run_g }
 import ./scenes {
-  Market, add_instrument, file_of, good_run, joined, open_market, send_accuracy, send_move,
-  send_run, signed_in, usual_accuracy, with_server,
+  Market, add_instrument, joined, open_market, send_accuracy, send_move, send_run, signed_in,
+  usual_accuracy, with_server,
 }
 
 with scenarios

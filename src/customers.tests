@@ -3,10 +3,10 @@ import server/scenarios {
   TestClient, anonymous, as_user, becomes_true, checkpoint, consistently, day, move_clock,
   power_loss, start, wait,
 }
+import ./samples { good_run, run_h }
 import ./scenes {
   accept_invitation, add_customer, add_instrument, add_technician, ask_for_link, choose_password,
-  send_address, good_run, hired, joined, log_in, mailed_code, run_h, send_name, send_run, signed_in,
-  with_server,
+  hired, joined, log_in, mailed_code, send_address, send_name, send_run, signed_in, with_server,
 }
 
 with scenarios

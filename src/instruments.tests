@@ -1,9 +1,9 @@
 import tasks
 import server/scenarios { TestClient, anonymous, power_loss, start }
-import ./samples { run_g }
+import ./samples { file_of, good_run, run_g }
 import ./scenes {
-  Market, add_customer, add_instrument, file_of, good_run, open_market, send_accuracy, send_move,
-  send_run, signed_in, usual_accuracy, with_server,
+  Market, add_customer, add_instrument, open_market, send_accuracy, send_move, send_run, signed_in,
+  usual_accuracy, with_server,
 }
 
 with scenarios

@@ -1,9 +1,9 @@
 import tasks
 import server/scenarios { anonymous, kill, move_clock, set_disk_fault, start }
-import ./samples { run_g, sticking }
+import ./samples { file_of, good_run, run_g, run_h, sticking }
 import ./scenes {
-  Market, add_customer, add_instrument, file_of, good_run, hired, joined, open_market, run_h,
-  send_accuracy, send_preview, send_run, signed_in, usual_accuracy, with_server,
+  Market, add_customer, add_instrument, hired, joined, open_market, send_accuracy, send_preview,
+  send_run, signed_in, usual_accuracy, with_server,
 }
 
 with scenarios
@@ -353,14 +353,12 @@ test "previews that arrive among uploads take none of their numbers" {
   })
 }
 
-fn file_under(header: Str, rows: Str) -> Text { "{header} {rows} ".replace(" ", "\n") }
-
 test "a run that may have decimal commas is refused, until it's written with a point" {
   with_server(() => {
     (lab, gauge) = lab_with_gauge()
     _ = send_accuracy(lab, gauge, usual_accuracy)
-    commas = file_under("reference,reading,note", "0,0,42 2,2,43 5,5,44 7,7,45 10,10,46")
-    whole = file_under("reference,reading,temp", "0,0,20 2,2,20 5,5,20 7,7,20 10,10,20")
+    commas = file_of("0,0,42 2,2,43 5,5,44 7,7,45 10,10,46\n", "reference,reading,note")
+    whole = file_of("0,0,20 2,2,20 5,5,20 7,7,20 10,10,20\n", "reference,reading,temp")
     for file in [commas, whole] {
       for query in ["", "?confirm_scatter=true"] {
         for reply in [
@@ -376,8 +374,8 @@ test "a run that may have decimal commas is refused, until it's written with a p
     accepted = [
       (whole.replace("10,10,", "10,10.0,"), "pass"),
       (whole.replace("20", "20.5"), "pass"),
-      (file_under("temp,reference,reading", "20,0,0 20,2,2 20,5,5 20,7,7 20,10,10"), "pass"),
-      (file_under("reference,reading,note", "0,0.42, 2,2.43, 5,5.44, 7,7.45, 10,10.46,"), "fail"),
+      (file_of("20,0,0 20,2,2 20,5,5 20,7,7 20,10,10\n", "temp,reference,reading"), "pass"),
+      (file_of("0,0.42, 2,2.43, 5,5.44, 7,7.45, 10,10.46,\n", "reference,reading,note"), "fail"),
     ]
     for at, (file, verdict) in accepted {
       reply = send_run(lab, gauge, "job-{at}", file)

@@ -1,5 +1,6 @@
 import server/scenarios { becomes_true, checkpoint, day, move_clock, start }
-import ./scenes { add_instrument, good_run, joined, send_run, signed_in, with_server }
+import ./samples { good_run }
+import ./scenes { add_instrument, joined, send_run, signed_in, with_server }
 
 test "a login needs a user, a password and a host" {
   expect is_login(each("u:p@h", "lab@example.com:p:w@rd@relay.example.com"))

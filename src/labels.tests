@@ -1,6 +1,7 @@
 import json
 import server/scenarios
-import ./scenes { Market, good_run, open_market, send_run, signed_in, usual_accuracy, with_server }
+import ./samples { good_run }
+import ./scenes { Market, open_market, send_run, signed_in, usual_accuracy, with_server }
 
 with scenarios
 

@@ -4,9 +4,10 @@ import server/access_test { Customer }
 import server/request_search
 import server/scenarios { checkpoint, anonymous }
 import server/two_worlds
+import ./samples { good_run }
 import ./scenes {
-  Market, add_instrument, open_market, send_address, good_run, hired, joined, send_accuracy,
-  send_move, send_preview, send_run, signed_in, usual_accuracy, with_server,
+  Market, add_instrument, hired, joined, open_market, send_accuracy, send_address, send_move,
+  send_preview, send_run, signed_in, usual_accuracy, with_server,
 }
 
 with scenarios

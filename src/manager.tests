@@ -1,9 +1,10 @@
 import server/scenarios {
   TestClient, checkpoint, consistently, move_clock, power_loss, start, wait,
 }
+import ./samples { run_h }
 import ./scenes {
-  Market, add_customer, add_technician, hired, joined, ask_for_link, choose_password, log_in,
-  mailed_code, open_market, run_h, send_address, send_run, signed_in, with_server,
+  Market, add_customer, add_technician, ask_for_link, choose_password, hired, joined, log_in,
+  mailed_code, open_market, send_address, send_run, signed_in, with_server,
 }
 
 with scenarios

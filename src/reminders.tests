@@ -6,11 +6,10 @@ import server/scenarios {
 }
 import ./due
 import ./main
-import ./samples { run_g, sticking }
+import ./samples { file_of, good_run, run_g, sticking }
 import ./scenes {
-  Market, add_customer, add_instrument, file_of, good_run, hired, joined, open_market,
-  send_accuracy, send_address, send_move, send_name, send_run, signed_in, usual_accuracy,
-  with_server,
+  Market, add_customer, add_instrument, hired, joined, open_market, send_accuracy, send_address,
+  send_move, send_name, send_run, signed_in, usual_accuracy, with_server,
 }
 
 // Issues a certificate to Ann that's due on 2028-03-01, in 366 days.

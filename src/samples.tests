@@ -6,10 +6,19 @@ import ./levels
 import ./run_file { Point }
 import ./state { Certificate, Instrument }
 
-// Reads pairs such as "0,0.1 10,10.2". The first is on line 2.
-pub fn points_of(pairs: Str) -> List<Point> {
-  run_file.read_points("reference,reading\n" + pairs.replace(" ", "\n"))
+// The file for rows such as "0,0.1 10,10.2". The first is on line 2.
+pub fn file_of(rows: Str, header: Str = "reference,reading") -> Text {
+  "{header}\n" + rows.replace(" ", "\n")
 }
+
+pub fn points_of(pairs: Str) -> List<Point> { run_file.read_points(file_of(pairs)) }
+
+// The file for eight points whose line is reading = reference.
+pub const good_run = file_of("0,0.01 0,-0.01 1,1.01 1,0.99 2,2.01 2,1.99 3,3.01 3,2.99\n")
+
+// A file that fails under the usual accuracy, though its first 60 bytes pass.
+pub const run_h =
+  file_of("0,0.01 1,1.01 2,2.01 3,3.01 4,4.01 5,5.01 6,6.03 7,7.08 8,8.15 9,9.25 10,10.40\n")
 
 // NIST's Norris data, from a calibration of ozone monitors.
 pub const norris = """

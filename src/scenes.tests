@@ -107,17 +107,6 @@ pub fn open_market() -> Market {
   Market { lab, gauge, ann, ann_id, bob, bob_id, cy, cy_id }
 }
 
-// Eight points whose line is reading = reference.
-pub const good_run =
-  "reference,reading\n0,0.01\n0,-0.01\n1,1.01\n1,0.99\n2,2.01\n2,1.99\n3,3.01\n3,2.99\n"
-
-// Under the usual accuracy it fails, though its first 60 bytes pass.
-pub const run_h =
-  file_of("0,0.01 1,1.01 2,2.01 3,3.01 4,4.01 5,5.01 6,6.03 7,7.08 8,8.15 9,9.25 10,10.40\n")
-
-// The file for pairs such as "0,0.1 10,10.2". The first is on line 2.
-pub fn file_of(pairs: Str) -> Text { "reference,reading\n" + pairs.replace(" ", "\n") }
-
 pub fn send_run(lab: TestClient, instrument_id: Str, run: Str, file: Str) -> Reply {
   lab.put("/api/instruments/{instrument_id}/runs/{run}", file, :text)
 }

@@ -1,6 +1,7 @@
 import server/scenarios
+import ./samples { good_run }
 import ./scenes {
-  add_customer, add_instrument, add_technician, good_run, hired, send_run, signed_in, with_server,
+  add_customer, add_instrument, add_technician, hired, send_run, signed_in, with_server,
 }
 
 with scenarios
