@@ -1,17 +1,16 @@
 import server/scenarios { anonymous }
 import ./samples { file_of, good_run, run_f, run_g }
 import ./scenes {
-  Market, add_instrument, joined, open_market, send_accuracy, send_move, send_run, signed_in,
-  usual_accuracy, with_server,
+  Bench, Market, add_instrument, joined, open_market, send_accuracy, send_move, send_run,
+  set_up_gauge, usual_accuracy, with_server,
 }
 
 with scenarios
 
 test "a customer views and downloads their certificates, and nobody else's" {
   with_server(() => {
-    lab = signed_in("manager")
-    ((ann, ann_id), (bo, bo_id)) = (joined(lab, "ann"), joined(lab, "bo"))
-    gauge = add_instrument(lab, ann_id, "gauge")
+    Bench { lab, gauge, ann, .. } = set_up_gauge()
+    (bo, bo_id) = joined(lab, "bo")
     expect bo.get("/").contains("no certificates yet")
     _ = send_run(lab, gauge, "job-1", good_run)
     _ = send_run(lab, add_instrument(lab, bo_id, "meter"), "job-2", good_run)
@@ -46,9 +45,8 @@ test "a customer views and downloads their certificates, and nobody else's" {
 
 test "certificates are listed newest first, a page at a time" {
   with_server(() => {
-    lab = signed_in("manager")
-    (ann, ann_id) = joined(lab, "ann")
-    (gauge, meter) = (add_instrument(lab, ann_id, "gauge"), add_instrument(lab, ann_id, "meter"))
+    Bench { lab, gauge, ann, ann_id } = set_up_gauge()
+    meter = add_instrument(lab, ann_id, "meter")
     for i, id in [gauge, meter, gauge] { _ = send_run(lab, id, "job-{i}", good_run) }
     for client in [lab, ann] {
       first = client.get("/api/certificates?limit=2")
@@ -75,9 +73,7 @@ test "a page has 1 to 200 certificates" {
 
 test "a customer sees each verdict in their list, on its page and in its document" {
   with_server(() => {
-    lab = signed_in("manager")
-    (ann, ann_id) = joined(lab, "ann")
-    gauge = add_instrument(lab, ann_id, "gauge")
+    Bench { lab, gauge, ann, .. } = set_up_gauge()
     _ = send_run(lab, gauge, "job-1", file_of(run_g))
     expect ["/", "/certificates/1"].all(path => not ann.get(path).body.contains("pass"))
 

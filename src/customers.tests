@@ -5,8 +5,9 @@ import server/scenarios {
 }
 import ./samples { good_run, run_h }
 import ./scenes {
-  accept_invitation, add_customer, add_instrument, add_technician, ask_for_link, choose_password,
-  hired, joined, log_in, mailed_code, send_address, send_name, send_run, signed_in, with_server,
+  Bench, accept_invitation, add_customer, add_instrument, add_technician, ask_for_link,
+  choose_password, hired, joined, log_in, mailed_code, send_address, send_name, send_run,
+  set_up_gauge, signed_in, with_server,
 }
 
 with scenarios
@@ -172,8 +173,8 @@ test "a change of address needs a customer, and an address that's well formed an
 test "a new name is for later certificates, ends no session or link, and sends nothing" {
   with_server(() => {
     manager = signed_in("manager")
-    ((tess, _), (ann, id)) = (hired(manager, "tess"), joined(manager, "ann"))
-    gauge = add_instrument(tess, id, "gauge")
+    _ = hired(manager, "tess")
+    Bench { lab: tess, gauge, ann, ann_id: id } = set_up_gauge(staff: "tess")
     _ = send_run(tess, gauge, "job-1", run_h)
     invited = checkpoint()
     bo_id = add_customer(manager, "bo").text_at("id")

@@ -2,8 +2,8 @@ import tasks
 import server/scenarios { TestClient, anonymous, power_loss, start }
 import ./samples { file_of, good_run, run_g }
 import ./scenes {
-  Market, add_customer, add_instrument, open_market, send_accuracy, send_move, send_run, signed_in,
-  usual_accuracy, with_server,
+  Bench, Market, add_customer, add_instrument, open_market, send_accuracy, send_move, send_run,
+  set_up_gauge, signed_in, usual_accuracy, with_server,
 }
 
 with scenarios
@@ -27,10 +27,9 @@ test "the lab adds, lists and changes a customer's instruments" {
 
 test "an interval or a minimum that's out of range is refused" {
   with_server(() => {
-    lab = signed_in("manager")
-    id = add_instrument(lab, add_customer(lab, "ann").text_at("id"), "gauge")
+    Bench { lab, gauge, .. } = set_up_gauge()
     for body in [`{"interval_months":0}`, `{"interval_months":1201}`, `{"min_points":2}`] {
-      expect lab.patch("/api/instruments/{id}", body).status() == 400
+      expect lab.patch("/api/instruments/{gauge}", body).status() == 400
     }
   })
 }
@@ -61,11 +60,9 @@ test "an accuracy is given with an instrument, changed a member at a time, and r
 
 test "an accuracy with a missing or bad member is refused, and changes nothing" {
   with_server(() => {
-    lab = signed_in("manager")
-    ann = add_customer(lab, "ann").text_at("id")
-    (gauge, meter) = (add_instrument(lab, ann, "gauge"), add_instrument(lab, ann, "meter"))
-    _ = send_accuracy(lab, gauge, usual_accuracy)
-    before = lab.get("/api/customers/{ann}/instruments").body
+    Bench { lab, gauge, ann_id, .. } = set_up_gauge(usual_accuracy)
+    (meter, path) = (add_instrument(lab, ann_id, "meter"), "/api/customers/{ann_id}/instruments")
+    before = lab.get(path).body
     bad = [
       `{"tolerance":"0"}`,
       `{"tolerance":"-0.1"}`,
@@ -90,8 +87,8 @@ test "an accuracy with a missing or bad member is refused, and changes nothing" 
     expect send_accuracy(lab, meter, no_standard).status() == 400
     details = `"name":"scale","serial":"7","unit":"kg","interval_months":12`
     body = "\{{details},\"accuracy\":{no_standard}}"
-    expect lab.post("/api/customers/{ann}/instruments", body).status() == 400
-    expect lab.get("/api/customers/{ann}/instruments").body == before
+    expect lab.post(path, body).status() == 400
+    expect lab.get(path).body == before
   })
 }
 
@@ -177,8 +174,8 @@ test "whatever is patched, an accuracy's numbers were given in the present unit"
   patches: List<(Unit, AccuracyEdit)>,
 ) {
   with_server(() => {
-    lab = signed_in("manager")
-    path = "/api/instruments/{add_instrument(lab, add_customer(lab, "ann").text_at("id"), "gauge")}"
+    Bench { lab, gauge, .. } = set_up_gauge()
+    path = "/api/instruments/{gauge}"
     for (unit, accuracy) in patches {
       before = lab.patch(path, patch_for(:bar, :all_but([])))
       (reply, after) = (lab.patch(path, patch_for(unit, accuracy)), lab.patch(path, `{}`))
@@ -197,8 +194,8 @@ test "whatever is patched, an accuracy's numbers were given in the present unit"
 
 test "an accuracy that's given as the unit changes doesn't end up in the other unit" {
   with_server(() => {
-    lab = signed_in("manager")
-    path = "/api/instruments/{add_instrument(lab, add_customer(lab, "ann").text_at("id"), "gauge")}"
+    Bench { lab, gauge, .. } = set_up_gauge()
+    path = "/api/instruments/{gauge}"
     bodies = [patch_for(:bar, :all_but([])), patch_for(:mpa, :left_out)]
     _ = simulate(only: [], () => tasks.map_index(2, i => lab.patch(path, bodies[i])))
     after = lab.patch(path, `{}`)

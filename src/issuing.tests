@@ -2,20 +2,15 @@ import tasks
 import server/scenarios { anonymous, kill, move_clock, set_disk_fault, start }
 import ./samples { file_of, good_run, run_g, run_h, sticking }
 import ./scenes {
-  Market, add_customer, add_instrument, hired, joined, open_market, send_accuracy, send_preview,
-  send_run, signed_in, usual_accuracy, with_server,
+  Bench, Market, hired, open_market, send_accuracy, send_preview, send_run, set_up_gauge, signed_in,
+  usual_accuracy, with_server,
 }
 
 with scenarios
 
-fn lab_with_gauge() -> (scenarios.TestClient, Text) {
-  lab = signed_in("manager")
-  (lab, add_instrument(lab, add_customer(lab, "ann").text_at("id"), "gauge"))
-}
-
 test "a run gets a certificate with its fit, its removals and its due date" {
   with_server(() => {
-    (lab, gauge) = lab_with_gauge()
+    Bench { lab, gauge, .. } = set_up_gauge()
     reply = send_run(lab, gauge, "job-1", good_run + "2,7.0\n")
     expect reply.status() == 201 and reply.int_at("number") == 1
     expect reply.text_at("issued") == "2027-03-01" and reply.text_at("due") == "2028-03-01"
@@ -36,7 +31,7 @@ test "a run gets a certificate with its fit, its removals and its due date" {
 
 test "a repeat gets the same certificate, and a refusal uses up no number" {
   with_server(() => {
-    (lab, gauge) = lab_with_gauge()
+    Bench { lab, gauge, .. } = set_up_gauge()
     first = send_run(lab, gauge, "job-1", good_run)
     again = send_run(lab, gauge, "job-1", good_run)
     expect again.status() == 200 and again.body == first.body
@@ -50,7 +45,7 @@ test "a repeat gets the same certificate, and a refusal uses up no number" {
 
 test "the date of issue is the lab's own" {
   with_server(() => {
-    (lab, gauge) = lab_with_gauge()
+    Bench { lab, gauge, .. } = set_up_gauge()
     kill()
     start(["TZ=HST10"])
     expect send_run(lab, gauge, "job-1", good_run).text_at("issued") == "2027-02-28"
@@ -59,7 +54,7 @@ test "the date of issue is the lab's own" {
 
 test "numbers go on rising when the clock is set back" {
   with_server(() => {
-    (lab, gauge) = lab_with_gauge()
+    Bench { lab, gauge, .. } = set_up_gauge()
     _ = send_run(lab, gauge, "job-1", good_run)
     move_clock(-48h)
     expect send_run(lab, gauge, "job-2", good_run).int_at("number") == 2
@@ -68,7 +63,7 @@ test "numbers go on rising when the clock is set back" {
 
 test "runs that arrive together get one number each, and twins share theirs" {
   with_server(() => {
-    (lab, gauge) = lab_with_gauge()
+    Bench { lab, gauge, .. } = set_up_gauge()
     numbers = simulate(only: [], () => {
       tasks.map_index(4, i => send_run(lab, gauge, "job-{i % 3}", good_run).int_at("number"))
     })
@@ -80,7 +75,7 @@ test "runs that arrive together get one number each, and twins share theirs" {
 // The latest certificate decides the reminder, so it mustn't bring back an interval that's gone.
 test "an upload that's overtaken by a change to its instrument doesn't use the old interval" {
   with_server(() => {
-    (lab, gauge) = lab_with_gauge()
+    Bench { lab, gauge, .. } = set_up_gauge()
     slow_run = good_run + good_run.trim_prefix("reference,reading\n").repeat(200)
     replies = simulate(only: [], () => tasks.map_index(2, i => {
       if i == 0 { return send_run(lab, gauge, "job-1", slow_run) }
@@ -110,7 +105,7 @@ fn slope_in(reply: scenarios.Reply) -> Text? {
 
 test "a typing slip is refused with its line, and uses up neither a number nor its name" {
   with_server(() => {
-    (lab, gauge) = lab_with_gauge()
+    Bench { lab, gauge, .. } = set_up_gauge()
     mistyped_reference =
       "0,0.02 0,0.01 2.5,2.53 2.5,2.52 5,5.03 5,5.04 7.5,7.55 75,7.54 10,10.05 10,10.06"
     at_minimum = "0,0.01 2.5,2.52 5,50.1 7.5,7.52 10,10.01"
@@ -127,7 +122,7 @@ test "a typing slip is refused with its line, and uses up neither a number nor i
 
 test "a scatter of just a twentieth of the span is certified, and so is none at all" {
   with_server(() => {
-    (lab, gauge) = lab_with_gauge()
+    Bench { lab, gauge, .. } = set_up_gauge()
     at_limit = file_of("0,0 0,1 0,2 18,18 18,19 18,20")
     expect send_run(lab, gauge, "job-1", at_limit).status() == 201
     expect is_refused_for_line(send_run(lab, gauge, "job-2", at_limit.replace("19", "19.1")), 5)
@@ -137,7 +132,7 @@ test "a scatter of just a twentieth of the span is certified, and so is none at 
 
 test "a slip that's removed as an outlier needs no confirming, and isn't marked as confirmed" {
   with_server(() => {
-    (lab, gauge) = lab_with_gauge()
+    Bench { lab, gauge, .. } = set_up_gauge()
     pairs = "0,0.02 0,0.01 2.5,2.53 2.5,2.52 5,5.03 5,50.41 7.5,7.55 7.5,7.54 10,10.05 10,10.06"
     for run in ["job-1", "job-2?confirm_scatter=true"] {
       reply = send_run(lab, gauge, run, file_of(pairs))
@@ -151,7 +146,7 @@ test "a slip that's removed as an outlier needs no confirming, and isn't marked 
 
 test "a wide scatter is certified once it's confirmed, and the certificate says so" {
   with_server(() => {
-    (lab, gauge) = lab_with_gauge()
+    Bench { lab, gauge, .. } = set_up_gauge()
     file = file_of(mistyped_reading)
     expect is_refused_for_line(send_run(lab, gauge, "job-1?confirm_scatter=false", file), 7)
     expect send_run(lab, gauge, "job-1?confirm_scatter=maybe", file).status() == 400
@@ -188,8 +183,7 @@ test "only staff can confirm a wide scatter" {
 
 test "a certificate has its verdict and levels, and keeps the accuracy that it was issued under" {
   with_server(() => {
-    (lab, gauge) = lab_with_gauge()
-    _ = send_accuracy(lab, gauge, usual_accuracy)
+    Bench { lab, gauge, .. } = set_up_gauge(usual_accuracy)
     first = send_run(lab, gauge, "job-1", file_of(run_g))
     expect first.status() == 201 and first.text_at("verdict") == "pass"
     expect first.int_at("levels.size") == 5 and first.json_at("levels.4.error") == "0.055"
@@ -226,8 +220,7 @@ test "a certificate has its verdict and levels, and keeps the accuracy that it w
 
 test "an instrument that fails gets its certificate, with the usual due date" {
   with_server(() => {
-    (lab, gauge) = lab_with_gauge()
-    _ = send_accuracy(lab, gauge, usual_accuracy)
+    Bench { lab, gauge, .. } = set_up_gauge(usual_accuracy)
     reply = send_run(lab, gauge, "job-1", file_of(sticking))
     expect reply.status() == 201 and reply.text_at("verdict") == "fail"
     expect reply.text_at("due") == "2028-03-01"
@@ -238,8 +231,7 @@ test "an instrument that fails gets its certificate, with the usual due date" {
 
 test "an upload that's overtaken by a tighter tolerance doesn't pass under the old one" {
   with_server(() => {
-    (lab, gauge) = lab_with_gauge()
-    _ = send_accuracy(lab, gauge, usual_accuracy)
+    Bench { lab, gauge, .. } = set_up_gauge(usual_accuracy)
     slow_run = file_of(List.filled(100, Text(run_g)).join(" "))
     replies = simulate(only: [], () => tasks.map_index(2, i => {
       if i == 0 { return send_run(lab, gauge, "job-1", slow_run) }
@@ -263,7 +255,7 @@ fn has_same_results(preview: scenarios.Reply, certificate: scenarios.Reply) -> B
 
 test "a preview gives an upload's results, stores nothing and uses no number" {
   with_server(() => {
-    (lab, gauge) = lab_with_gauge()
+    Bench { lab, gauge, .. } = set_up_gauge()
     plain = send_preview(lab, gauge, file_of(run_g))
     expect plain.json_at("verdict") == "null" and plain.json_at("levels") == "[]"
 
@@ -285,8 +277,7 @@ test "a preview gives an upload's results, stores nothing and uses no number" {
 
 test "a preview of a wide scatter needs confirming too" {
   with_server(() => {
-    (lab, gauge) = lab_with_gauge()
-    _ = send_accuracy(lab, gauge, usual_accuracy)
+    Bench { lab, gauge, .. } = set_up_gauge(usual_accuracy)
     file = file_of(mistyped_reading)
     expect is_refused_for_line(send_preview(lab, gauge, file), 7)
     expect send_preview(lab, gauge, file, "?confirm_scatter=maybe").status() == 400
@@ -304,7 +295,7 @@ test "a preview of a wide scatter needs confirming too" {
 
 test "a preview refuses the files that an upload does, in the same words" {
   with_server(() => {
-    (lab, gauge) = lab_with_gauge()
+    Bench { lab, gauge, .. } = set_up_gauge()
     _ = lab.patch("/api/instruments/{gauge}", `{"min_points":6}`)
     refused: List<(Text, Int)> = [
       ("", 422),
@@ -328,9 +319,8 @@ test "a preview refuses the files that an upload does, in the same words" {
 
 test "only staff get a preview, and only for an instrument that exists" {
   with_server(() => {
-    manager = signed_in("manager")
-    ((ann, ann_id), (tess, _)) = (joined(manager, "ann"), hired(manager, "tess"))
-    gauge = add_instrument(manager, ann_id, "gauge")
+    Bench { lab: manager, gauge, ann, .. } = set_up_gauge()
+    (tess, _) = hired(manager, "tess")
     expect send_preview(tess, gauge, good_run).status() == 200
     expect send_preview(tess, "nothing", good_run).status() == 404
     expect send_preview(ann, gauge, good_run).status() == 403
@@ -340,8 +330,7 @@ test "only staff get a preview, and only for an instrument that exists" {
 
 test "previews that arrive among uploads take none of their numbers" {
   with_server(() => {
-    (lab, gauge) = lab_with_gauge()
-    _ = send_accuracy(lab, gauge, usual_accuracy)
+    Bench { lab, gauge, .. } = set_up_gauge(usual_accuracy)
     file = file_of(sticking)
     replies = simulate(only: [], () => tasks.map_index(4, i => {
       if i < 2 { send_preview(lab, gauge, file) } else { send_run(lab, gauge, "job-{i}", file) }
@@ -355,8 +344,7 @@ test "previews that arrive among uploads take none of their numbers" {
 
 test "a run that may have decimal commas is refused, until it's written with a point" {
   with_server(() => {
-    (lab, gauge) = lab_with_gauge()
-    _ = send_accuracy(lab, gauge, usual_accuracy)
+    Bench { lab, gauge, .. } = set_up_gauge(usual_accuracy)
     commas = file_of("0,0,42 2,2,43 5,5,44 7,7,45 10,10,46\n", "reference,reading,note")
     whole = file_of("0,0,20 2,2,20 5,5,20 7,7,20 10,10,20\n", "reference,reading,temp")
     for file in [commas, whole] {
@@ -387,8 +375,7 @@ test "a run that may have decimal commas is refused, until it's written with a p
 
 test "a run with a Content-Range is refused, and uses neither a number nor its name" {
   with_server(() => {
-    (lab, gauge) = lab_with_gauge()
-    _ = send_accuracy(lab, gauge, usual_accuracy)
+    Bench { lab, gauge, .. } = set_up_gauge(usual_accuracy)
     for size in [60, 97] {
       sender = lab.with_header("content-range", "bytes 0-{size - 1}/97")
       expect send_run(sender, gauge, "job-1", run_h[..size]).status() == 400
@@ -430,7 +417,7 @@ fn send_part(lab: scenarios.TestClient, route: Str, part: Str, mark: PartMark) -
 test "however a part of a file is sent, only the whole file is certified" (missing: u8) {
   part = run_h[..run_h.size - 1 - Int(missing) % (run_h.size - 1)]
   with_server(() => {
-    (lab, gauge) = lab_with_gauge()
+    Bench { lab, gauge, .. } = set_up_gauge()
     path = "/api/instruments/{gauge}"
     for status in [201, 200] {
       for mark in PartMark.all {

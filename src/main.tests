@@ -6,8 +6,8 @@ import server/scenarios { checkpoint, anonymous }
 import server/two_worlds
 import ./samples { good_run }
 import ./scenes {
-  Market, add_instrument, hired, joined, open_market, send_accuracy, send_address, send_move,
-  send_preview, send_run, signed_in, usual_accuracy, with_server,
+  Bench, Market, add_instrument, hired, joined, open_market, send_accuracy, send_address, send_move,
+  send_preview, send_run, set_up_gauge, signed_in, usual_accuracy, with_server,
 }
 
 with scenarios
@@ -17,8 +17,7 @@ with scenarios
 test "whatever fails, each run gets one number, and its certificate and files are kept" {
   set_time_limit(5m)
   with_server(() => {
-    lab = signed_in("manager")
-    gauge = add_instrument(lab, joined(lab, "ann").1, "gauge")
+    Bench { lab, gauge, .. } = set_up_gauge()
     files = [good_run, good_run + "4,4\n"]
     replies = simulate(() => tasks.map_index(2, i => send_run(lab, gauge, "job-{i}", files[i])))
 
@@ -76,9 +75,9 @@ test "each route keeps customers apart" {
 test "a customer can't tell that another has been issued a certificate" {
   set_time_limit(5m)
   two_worlds.run(with_server, worlds => {
-    lab = signed_in("manager")
-    ((ann, ann_id), (bo, bo_id)) = (joined(lab, "ann"), joined(lab, "bo"))
-    (gauge, meter) = (add_instrument(lab, ann_id, "gauge"), add_instrument(lab, bo_id, "meter"))
+    Bench { lab, gauge, ann, ann_id } = set_up_gauge()
+    (bo, bo_id) = joined(lab, "bo")
+    meter = add_instrument(lab, bo_id, "meter")
     for run in ["job-1", "job-2"] { _ = send_run(lab, meter, run, good_run) }
     _ = worlds.secretly(
       owner: ann,

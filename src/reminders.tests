@@ -8,16 +8,16 @@ import ./due
 import ./main
 import ./samples { file_of, good_run, run_g, sticking }
 import ./scenes {
-  Market, add_customer, add_instrument, hired, joined, open_market, send_accuracy, send_address,
-  send_move, send_name, send_run, signed_in, usual_accuracy, with_server,
+  Bench, Market, add_customer, add_instrument, hired, joined, open_market, send_accuracy,
+  send_address, send_move, send_name, send_run, set_up_gauge, signed_in, usual_accuracy,
+  with_server,
 }
 
 // Issues a certificate to Ann that's due on 2028-03-01, in 366 days.
-fn certify_gauge() -> (scenarios.TestClient, Text) {
-  lab = signed_in("manager")
-  gauge = add_instrument(lab, joined(lab, "ann").1, "gauge")
-  expect send_run(lab, gauge, "job-1", good_run).text_at("due") == "2028-03-01"
-  (lab, gauge)
+fn certify_gauge() -> Bench {
+  bench = set_up_gauge()
+  expect send_run(bench.lab, bench.gauge, "job-1", good_run).text_at("due") == "2028-03-01"
+  bench
 }
 
 fn mails(since: Checkpoint) -> Int { since.outgoing_calls("MAIL").size }
@@ -49,9 +49,7 @@ test "a reminder gives the verdict of its certificate" with scenarios {
     ("0.5", "pass. The instrument passed"),
   )
   with_server(() => {
-    lab = signed_in("manager")
-    gauge = add_instrument(lab, joined(lab, "ann").1, "gauge")
-    _ = send_accuracy(lab, gauge, usual_accuracy.replace("0.1", tolerance))
+    Bench { lab, gauge, .. } = set_up_gauge(usual_accuracy.replace("0.1", tolerance))
     _ = send_run(lab, gauge, "job-1", file_of(sticking))
     _ = send_accuracy(lab, gauge, "null")
     since = checkpoint()
@@ -65,7 +63,7 @@ test "a reminder gives the verdict of its certificate" with scenarios {
 
 test "only an instrument's latest certificate has a reminder" with scenarios {
   with_server(() => {
-    (lab, gauge) = certify_gauge()
+    Bench { lab, gauge, .. } = certify_gauge()
     move_clock(day * 21)
     expect send_run(lab, gauge, "job-2", good_run).text_at("due") == "2028-03-22"
     since = checkpoint()
@@ -145,11 +143,9 @@ fn reject_reminders() -> scenarios.TestClient {
 test "a rejected reminder is listed until it's tried again, and a delivered one isn't repeated"
     with scenarios {
   with_server(() => {
-    manager = signed_in("manager")
-    (_, ann_id) = joined(manager, "ann")
+    Bench { lab: manager, gauge, ann_id, .. } = set_up_gauge()
     _ = hired(manager, "tess")
-    (gauge, meter) =
-      (add_instrument(manager, ann_id, "gauge"), add_instrument(manager, ann_id, "meter"))
+    meter = add_instrument(manager, ann_id, "meter")
     _ = manager.patch("/api/instruments/{meter}", `{"interval_months":13}`)
     for id in [gauge, meter] { _ = send_run(manager, id, "job-1", good_run) }
     since = checkpoint()
@@ -183,7 +179,7 @@ test "a reminder is listed after 14 days without the relay, and each retry gets 
     with scenarios {
   fault: scenarios.PeerResponse = each(:down, :stall, :status(451))
   with_server(() => {
-    _ = certify_gauge()
+    ann_id = certify_gauge().ann_id
     set_peer("smtp", fault)
     move_clock(day * 352)
     for _ in 0..2 {
@@ -192,7 +188,6 @@ test "a reminder is listed after 14 days without the relay, and each retry gets 
       expect listed(lab).is_empty()
       wait(day * 2, jumps: 10)
       expect listed(lab) == [1]
-      ann_id = lab.get("/api/customers").text_at("items.0.id")
       expect lab.post("/api/customers/{ann_id}/reminders", "").status() == 202
     }
   })
@@ -200,10 +195,10 @@ test "a reminder is listed after 14 days without the relay, and each retry gets 
 
 // Certifies a gauge for Ann, whose reminder is then rejected. Returns the manager and Ann's id.
 fn lose_reminder() -> (scenarios.TestClient, Text) {
-  _ = certify_gauge()
+  ann_id = certify_gauge().ann_id
   lab = reject_reminders()
   expect listed(lab) == [1]
-  (lab, lab.get("/api/customers").text_at("items.0.id"))
+  (lab, ann_id)
 }
 
 test "retries that overlap each other, or the mail itself, send it once" with scenarios {
@@ -295,8 +290,7 @@ test "a reminder that an earlier version gave up is listed until it's tried agai
 
 test "a new address gets the reminders that are still listed, and the later ones" with scenarios {
   with_server(() => {
-    (first_session, gauge) = certify_gauge()
-    ann_id = first_session.get("/api/customers").text_at("items.0.id")
+    Bench { lab: first_session, gauge, ann_id, .. } = certify_gauge()
     _ = send_run(first_session, add_instrument(first_session, ann_id, "meter"), "job-1", good_run)
     _ = reject_reminders()
     since = checkpoint()

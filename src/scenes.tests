@@ -86,7 +86,18 @@ pub fn send_move(lab: TestClient, instrument_id: Str, customer_id: Str) -> Reply
   lab.post("/api/instruments/{instrument_id}/move", body)
 }
 
-// Ann, Bob and Cy have joined, and Ann has a gauge with the usual accuracy. `lab` is a technician.
+// Ann has joined, and has a gauge. `lab` is the member of staff who set that up.
+pub data Bench { lab: TestClient, gauge: Text, ann: TestClient, ann_id: Text }
+
+pub fn set_up_gauge(accuracy: Str? = none, staff: Str = "manager") -> Bench {
+  lab = signed_in(staff)
+  (ann, ann_id) = joined(lab, "ann")
+  gauge = add_instrument(lab, ann_id, "gauge")
+  if accuracy is some(members) { expect send_accuracy(lab, gauge, members).status() == 200 }
+  Bench { lab, gauge, ann, ann_id }
+}
+
+// A bench with the usual accuracy, and with Bob and Cy as buyers. `lab` is Tess, a technician.
 pub data Market {
   lab: TestClient,
   gauge: Text,
@@ -99,11 +110,9 @@ pub data Market {
 }
 
 pub fn open_market() -> Market {
-  (lab, _) = hired(signed_in("manager"), "tess")
-  ((ann, ann_id), (bob, bob_id), (cy, cy_id)) =
-    (joined(lab, "ann"), joined(lab, "bob"), joined(lab, "cy"))
-  gauge = add_instrument(lab, ann_id, "gauge")
-  expect send_accuracy(lab, gauge, usual_accuracy).status() == 200
+  _ = hired(signed_in("manager"), "tess")
+  Bench { lab, gauge, ann, ann_id } = set_up_gauge(usual_accuracy, staff: "tess")
+  ((bob, bob_id), (cy, cy_id)) = (joined(lab, "bob"), joined(lab, "cy"))
   Market { lab, gauge, ann, ann_id, bob, bob_id, cy, cy_id }
 }
 
