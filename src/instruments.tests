@@ -2,8 +2,8 @@ import tasks
 import server/scenarios { TestClient, anonymous, power_loss, start }
 import ./samples { file_of, good_run, run_g }
 import ./scenes {
-  Bench, Market, add_customer, add_instrument, open_market, send_accuracy, send_move, send_run,
-  set_up_gauge, signed_in, usual_accuracy, with_server,
+  Bench, Market, add_customer, add_instrument, open_market, overtake_upload, send_accuracy,
+  send_move, send_run, set_up_gauge, signed_in, usual_accuracy, with_server,
 }
 
 with scenarios
@@ -314,17 +314,7 @@ test "moves and a change at the same time leave one customer, and lose no change
 test "an upload that's overtaken by a move isn't issued to the seller" {
   with_server(() => {
     Market { lab, gauge, bob_id, .. } = open_market()
-    slow_run = file_of(List.filled(100, Text(run_g)).join(" "))
-    replies = simulate(only: [], () => tasks.map_index(2, i => {
-      if i == 0 { return send_run(lab, gauge, "job-1", slow_run) }
-      expect send_move(lab, gauge, bob_id).status() == 200
-      send_run(lab, gauge, "job-2", file_of(run_g))
-    }))
-
-    if replies[0].status() != 201 {
-      expect replies[0].status() == 503 and send_run(lab, gauge, "job-1", slow_run).status() == 201
-    }
-
-    expect lab.get("/api/certificates/2").text_at("customer") == "bob Ltd"
+    latest = overtake_upload(lab, gauge, () => send_move(lab, gauge, bob_id))
+    expect latest.text_at("customer") == "bob Ltd"
   })
 }

@@ -2,8 +2,8 @@ import tasks
 import server/scenarios { anonymous, kill, move_clock, set_disk_fault, start }
 import ./samples { file_of, good_run, run_g, run_h, sticking }
 import ./scenes {
-  Bench, Market, hired, open_market, send_accuracy, send_preview, send_run, set_up_gauge, signed_in,
-  usual_accuracy, with_server,
+  Bench, Market, hired, open_market, overtake_upload, send_accuracy, send_preview, send_run,
+  set_up_gauge, signed_in, usual_accuracy, with_server,
 }
 
 with scenarios
@@ -76,19 +76,12 @@ test "runs that arrive together get one number each, and twins share theirs" {
 test "an upload that's overtaken by a change to its instrument doesn't use the old interval" {
   with_server(() => {
     Bench { lab, gauge, .. } = set_up_gauge()
-    slow_run = good_run + good_run.trim_prefix("reference,reading\n").repeat(200)
-    replies = simulate(only: [], () => tasks.map_index(2, i => {
-      if i == 0 { return send_run(lab, gauge, "job-1", slow_run) }
-      expect lab.patch("/api/instruments/{gauge}", `{"interval_months":2}`).status() == 200
-      send_run(lab, gauge, "job-2", good_run)
-    }))
-
-    expect replies[1].status() == 201
-    if replies[0].status() != 201 {
-      expect replies[0].status() == 503 and send_run(lab, gauge, "job-1", slow_run).status() == 201
-    }
-
-    expect lab.get("/api/certificates/2").text_at("due") == "2027-05-03"
+    latest = overtake_upload(
+      lab,
+      gauge,
+      () => lab.patch("/api/instruments/{gauge}", `{"interval_months":2}`),
+    )
+    expect latest.text_at("due") == "2027-05-03"
   })
 }
 
@@ -232,18 +225,8 @@ test "an instrument that fails gets its certificate, with the usual due date" {
 test "an upload that's overtaken by a tighter tolerance doesn't pass under the old one" {
   with_server(() => {
     Bench { lab, gauge, .. } = set_up_gauge(usual_accuracy)
-    slow_run = file_of(List.filled(100, Text(run_g)).join(" "))
-    replies = simulate(only: [], () => tasks.map_index(2, i => {
-      if i == 0 { return send_run(lab, gauge, "job-1", slow_run) }
-      expect send_accuracy(lab, gauge, `{"tolerance":"0.04"}`).status() == 200
-      send_run(lab, gauge, "job-2", file_of(run_g))
-    }))
-
-    if replies[0].status() != 201 {
-      expect replies[0].status() == 503 and send_run(lab, gauge, "job-1", slow_run).status() == 201
-    }
-
-    expect lab.get("/api/certificates/2").text_at("verdict") == "fail"
+    latest = overtake_upload(lab, gauge, () => send_accuracy(lab, gauge, `{"tolerance":"0.04"}`))
+    expect latest.text_at("verdict") == "fail"
   })
 }
 

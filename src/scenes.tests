@@ -1,9 +1,11 @@
 // Helpers for the tests that run the real server on a simulated network, disk and clock.
 import json
+import tasks
 import server/scenarios {
   Reply, TestClient, anonymous, as_user, becomes_true, last_as_reply, mail_relay_address,
 }
 import ./main
+import ./samples { file_of, run_g }
 
 // The scene begins on Monday 2027-03-01, just after 09:00 UTC.
 pub fn with_server(scene: fn()) { scenarios.run(main.main, settings: lab_settings(), scene) }
@@ -122,6 +124,24 @@ pub fn send_run(lab: TestClient, instrument_id: Str, run: Str, file: Str) -> Rep
 
 pub fn send_preview(lab: TestClient, instrument_id: Str, file: Str, query: Str = "") -> Reply {
   lab.post("/api/instruments/{instrument_id}/preview{query}", file, :text)
+}
+
+// Races a long upload of run G against `change` and a short upload that follows it. The long one is
+// sent again if it's refused. Returns the later certificate, which ought to show the change.
+pub fn overtake_upload(lab: TestClient, gauge: Str, change: concurrent fn() -> Reply) -> Reply {
+  slow_run = file_of(List.filled(100, Text(run_g)).join(" "))
+  replies = simulate(only: [], () => tasks.map_index(2, i => {
+    if i == 0 { return send_run(lab, gauge, "job-1", slow_run) }
+    expect change().status() == 200
+    send_run(lab, gauge, "job-2", file_of(run_g))
+  }))
+
+  expect replies[1].status() == 201
+  if replies[0].status() != 201 {
+    expect replies[0].status() == 503 and send_run(lab, gauge, "job-1", slow_run).status() == 201
+  }
+
+  lab.get("/api/certificates/2")
 }
 
 // Follows an invitation that was sent after `since`, and signs in.
