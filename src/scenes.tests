@@ -129,16 +129,17 @@ pub fn send_preview(lab: TestClient, instrument_id: Str, file: Str, query: Str =
 // Races a long upload of run G against `change` and a short upload that follows it. The long one is
 // sent again if it's refused. Returns the later certificate, which ought to show the change.
 pub fn overtake_upload(lab: TestClient, gauge: Str, change: concurrent fn() -> Reply) -> Reply {
-  slow_run = file_of(List.filled(100, Text(run_g)).join(" "))
+  // Few orders are tried, so this uses the longest run, and lets either side start first.
+  (slow_run, slow) = (file_of(List.filled(200, Text(run_g)).join(" ")), each(0, 1))
   replies = simulate(only: [], () => tasks.map_index(2, i => {
-    if i == 0 { return send_run(lab, gauge, "job-1", slow_run) }
+    if i == slow { return send_run(lab, gauge, "job-1", slow_run) }
     expect change().status() == 200
     send_run(lab, gauge, "job-2", file_of(run_g))
   }))
 
-  expect replies[1].status() == 201
-  if replies[0].status() != 201 {
-    expect replies[0].status() == 503 and send_run(lab, gauge, "job-1", slow_run).status() == 201
+  expect replies[1 - slow].status() == 201
+  if replies[slow].status() != 201 {
+    expect replies[slow].status() == 503 and send_run(lab, gauge, "job-1", slow_run).status() == 201
   }
 
   lab.get("/api/certificates/2")
