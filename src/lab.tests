@@ -1,6 +1,6 @@
-import server/scenarios { becomes_true, checkpoint, day, move_clock, start }
+import server/scenarios { becomes_true, checkpoint, move_clock, start }
 import ./samples { good_run }
-import ./scenes { Bench, send_run, set_up_gauge, with_server }
+import ./scenes { Bench, send_run, set_up_gauge, until_reminder, with_server }
 
 test "a login needs a user, a password and a host" {
   expect is_login(each("u:p@h", "lab@example.com:p:w@rd@relay.example.com"))
@@ -15,7 +15,7 @@ test "invitations and reminders are sent with a login, which is never logged" wi
     start(["SMTP_LOGIN=lab:relay secret@{host}"])
     Bench { lab, gauge, .. } = set_up_gauge()
     _ = send_run(lab, gauge, "job-1", good_run)
-    move_clock(day * 352)
+    move_clock(until_reminder)
     expect becomes_true(20s, () => since.outgoing_calls("MAIL ann@example.com").size == 2)
     expect not since.was_logged("relay secret")
   })

@@ -7,7 +7,7 @@ import server/two_worlds
 import ./samples { good_run }
 import ./scenes {
   Bench, Market, add_instrument, hired, joined, open_market, send_accuracy, send_address, send_move,
-  send_preview, send_run, set_up_gauge, signed_in, usual_accuracy, with_server,
+  send_preview, send_retry, send_run, set_up_gauge, signed_in, usual_accuracy, with_server,
 }
 
 with scenarios
@@ -87,7 +87,7 @@ test "a customer can't tell that another has been issued a certificate" {
 
     for outsider in [bo, anonymous()] {
       _ = outsider.delete("/api/technicians/{ann_id}")
-      _ = outsider.post("/api/customers/{ann_id}/reminders", "")
+      _ = send_retry(outsider, ann_id)
       _ = send_address(outsider, ann_id, "eve")
       _ = send_preview(outsider, gauge, good_run)
       _ = send_move(outsider, gauge, bo_id)
@@ -113,7 +113,7 @@ test "a seller can't tell that the buyer has been issued a certificate" {
     _ = send_move(lab, gauge, bob_id)
     _ = worlds.secretly(owner: bob, outsiders: [ann], () => send_run(lab, gauge, "job-2", good_run))
     _ = ann.delete("/api/technicians/{bob_id}")
-    _ = ann.post("/api/customers/{bob_id}/reminders", "")
+    _ = send_retry(ann, bob_id)
     _ = send_address(ann, bob_id, "eve")
     _ = send_preview(ann, gauge, good_run)
     _ = send_move(ann, gauge, ann_id)

@@ -9,8 +9,8 @@ import ./main
 import ./samples { file_of, good_run, run_g, sticking }
 import ./scenes {
   Bench, Market, add_customer, add_instrument, hired, joined, open_market, send_accuracy,
-  send_address, send_move, send_name, send_run, set_up_gauge, signed_in, usual_accuracy,
-  with_server,
+  send_address, send_move, send_name, send_retry, send_run, set_up_gauge, signed_in, until_reminder,
+  usual_accuracy, with_server,
 }
 
 // Issues a certificate to Ann that's due on 2028-03-01, in 366 days.
@@ -20,16 +20,32 @@ fn certify_gauge() -> Bench {
   bench
 }
 
+// The same in a market, where the certificate is a pass.
+fn certify_for_sale() -> Market {
+  market = open_market()
+  expect send_run(market.lab, market.gauge, "job-1", file_of(run_g)).text_at("verdict") == "pass"
+  market
+}
+
 fn mails(since: Checkpoint) -> Int { since.outgoing_calls("MAIL").size }
+
+fn mails_to(since: Checkpoint, name: Str) -> List<scenarios.Reply> {
+  since.outgoing_calls("MAIL {name}@example.com").map(call => last_as_reply([call]))
+}
+
+// Moves on to the reminder for today's certificate, which mustn't be even an hour early.
+fn expect_reminder_on_time(since: Checkpoint) {
+  move_clock(until_reminder - 1h)
+  expect consistently(20s, () => mails(since) == 0)
+  move_clock(1h)
+  expect becomes_true(20s, () => mails(since) == 1)
+}
 
 test "the customer is reminded once, two weeks before the due date" with scenarios {
   with_server(() => {
     _ = certify_gauge()
     since = checkpoint()
-    move_clock(day * 352 - 1h)
-    expect consistently(20s, () => mails(since) == 0)
-    move_clock(1h)
-    expect becomes_true(20s, () => mails(since) == 1)
+    expect_reminder_on_time(since)
     sent = last_as_reply(since.outgoing_calls("MAIL ann@example.com"))
     expect sent.header("subject") == "Calibration due on 2028-03-01: gauge"
     expect sent.contains("S-gauge") and sent.contains("https://lab.example.com/certificates/1")
@@ -53,7 +69,7 @@ test "a reminder gives the verdict of its certificate" with scenarios {
     _ = send_run(lab, gauge, "job-1", file_of(sticking))
     _ = send_accuracy(lab, gauge, "null")
     since = checkpoint()
-    move_clock(day * 352)
+    move_clock(until_reminder)
     expect becomes_true(20s, () => mails(since) == 1)
     sent = last_as_reply(since.outgoing_calls("MAIL ann@example.com"))
     expect sent.contains("Verdict on 2027-03-01: {expected}")
@@ -67,7 +83,7 @@ test "only an instrument's latest certificate has a reminder" with scenarios {
     move_clock(day * 21)
     expect send_run(lab, gauge, "job-2", good_run).text_at("due") == "2028-03-22"
     since = checkpoint()
-    move_clock(day * 351)
+    move_clock(until_reminder - day)
     expect consistently(20s, () => mails(since) == 0)
     move_clock(day)
     expect becomes_true(20s, () => mails(since) == 1)
@@ -85,10 +101,7 @@ test "a reminder keeps its certificate's names and due date, whatever has change
     changes = `{"serial":"PG-8","interval_months":3}`
     expect manager.patch("/api/instruments/{gauge}", changes).status() == 200
     since = checkpoint()
-    move_clock(day * 352 - 1h)
-    expect consistently(20s, () => mails(since) == 0)
-    move_clock(1h)
-    expect becomes_true(20s, () => mails(since) == 1)
+    expect_reminder_on_time(since)
     wait(day * 30, jumps: 10)
     sent = only_mail(since, "ann")
     expect sent.body.starts_with("Dear ann Ltd,")
@@ -100,7 +113,7 @@ test "a reminder outlasts a power failure, and a week without the mail relay" wi
   with_server(() => {
     _ = certify_gauge()
     set_peer("smtp", :down)
-    move_clock(day * 352)
+    move_clock(until_reminder)
     wait(1m)
     power_loss()
     start([])
@@ -116,7 +129,7 @@ test "whatever fails as it's sent, the reminder arrives" with scenarios {
     _ = certify_gauge()
     since = checkpoint()
     simulate(() => {
-      move_clock(day * 352)
+      move_clock(until_reminder)
       wait(5s)
     })
 
@@ -130,11 +143,16 @@ fn listed(lab: scenarios.TestClient) -> List<Int> {
   List.filled_by(reply.int_at("items.size"), at => reply.int_at("items.{at}.number"))
 }
 
+fn reject_mail_to(name: Str) {
+  rejection = scenarios.Behavior { response: :status(550), path: "{name}@example.com" }
+  scenarios.set_peer_behavior("smtp", rejection, optional: true)
+}
+
 // Lets the reminders for today's certificates be rejected, and then has the relay take mail again.
 // Returns the manager's new session, since the old one has expired by then.
 fn reject_reminders() -> scenarios.TestClient {
   set_peer("smtp", :status(550))
-  move_clock(day * 352)
+  move_clock(until_reminder)
   wait(1m)
   set_peer("smtp", :ok)
   signed_in("manager")
@@ -161,13 +179,12 @@ test "a rejected reminder is listed until it's tried again, and a delivered one 
     expect listed(tess) == [1] and reply.text_at("items.0.customer_id") == ann_id
     expect reply.text_at("items.0.due") == "2028-03-01"
       and reply.text_at("items.0.reason").contains("550")
-    retry_path = "/api/customers/{ann_id}/reminders"
     expect ann.get("/api/reminders/undelivered").status() == 403
-    expect ann.post(retry_path, "").status() == 403
-    expect tess.post("/api/customers/nobody/reminders", "").status() == 404
+    expect send_retry(ann, ann_id).status() == 403
+    expect send_retry(tess, "nobody").status() == 404
 
     for _ in 0..2 {
-      expect tess.post(retry_path, "").status() == 202
+      expect send_retry(tess, ann_id).status() == 202
       wait(1m)
       expect mails(since) == 2 and listed(tess).is_empty()
       expect last_as_reply(since.outgoing_calls("MAIL ann@example.com")).contains("/certificates/1")
@@ -181,14 +198,14 @@ test "a reminder is listed after 14 days without the relay, and each retry gets 
   with_server(() => {
     ann_id = certify_gauge().ann_id
     set_peer("smtp", fault)
-    move_clock(day * 352)
+    move_clock(until_reminder)
     for _ in 0..2 {
       wait(day * 13, jumps: 10)
       lab = signed_in("manager")
       expect listed(lab).is_empty()
       wait(day * 2, jumps: 10)
       expect listed(lab) == [1]
-      expect lab.post("/api/customers/{ann_id}/reminders", "").status() == 202
+      expect send_retry(lab, ann_id).status() == 202
     }
   })
 }
@@ -209,7 +226,7 @@ test "retries that overlap each other, or the mail itself, send it once" with sc
     simulate(only: [], () => {
       _ = tasks.map_index(4, i => {
         wait(1s * (i / 2))
-        expect lab.post("/api/customers/{ann_id}/reminders", "").status() == 202
+        expect send_retry(lab, ann_id).status() == 202
       })
     })
 
@@ -224,7 +241,7 @@ test "whatever fails during a retry, the reminder arrives or is still listed" wi
     (lab, ann_id) = lose_reminder()
     since = checkpoint()
     reply = simulate(() => {
-      sent = lab.post("/api/customers/{ann_id}/reminders", "")
+      sent = send_retry(lab, ann_id)
       wait(5s)
       sent
     })
@@ -268,7 +285,7 @@ test "a reminder that an earlier version gave up is listed until it's tried agai
   scenarios.run(either_build, settings: scenes.lab_settings(), () => {
     _ = certify_gauge()
     set_peer("smtp", :down)
-    move_clock(day * 352)
+    move_clock(until_reminder)
     wait(1m)
     start(["BUILD=old"])
     wait(5m)
@@ -281,7 +298,7 @@ test "a reminder that an earlier version gave up is listed until it's tried agai
     expect listed(lab) == [1]
       and reply.text_at("items.0.reason") == "550 before"
       and mails(since) == 0
-    _ = lab.post("/api/customers/{reply.text_at("items.0.customer_id")}/reminders", "")
+    _ = send_retry(lab, reply.text_at("items.0.customer_id"))
     wait(1m)
     start([])
     expect listed(lab).is_empty() and mails(since) == 1
@@ -306,7 +323,7 @@ test "a new address gets the reminders that are still listed, and the later ones
     expect listed(lab).is_empty()
     move_clock(day * 360)
     wait(1m)
-    sent = since.outgoing_calls("MAIL office@example.com").map(call => last_as_reply([call]))
+    sent = mails_to(since, "office")
     expect mails(since) == 3
     for link in ["/password?code=", "/certificates/2", "/certificates/3"] {
       expect sent.count(message => message.contains(link)) == 1
@@ -318,15 +335,14 @@ test "a reminder that's being rejected as its address changes goes to the new on
   with_server(() => {
     (lab, ann_id) = lose_reminder()
     since = checkpoint()
-    rejection = scenarios.Behavior { response: :status(550), path: "ann@example.com" }
-    scenarios.set_peer_behavior("smtp", rejection, optional: true)
+    reject_mail_to("ann")
     simulate(only: [], () => {
-      expect lab.post("/api/customers/{ann_id}/reminders", "").status() == 202
+      expect send_retry(lab, ann_id).status() == 202
       expect send_address(lab, ann_id, "office").status() == 200
     })
 
     wait(1m)
-    sent = since.outgoing_calls("MAIL office@example.com").map(call => last_as_reply([call]))
+    sent = mails_to(since, "office")
     expect listed(lab).is_empty()
       and sent.count(message => message.contains("/certificates/1")) == 1
   })
@@ -362,10 +378,7 @@ test "a buyer is reminded of their own certificate as usual, and the seller isn'
     expect issued.int_at("number") == 1 and issued.text_at("verdict") == "pass"
     expect issued.text_at("customer") == "bob Ltd" and issued.text_at("due") == "2028-03-01"
     since = checkpoint()
-    move_clock(day * 352 - 1h)
-    expect consistently(20s, () => mails(since) == 0)
-    move_clock(1h)
-    expect becomes_true(20s, () => mails(since) == 1)
+    expect_reminder_on_time(since)
     wait(day * 30, jumps: 10)
     expect only_mail(since, "bob").body.trim().lines() == [
       "Dear bob Ltd,",
@@ -385,16 +398,12 @@ test "a buyer is reminded of their own certificate as usual, and the seller isn'
 test "a buyer, even an invited one, is told the due date and nothing else of the seller's certificate"
     with scenarios {
   with_server(() => {
-    Market { lab, gauge, .. } = open_market()
-    _ = send_run(lab, gauge, "job-1", file_of(run_g))
+    Market { lab, gauge, .. } = certify_for_sale()
     _ = send_move(lab, gauge, add_customer(lab, "di").text_at("id"))
     _ = lab.patch("/api/instruments/{gauge}", `{"name":"dial","serial":"8","interval_months":1}`)
     wait(1m)
     since = checkpoint()
-    move_clock(day * 352 - 1h)
-    expect consistently(20s, () => mails(since) == 0)
-    move_clock(1h)
-    expect becomes_true(20s, () => mails(since) == 1)
+    expect_reminder_on_time(since)
     wait(day * 30, jumps: 10)
     sent = only_mail(since, "di")
     expect sent.header("subject") == "Calibration due on 2028-03-01: dial"
@@ -411,10 +420,9 @@ test "a buyer, even an invited one, is told the due date and nothing else of the
 test "a reminder that's being retried goes to the buyer" with scenarios {
   fault: scenarios.PeerResponse = each(:down, :status(451))
   with_server(() => {
-    Market { lab, gauge, bob_id, .. } = open_market()
-    _ = send_run(lab, gauge, "job-1", file_of(run_g))
+    Market { gauge, bob_id, .. } = certify_for_sale()
     set_peer("smtp", fault)
-    move_clock(day * 352)
+    move_clock(until_reminder)
     wait(day, jumps: 10)
     since = checkpoint()
     expect send_move(signed_in("tess"), gauge, bob_id).status() == 200
@@ -428,9 +436,8 @@ test "a reminder that the relay took, or is taking, for the seller isn't sent ag
     with scenarios {
   delay = each(3s, 1m)
   with_server(() => {
-    Market { lab, gauge, bob_id, .. } = open_market()
-    _ = send_run(lab, gauge, "job-1", file_of(run_g))
-    move_clock(day * 352 - 1h)
+    Market { gauge, bob_id, .. } = certify_for_sale()
+    move_clock(until_reminder - 1h)
     (tess, since) = (signed_in("tess"), checkpoint())
     set_peer("smtp", :slow(5s))
     move_clock(1h)
@@ -444,17 +451,15 @@ test "a reminder that the relay took, or is taking, for the seller isn't sent ag
 test "a buyer's reminder can't be taken for a copy of one that the relay lost for the seller"
     with scenarios {
   with_server(() => {
-    Market { lab, gauge, bob_id, .. } = open_market()
-    _ = send_run(lab, gauge, "job-1", file_of(run_g))
+    Market { gauge, bob_id, .. } = certify_for_sale()
     since = checkpoint()
     set_peer("smtp", :drop)
-    move_clock(day * 352)
+    move_clock(until_reminder)
     wait(1m)
     expect send_move(signed_in("tess"), gauge, bob_id).status() == 200
     wait(1h, jumps: 10)
     ids = ["ann", "bob"].map(name => {
-      tries = since.outgoing_calls("MAIL {name}@example.com")
-      Set.of(tries.map(call => last_as_reply([call]).header("message-id")))
+      Set.of(mails_to(since, name).map(sent => sent.header("message-id")))
     })
 
     expect ids[0].size == 1 and ids[1].size == 1 and ids[0] != ids[1]
@@ -497,7 +502,7 @@ test "a move tries that instrument's latest undelivered reminder at once, and no
     expect listed(manager) == [2] and listed_under(manager, 0) == ann_id
 
     later = checkpoint()
-    expect manager.post("/api/customers/{ann_id}/reminders", "").status() == 202
+    expect send_retry(manager, ann_id).status() == 202
     wait(1m)
     expect only_mail(later, "ann").contains("meter")
   })
@@ -506,19 +511,18 @@ test "a move tries that instrument's latest undelivered reminder at once, and no
 test "a reminder that's given up again after a move is listed and retried under the buyer"
     with scenarios {
   with_server(() => {
-    Market { lab, gauge, ann_id, bob_id, .. } = open_market()
-    _ = send_run(lab, gauge, "job-1", file_of(run_g))
+    Market { gauge, ann_id, bob_id, .. } = certify_for_sale()
     manager = reject_reminders()
     set_peer("smtp", :status(550))
     expect send_move(manager, gauge, bob_id).status() == 200
     wait(1m)
     set_peer("smtp", :ok)
     since = checkpoint()
-    expect manager.post("/api/customers/{ann_id}/reminders", "").status() == 202
+    expect send_retry(manager, ann_id).status() == 202
     expect consistently(1m, () => mails(since) == 0)
     expect listed(manager) == [1] and listed_under(manager, 0) == bob_id
 
-    expect manager.post("/api/customers/{bob_id}/reminders", "").status() == 202
+    expect send_retry(manager, bob_id).status() == 202
     wait(1m)
     expect only_mail(since, "bob").contains("Dear bob Ltd") and listed(manager).is_empty()
   })
@@ -527,13 +531,11 @@ test "a reminder that's given up again after a move is listed and retried under 
 test "a reminder that's being rejected as its instrument is moved goes to the buyer"
     with scenarios {
   with_server(() => {
-    Market { lab, gauge, ann_id, bob_id, .. } = open_market()
-    _ = send_run(lab, gauge, "job-1", file_of(run_g))
+    Market { gauge, ann_id, bob_id, .. } = certify_for_sale()
     (manager, since) = (reject_reminders(), checkpoint())
-    rejection = scenarios.Behavior { response: :status(550), path: "ann@example.com" }
-    scenarios.set_peer_behavior("smtp", rejection, optional: true)
+    reject_mail_to("ann")
     simulate(only: [], () => {
-      expect manager.post("/api/customers/{ann_id}/reminders", "").status() == 202
+      expect send_retry(manager, ann_id).status() == 202
       expect send_move(manager, gauge, bob_id).status() == 200
     })
 
@@ -544,11 +546,10 @@ test "a reminder that's being rejected as its instrument is moved goes to the bu
 
 test "a reminder whose last try for the seller outlasts a move goes to the buyer" with scenarios {
   with_server(() => {
-    Market { lab, gauge, ann_id, bob_id, .. } = open_market()
-    _ = send_run(lab, gauge, "job-1", file_of(run_g))
+    Market { gauge, ann_id, bob_id, .. } = certify_for_sale()
     manager = reject_reminders()
     set_peer("smtp", :stall)
-    expect manager.post("/api/customers/{ann_id}/reminders", "").status() == 202
+    expect send_retry(manager, ann_id).status() == 202
     wait(2s)
     move_clock(day * 14)
     since = checkpoint()
@@ -563,8 +564,7 @@ test "whatever fails during a move, the buyer is reminded or the seller's remind
     with scenarios {
   set_time_limit(5m)
   with_server(() => {
-    Market { lab, gauge, ann_id, bob_id, .. } = open_market()
-    _ = send_run(lab, gauge, "job-1", file_of(run_g))
+    Market { gauge, ann_id, bob_id, .. } = certify_for_sale()
     (manager, since) = (reject_reminders(), checkpoint())
     reply = simulate(() => {
       sent = send_move(manager, gauge, bob_id)
@@ -573,13 +573,13 @@ test "whatever fails during a move, the buyer is reminded or the seller's remind
     })
 
     if manager.get("/api/customers/{bob_id}/instruments").int_at("items.size") == 1 {
-      expect becomes_true(30m, () => not since.outgoing_calls("MAIL bob@example.com").is_empty())
+      expect becomes_true(30m, () => not mails_to(since, "bob").is_empty())
     } else {
       expect reply.end is not :status(200)
       expect listed(manager) == [1] and listed_under(manager, 0) == ann_id
     }
 
-    expect since.outgoing_calls("MAIL ann@example.com").is_empty()
+    expect mails_to(since, "ann").is_empty()
   })
 }
 
@@ -643,7 +643,7 @@ fn compare_with_model(actions: [Action]) -> List<Int> {
         is_rejecting = rejects
       }
       :retry(person) => {
-        expect lab.post("/api/customers/{customers[person]}/reminders", "").status() == 202
+        expect send_retry(lab, customers[person]).status() == 202
         for tool, edit it in owed {
           if owners[tool] == person { it.is_given_up = false }
         }
@@ -683,8 +683,7 @@ fn compare_with_model(actions: [Action]) -> List<Int> {
         []
       }
 
-      expect since.outgoing_calls("MAIL {owner.name}@example.com").any(call => {
-        sent = last_as_reply([call])
+      expect mails_to(since, owner.name).any(sent => {
         sent.header("subject") == "Calibration due on {due_on}: {tool.name}"
           and sent.body.starts_with("Dear {owner.name} Ltd,")
           and sent.body.words()

@@ -76,6 +76,10 @@ pub fn add_instrument(lab: TestClient, customer_id: Str, name: Str) -> Text {
   lab.post("/api/customers/{customer_id}/instruments", body).text_at("id")
 }
 
+// If such an instrument is certified as the scene begins, it's due on 2028-03-01, and this is the
+// time until its reminder, on 2028-02-16.
+pub const until_reminder = 24h * 352
+
 pub const usual_accuracy = `{"tolerance":"0.1","resolution":"0.01","standard":"Deadweight tester DW-2","standard_uncertainty":"0.005"}`
 
 // `members` is a JSON object of those to change, or null.
@@ -86,6 +90,11 @@ pub fn send_accuracy(lab: TestClient, instrument_id: Str, members: Str) -> Reply
 pub fn send_move(lab: TestClient, instrument_id: Str, customer_id: Str) -> Reply {
   body = json.object().put("customer_id", customer_id).finish()
   lab.post("/api/instruments/{instrument_id}/move", body)
+}
+
+// Asks for a customer's undelivered reminders to be tried again.
+pub fn send_retry(lab: TestClient, customer_id: Str) -> Reply {
+  lab.post("/api/customers/{customer_id}/reminders", "")
 }
 
 // Ann has joined, and has a gauge. `lab` is the member of staff who set that up.
