@@ -4,55 +4,24 @@ nothing with it, its largest runs, many uploads at once, and a kill."""
 import calendar
 import collections
 import datetime
-import http.client
-import json
 import math
-import os
 import random
-import subprocess
 import time
 from concurrent.futures import ThreadPoolExecutor
 from fractions import Fraction
 
-SETTINGS = {
-    "LAB_NAME": "True Measure",
-    "MAIL_FROM": "lab@example.com",
-    "SITE_URL": os.environ["URL"],
-    "SMTP": "log",
-    "MANAGER_EMAIL": "manager@example.com",
-    "MANAGER_PASSWORD": "a long password",
-}
-session = {}
+from harness import Client, file_of, running_server
 
-
-def start():
-    server = subprocess.Popen([os.environ["PROGRAM"]], env=os.environ | SETTINGS, stdout=subprocess.PIPE)
-    assert server.stdout.readline(), "the server didn't start"
-    return server
-
-
-def call(method, path, body, status, may_retry=False):
-    connection = http.client.HTTPConnection("127.0.0.1", int(os.environ["PORT"]), timeout=100)
-    is_json = isinstance(body, dict)
-    headers = session | {"content-type": "application/json" if is_json else "text/csv"}
-    connection.request(method, path, json.dumps(body) if is_json else body, headers)
-    reply = connection.getresponse()
-    text = reply.read().decode()
-    connection.close()
-    if reply.status == 503 and may_retry:
-        return call(method, path, body, status)
-    assert reply.status == status, (method, path, reply.status, text)
-    if path == "/login":
-        session["cookie"] = reply.getheader("set-cookie").split(";")[0]
-    return json.loads(text) if path.startswith("/api/") else text
-
-
-def file_of(points):
-    return "reference,reading\n" + "".join(f"{x},{y}\n" for x, y in points)
+STRAIGHT_LINE = [(i, i) for i in range(8)]
+lab = Client()
+issued_numbers = []
 
 
 def upload(instrument, name, points, status=201, may_retry=False):
-    return call("PUT", f"/api/instruments/{instrument}/runs/{name}", file_of(points), status, may_retry)
+    reply = lab.call("PUT", f"/api/instruments/{instrument}/runs/{name}", file_of(points), status, may_retry)
+    if status == 201:
+        issued_numbers.append(reply["number"])
+    return reply
 
 
 def chance_of(g, n):
@@ -105,7 +74,7 @@ def line_to_check(kept):
 
 
 def levels_for(points, removed, accuracy):
-    """The levels, from the ticket's words. U is exact if it's a fraction, and else good to 200 places."""
+    """The levels, by the rule in NOTES.md. U is exact if it's a fraction, and else good to 200 places."""
     number = {name: Fraction(text) for name, text in accuracy.items() if name != "standard"}
     rows = [(line, Fraction(x), Fraction(y)) for line, (x, y) in enumerate(points, 2)]
     kept = [(x, y) for line, x, y in rows if line not in removed]
@@ -147,7 +116,7 @@ def compare_with_reference(instrument):
     rng, removals = random.Random(1), 0
     for run in range(100):
         minimum, months = rng.randint(3, 8), rng.randint(1, 60)
-        call("PATCH", f"/api/instruments/{instrument}", {"min_points": minimum, "interval_months": months}, 200)
+        lab.call("PATCH", f"/api/instruments/{instrument}", {"min_points": minimum, "interval_months": months})
         xs = [i % 5 * 25 for i in range(rng.randint(8, 40))]
         points = [(x, f"{0.3 + 1.002 * x + rng.gauss(0, rng.choice([0.02] * 9 + [0.3])):.3f}") for x in xs]
         got = upload(instrument, f"random-{run}", points)
@@ -163,7 +132,7 @@ def compare_with_reference(instrument):
 
 def compare_slips_with_reference(instrument):
     """Short runs in which one value has lost or gained a decimal place."""
-    call("PATCH", f"/api/instruments/{instrument}", {"min_points": 3}, 200)
+    lab.call("PATCH", f"/api/instruments/{instrument}", {"min_points": 3})
     rng, refusals = random.Random(3), 0
     for run in range(200):
         references = rng.randint(3, 8)
@@ -184,9 +153,9 @@ def compare_slips_with_reference(instrument):
 
 def preview_and_upload(instrument, name, points, accuracy):
     """Checks that both give the reference's levels and verdict, and returns the certificate."""
-    call("PATCH", f"/api/instruments/{instrument}", {"min_points": 3, "accuracy": accuracy}, 200)
+    lab.call("PATCH", f"/api/instruments/{instrument}", {"min_points": 3, "accuracy": accuracy})
     began = time.monotonic()
-    preview = call("POST", f"/api/instruments/{instrument}/preview?confirm_scatter=true", file_of(points), 200)
+    preview = lab.call("POST", f"/api/instruments/{instrument}/preview?confirm_scatter=true", file_of(points))
     got = upload(instrument, f"{name}?confirm_scatter=true", points)
     if len(points) == 2000:
         print(f"The run {name} took {time.monotonic() - began:.2f} s to preview and then to certify.")
@@ -234,7 +203,7 @@ def judge_largest_runs(instrument):
         got = preview_and_upload(instrument, name, points, accuracy | {"standard": "s" * 200})
         assert len(got["levels"]) == 2000
         for path in ["", "/document"]:
-            assert f"Verdict: {got['verdict']}" in call("GET", f"/certificates/{got['number']}{path}", None, 200)
+            assert f"Verdict: {got['verdict']}" in lab.call("GET", f"/certificates/{got['number']}{path}")
 
 
 def largest_wide_run():
@@ -263,7 +232,7 @@ def largest_run():
 
 
 def send_largest_run(instrument):
-    call("PATCH", f"/api/instruments/{instrument}", {"min_points": 3}, 200)
+    lab.call("PATCH", f"/api/instruments/{instrument}", {"min_points": 3})
     points = largest_run()
     began = time.monotonic()
     got = upload(instrument, "largest?confirm_scatter=true", points)
@@ -274,62 +243,69 @@ def send_largest_run(instrument):
     # The published tables stop far short of these sizes.
     for outlier in got["analysis"]["removed"]:
         assert math.isclose(chance_of(outlier["critical"], outlier["among"]), 0.05, rel_tol=1e-6), outlier
-    assert points[-1][0] in call("GET", f"/certificates/{got['number']}", None, 200)
+    assert points[-1][0] in lab.call("GET", f"/certificates/{got['number']}")
     upload(instrument, "too-large", points + [(1, 1)], 422)
     return got
 
 
-def overtake_upload(customer, instrument):
-    """Corrects the customer's name and issues a certificate, while a slow run is being analyzed."""
+def upload_together(instrument):
+    last = lab.call("GET", "/api/certificates?limit=1")["items"][0]["number"]
+    with ThreadPoolExecutor(20) as pool:
+        numbers = pool.map(lambda i: upload(instrument, f"together-{i}", STRAIGHT_LINE)["number"], range(60))
+    assert sorted(numbers) == [last + 1 + i for i in range(60)]
+
+
+def document_of(certificate):
+    return lab.call("GET", f"/certificates/{certificate['number']}/document")
+
+
+def carry_on_after_kill(instrument, last, document):
+    """`last` is the last certificate from before the kill, and `document` is its document."""
+    assert lab.call("GET", f"/api/certificates/{last['number']}") == last
+    assert document_of(last) == document
+    assert upload(instrument, "after", STRAIGHT_LINE)["number"] == last["number"] + 1
+
+
+def overtake_upload(instrument, name, change):
+    """Makes the change and issues a certificate, while a slow run is being analyzed. Returns the later
+    of the two certificates."""
     with ThreadPoolExecutor(1) as pool:
-        slow = pool.submit(upload, instrument, "slow?confirm_scatter=true", largest_run(), may_retry=True)
+        slow = pool.submit(upload, instrument, f"{name}-slow?confirm_scatter=true", largest_run(), may_retry=True)
         time.sleep(0.1)
-        call("PATCH", f"/api/customers/{customer}", {"name": "Anne Ltd"}, 200)
-        quick = upload(instrument, "quick", [(i, i) for i in range(8)])
-        latest = max(slow.result(), quick, key=lambda certificate: certificate["number"])
+        change()
+        quick = upload(instrument, f"{name}-quick", STRAIGHT_LINE)
+        return max(slow.result(), quick, key=lambda certificate: certificate["number"])
+
+
+def rename_and_move_during_uploads(customer, instrument):
+    path = f"/api/customers/{customer}"
+    latest = overtake_upload(instrument, "rename", lambda: lab.call("PATCH", path, {"name": "Anne Ltd"}))
     assert latest["customer"] == "Anne Ltd", latest["customer"]
 
-
-def move_during_upload(instrument):
-    """Moves the instrument and issues a certificate, while a slow run is being analyzed."""
-    buyer = call("POST", "/api/customers", {"name": "Bob Ltd", "email": "bob@example.com"}, 201)["id"]
-    with ThreadPoolExecutor(1) as pool:
-        slow = pool.submit(upload, instrument, "sold?confirm_scatter=true", largest_run(), may_retry=True)
-        time.sleep(0.1)
-        call("POST", f"/api/instruments/{instrument}/move", {"customer_id": buyer}, 200)
-        quick = upload(instrument, "bought", [(i, i) for i in range(8)])
-        latest = max(slow.result(), quick, key=lambda certificate: certificate["number"])
+    path, buyer = f"/api/instruments/{instrument}/move", lab.add_customer("Bob")
+    latest = overtake_upload(instrument, "move", lambda: lab.call("POST", path, {"customer_id": buyer}))
     assert latest["customer"] == "Bob Ltd", latest["customer"]
 
 
-server = start()
-try:
-    call("POST", "/login", {"email": "manager@example.com", "password": "a long password"}, 303)
-    customer = call("POST", "/api/customers", {"name": "Ann Ltd", "email": "ann@example.com"}, 201)["id"]
+with running_server():
+    lab.log_in("manager")
+    ann = lab.add_customer("Ann")
     details = {"name": "Gauge", "serial": "1", "unit": "bar", "interval_months": 12}
-    gauge = call("POST", f"/api/customers/{customer}/instruments", details, 201)["id"]
+    gauge = lab.call("POST", f"/api/customers/{ann}/instruments", details, 201)["id"]
     compare_with_reference(gauge)
-
-    line = [(i, i) for i in range(8)]
-    with ThreadPoolExecutor(20) as pool:
-        numbers = list(pool.map(lambda i: upload(gauge, f"together-{i}", line)["number"], range(60)))
-    assert sorted(numbers) == list(range(101, 161))
-
+    upload_together(gauge)
     largest = send_largest_run(gauge)
-    document = call("GET", "/certificates/161/document", None, 200)
-    server.kill()
-    server.wait()
-    server = start()
-    assert call("GET", "/api/certificates/161", None, 200) == largest
-    assert call("GET", "/certificates/161/document", None, 200) == document
-    assert upload(gauge, "after", line)["number"] == 162
-    overtake_upload(customer, gauge)
-    move_during_upload(gauge)
+    largest_document = document_of(largest)
+
+# The first server has been killed, and the manager's session has to outlast that too.
+with running_server() as server:
+    carry_on_after_kill(gauge, largest, largest_document)
+    rename_and_move_during_uploads(ann, gauge)
     compare_slips_with_reference(gauge)
     send_largest_wide_run(gauge)
     compare_levels_with_reference(gauge)
     judge_largest_runs(gauge)
     server.terminate()
     assert server.wait(30) == 0, "the server didn't stop cleanly"
-finally:
-    server.kill()
+
+assert sorted(issued_numbers) == list(range(1, len(issued_numbers) + 1))
