@@ -1,5 +1,5 @@
 // A calibration lab's service, which fits uploaded runs and issues certificates for them.
-// NOTES.md lists the rules that must always hold, and README.md says how each is checked.
+// NOTES.md lists the rules that must always hold, and README.md says which are proved.
 import cores
 import semaphore
 import settings
