@@ -137,7 +137,7 @@ saved, or a restored backup.
 ### Proved
 - **The fit.** A certificate has the uploaded file's SHA-256, and the results for the points that were
   read from it. Its line is the least-squares line through the kept points, with the textbook's
-  uncertainties. Each value is exact until its final rounding.
+  uncertainties. Each value is exact until the final division and any square root.
 - **Outliers.** Each point is kept or recorded as removed. A round removes the furthest point, and only if
   its G is over the critical value. Testing goes on until it isn't, or only the minimum is left.
 - **Wide scatter.** A certificate is marked as confirmed just if its scatter is wide, and only an upload
